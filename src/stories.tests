@@ -1,0 +1,31 @@
+// Short ways for tests to tell what happened on a rack.
+import ./names { Name }
+import ./rack { ConsoleId, Job, Outcome, Rack }
+
+pub const a1 = ConsoleId(0)
+pub const a2 = ConsoleId(1)
+pub const a3 = ConsoleId(2)
+pub const b1 = ConsoleId(3)
+
+// Returns a rack with three consoles of revision A and one of B, all in service.
+pub fn working_rack() -> Rack {
+  var rack = Rack.new()
+  consoles: List<(Name, Name)> = [("a1", "A"), ("a2", "A"), ("a3", "A"), ("b1", "B")]
+  for id, (name, revision) in consoles {
+    rack.apply(:added(name, revision))
+    check(edit rack, ConsoleId(id), :passed)
+  }
+
+  rack
+}
+
+pub fn do_job(edit rack: Rack, console: ConsoleId, job: Job, outcome: Outcome) {
+  rack.apply(:started(console, job))
+  rack.apply(:finished(console, job, outcome))
+}
+
+// Runs the known good program, after a power cycle if the console needs one.
+pub fn check(edit rack: Rack, console: ConsoleId, outcome: Outcome) {
+  if rack.consoles[console].needs_power_cycle { do_job(edit rack, console, :power_cycle, :passed) }
+  do_job(edit rack, console, :check, outcome)
+}
