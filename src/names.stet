@@ -1,4 +1,6 @@
 // The names of things. They go into file names and onto the wire, so they're kept plain.
+import codec
+import sha256
 
 const name_chars = ascii_set_where(c => c is 'a'..='z' | 'A'..='Z' | '0'..='9' | '-' | '_')
 
@@ -6,6 +8,19 @@ const name_chars = ascii_set_where(c => c is 'a'..='z' | 'A'..='Z' | '0'..='9' |
 pub type Name = Text
   where 1 <= it.size <= 64 and it.bytes.all(c => name_chars.has(c)),
     "has to be 1 to 64 ASCII letters, digits, hyphens or underscores"
+
+const digest_bytes = 6
+
+// The same file, from the same author and under the same title, is the same build.
+pub data BuildName { author: Name, title: Name, digest: Name }
+
+pub fn BuildName.of_image(author: Name, title: Name, image: [u8]) -> BuildName {
+  BuildName { author, title, digest: codec.hex(sha256.sha256(image)[..digest_bytes]) }
+}
+
+pub fn BuildName.text(self) -> Text { "{@author}.{@title}.{@digest}" }
+
+expect BuildName.of_image("ann", "comet", "abc").text() == "ann.comet.ba7816bf8f01"
 
 test "a name can't leave a folder, or split a line" {
   expect Name.of("Comet_2-b") is not none

@@ -1,7 +1,11 @@
 // All that the worker knows. It changes only by events, and uses no ports.
-import ./names { Name }
+import ./names { BuildName, Name }
 
 pub type ConsoleId = index of Rack.consoles
+pub type BuildId = index of Rack.builds
+
+// How many power cycles a build may cost. With none it could never run, since any run may hang.
+pub type Allowance = Int where it >= 1, "has to be at least 1"
 
 // An event's place in the rack's history, counting from 1, with 0 for "never". The rules ask only
 // what came after what, so they don't depend on a clock.
@@ -15,7 +19,7 @@ pub table Standing | text: Str {
 }
 
 // A check is a run of the known good program.
-pub type Job = check | power_cycle
+pub type Job = run(BuildId) | check | power_cycle
 
 // How a job ended.
 pub type Outcome =
@@ -39,14 +43,34 @@ pub data Unit {
   last_withdrawal: Step = 0,
 }
 
+// A run that has ended.
+pub data Run { console: ConsoleId, outcome: Outcome, ended: Step }
+
+pub data Build {
+  name: BuildName,
+  allowance: Allowance,
+  // A run takes a cycle from the allowance before it starts, and gives it back if it ends cleanly.
+  // So a console that hangs can always be cycled, however many are running the build at once.
+  cycles_taken: Int = 0,
+  runs: List<Run> = [],
+}
+
+pub fn Build.has_cycle_to_spare(self) -> Bool { @cycles_taken < @allowance }
+
 pub type Event =
+  | arrived(BuildName, Allowance)
   | added(name: Name, revision: Name)
   | removed(ConsoleId)
   | returned(ConsoleId)
   | started(ConsoleId, Job)
   | finished(ConsoleId, Job, Outcome)
 
-pub type Rack { pub readonly consoles: List<Unit> = [], step: Step = 0 }
+pub type Rack {
+  pub readonly consoles: List<Unit> = [],
+  pub readonly builds: List<Build> = [],
+  build_ids: Map<BuildName, BuildId> = Map(),
+  step: Step = 0,
+}
 
 pub fn Rack.new() -> Rack { Rack {} }
 
@@ -54,9 +78,12 @@ pub fn Rack.find_console(self, name: Str) -> ConsoleId? {
   ConsoleId(try @consoles.find_where(console => console.name == name))
 }
 
+pub fn Rack.find_build(self, name: BuildName) -> BuildId? { @build_ids.get(name) }
+
 // Whether the event may happen next.
 pub fn Rack.allows(self, event: Event) -> Bool {
   match event {
+    :arrived(name, _) => @find_build(name) is none
     :added(name, _) => @find_console(name) is none
     :removed(id) => @is_idle(id)
     :returned(id) => @consoles.get(Int(id))?.standing == :removed
@@ -75,6 +102,10 @@ fn Rack.can_start(self, console: Unit, job: Job) -> Bool {
   match job {
     :power_cycle => console.needs_power_cycle
     :check => not console.needs_power_cycle
+    :run(id) => console.standing is :in_service
+      and not console.needs_power_cycle
+      and @builds.get(Int(id)) is some(build)
+      and build.has_cycle_to_spare()
   }
 }
 
@@ -83,6 +114,10 @@ pub fn Rack.apply(edit self, event: Event) {
 
   @step += 1
   match event {
+    :arrived(name, allowance) => {
+      @build_ids[name] = BuildId(@builds.size)
+      @builds.push(Build { name, allowance })
+    }
     :added(name, revision) => @consoles.push(Unit { name, revision })
     :removed(id) => {
       @consoles[id].withdraw(@step)
@@ -92,9 +127,22 @@ pub fn Rack.apply(edit self, event: Event) {
       @consoles[id].standing = :withdrawn
       @consoles[id].needs_power_cycle = true
     }
-    :started(id, job) => @consoles[id].job = job
-    :finished(id, job, outcome) => @consoles[id].finish(job, outcome, @step)
+    :started(id, job) => {
+      @consoles[id].job = job
+      if job is :run(build) { @builds[build].cycles_taken += 1 }
+    }
+    :finished(id, job, outcome) => {
+      @consoles[id].finish(job, outcome, @step)
+      if job is :run(build) {
+        @builds[build].finish(Run { console: id, outcome, ended: @step })
+      }
+    }
   }
+}
+
+fn Build.finish(edit self, take run: Run) {
+  if run.outcome.is_clean() { @cycles_taken -= 1 }
+  @runs.push(run)
 }
 
 fn Unit.finish(edit self, job: Job, outcome: Outcome, step: Step) {
@@ -110,7 +158,9 @@ fn Unit.finish(edit self, job: Job, outcome: Outcome, step: Step) {
       @standing = :in_service
       @last_passed_check = step
     }
-    (:power_cycle, :passed) | (_, :interrupted) => {}
+    (:run(_) | :power_cycle, :passed) => {}
+    (:run(_), _) => @standing = :suspect
+    (:check | :power_cycle, :interrupted) => {}
     (:check | :power_cycle, _) => @withdraw(step)
   }
 }

@@ -1,4 +1,4 @@
-import ./stories { a1, check, do_job, working_rack }
+import ./stories { a1, a2, a3, add_build, check, do_job, working_rack }
 
 test "a new console needs a power cycle and a check" {
   var rack = Rack.new()
@@ -47,4 +47,32 @@ test "events that make no sense aren't allowed" {
   rack.apply(:started(a1, :check))
   expect not rack.allows(:started(a1, :check)) and not rack.allows(:removed(a1))
   expect not rack.allows(:finished(a1, :power_cycle, :passed))
+}
+
+test "any run but a pass makes its console a suspect, which gets no build until it's checked" {
+  var rack = working_rack()
+  build = add_build(edit rack)
+  outcome = each(Outcome.failed("oops"), :hung("stuck"), :lost("bad load"), :interrupted)
+  do_job(edit rack, a1, :run(build), outcome)
+  expect rack.consoles[a1].standing == :suspect and not rack.allows(:started(a1, :run(build)))
+  check(edit rack, a1, :passed)
+  expect rack.allows(:started(a1, :run(build)))
+}
+
+test "runs that overlap can't take more cycles than the allowance" {
+  var rack = working_rack()
+  build = add_build(edit rack, allowance: 2)
+  for console in [a1, a2] { rack.apply(:started(console, :run(build))) }
+  expect not rack.allows(:started(a3, :run(build)))
+
+  rack.apply(:finished(a1, :run(build), :hung("stuck")))
+  expect not rack.allows(:started(a3, :run(build)))
+  rack.apply(:finished(a2, :run(build), :failed("oops")))
+  expect rack.allows(:started(a3, :run(build)))
+}
+
+test "a build can't arrive again for a fresh allowance" {
+  var rack = working_rack()
+  build = add_build(edit rack)
+  expect not rack.allows(:arrived(rack.builds[build].name, 10))
 }

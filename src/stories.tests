@@ -1,6 +1,6 @@
 // Short ways for tests to tell what happened on a rack.
-import ./names { Name }
-import ./rack { ConsoleId, Job, Outcome, Rack }
+import ./names { BuildName, Name }
+import ./rack { Allowance, BuildId, ConsoleId, Job, Outcome, Rack }
 
 pub const a1 = ConsoleId(0)
 pub const a2 = ConsoleId(1)
@@ -17,6 +17,12 @@ pub fn working_rack() -> Rack {
   }
 
   rack
+}
+
+pub fn add_build(edit rack: Rack, allowance: Allowance = 10) -> BuildId {
+  id = rack.builds.size
+  rack.apply(:arrived(BuildName.of_image("ann", "comet", "version {id}"), allowance))
+  BuildId(id)
 }
 
 pub fn do_job(edit rack: Rack, console: ConsoleId, job: Job, outcome: Outcome) {
