@@ -35,3 +35,9 @@ pub fn check(edit rack: Rack, console: ConsoleId, outcome: Outcome) {
   if rack.consoles[console].needs_power_cycle { do_job(edit rack, console, :power_cycle, :passed) }
   do_job(edit rack, console, :check, outcome)
 }
+
+// The build fails on the console, which then passes the known good program.
+pub fn fail_on_good_console(edit rack: Rack, build: BuildId, console: ConsoleId) {
+  do_job(edit rack, console, :run(build), :failed("oops"))
+  check(edit rack, console, :passed)
+}
