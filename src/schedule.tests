@@ -1,0 +1,170 @@
+import ./rack { Event, Outcome }
+import ./stories { a1, a2, a3, add_build, b1, check, do_job, fail_on_good_console, working_rack }
+import ./verdicts { Verdict }
+
+test "a build runs on each revision at once, but on one console of each" {
+  var rack = working_rack()
+  first = add_build(edit rack)
+  second = add_build(edit rack)
+  rack.apply(:started(a1, :run(first)))
+  expect next_job(rack, a1) is none
+  expect next_job(rack, a2) == :run(second) and next_job(rack, b1) == :run(first)
+}
+
+test "a hang is crosschecked while its console is cycled and checked" {
+  var rack = working_rack()
+  build = add_build(edit rack)
+  do_job(edit rack, a1, :run(build), :hung("stuck"))
+  expect next_job(rack, a1) == :power_cycle and next_job(rack, a2) == :run(build)
+  do_job(edit rack, a1, :power_cycle, :passed)
+  expect next_job(rack, a1) == :check
+  do_job(edit rack, a1, :check, :passed)
+  expect next_job(rack, a1) is none
+}
+
+test "a blamed build is run again only when a failure is reopened" {
+  var rack = working_rack()
+  build = add_build(edit rack)
+  for console in [a1, a2] { fail_on_good_console(edit rack, build, console) }
+  expect next_job(rack, a3) is none
+  check(edit rack, a1, :failed("bad RAM"))
+  expect next_job(rack, a3) == :run(build) and next_job(rack, a2) is none
+}
+
+test "a console that has lost a build twice leaves it to the others" {
+  var rack = working_rack()
+  build = add_build(edit rack)
+  for _ in 0..2 {
+    expect next_job(rack, a1) == :run(build)
+    do_job(edit rack, a1, :run(build), :lost("bad load"))
+    check(edit rack, a1, :passed)
+  }
+
+  expect next_job(rack, a1) is none and next_job(rack, a2) == :run(build)
+}
+
+// The rest lets the schedule run a rack whose jobs end in generated ways and orders, and compares
+// it with a model that reads the spec's rules straight off the list of events.
+
+type Slot = Int where 0 <= it <= 3
+type SmallAllowance = Int where 1 <= it <= 4
+type Move = submit(SmallAllowance) | advance(Slot, Ending) | remove_or_return(Slot)
+
+// Passes are listed several times, or few consoles would stay in service for long.
+table Ending    | of_run: Outcome  | of_other: Outcome {
+  all_well      | :passed          | :passed
+  game_fails    | :failed("oops")  | :passed
+  game_hangs    | :hung("stuck")   | :passed
+  link_breaks   | :lost("no link") | :passed
+  console_hangs | :hung("stuck")   | :hung("stuck")
+  worker_dies   | :interrupted     | :interrupted
+}
+
+fn next_event(rack: Rack, id: ConsoleId, ending: Ending) -> Event? {
+  match rack.consoles[id].job {
+    some(:run(build)) => :finished(id, :run(build), ending.of_run)
+    some(job) => :finished(id, job, ending.of_other)
+    none => :started(id, try next_job(rack, id))
+  }
+}
+
+fn withdraws(event: Event, console: ConsoleId) -> Bool {
+  match event {
+    :removed(id) => id == console
+    :finished(id, :check | :power_cycle, :failed(_) | :hung(_) | :lost(_)) => id == console
+    else => false
+  }
+}
+
+fn model_verdict(events: [Event], build: BuildId, consoles: [ConsoleId]) -> Str {
+  var witnesses = Set<ConsoleId>(), has_passed = false, has_failed = false
+  for at, event in events {
+    :finished(console, job, outcome) = event else continue
+    if job != :run(build) or not consoles.has(console) { continue }
+    if outcome is :passed { has_passed = true }
+    later = events[at..]
+    if outcome is :failed(_) | :hung(_) and not later.any(next => withdraws(next, console)) {
+      has_failed = true
+      if later.has(:finished(console, :check, :passed)) { witnesses.add(console) }
+    }
+  }
+
+  if witnesses.size >= 2 { return "blamed" }
+  if has_passed and not has_failed { "passed" } else { "inconclusive" }
+}
+
+table word(verdict: Verdict) -> Str {
+  :passed       => "passed"
+  :blamed(_, _) => "blamed"
+  :inconclusive => "inconclusive"
+}
+
+// Counts the power cycles that come next after a run of the build on some console.
+fn model_cycles(events: [Event], build: BuildId) -> Int {
+  var last_job = Map<ConsoleId, Job>(), cycles = 0
+  for event in events {
+    if event is :removed(console) { last_job.swap_remove(console) }
+    :started(console, job) = event else continue
+    if job is :power_cycle and last_job.get(console) == :run(build) { cycles += 1 }
+    last_job[console] = job
+  }
+
+  cycles
+}
+
+test "verdicts and power cycles match the model, whatever happens" (moves: List<Move>, rounds: u8) {
+  var rack = working_rack(), events = List<Event>()
+  _ = add_build(edit rack, allowance: 3)
+
+  // Repeating the moves makes a story that's long enough to blame a build and reopen it.
+  for _ in 0..=Int(rounds) % 12 {
+    for move in moves.first_items(24) {
+      match move {
+        :submit(allowance) => if rack.builds.size < 4 { _ = add_build(edit rack, allowance) }
+        :advance(slot, ending) => if next_event(rack, ConsoleId(slot), ending) is some(event) {
+          rack.apply(event)
+          events.push(event)
+        }
+        :remove_or_return(slot) => for event in [
+          Event.removed(ConsoleId(slot)),
+          :returned(ConsoleId(slot)),
+        ] {
+          if not rack.allows(event) { continue }
+          rack.apply(event)
+          events.push(event)
+          break
+        }
+      }
+    }
+
+    for id: BuildId, build in rack.builds {
+      expect word(verdicts.judge(rack, id, "A")) == model_verdict(events, id, [a1, a2, a3])
+      expect word(verdicts.judge(rack, id, "B")) == model_verdict(events, id, [b1])
+      expect model_cycles(events, id) <= build.allowance
+    }
+  }
+}
+
+test "one dead console doesn't change any verdict, and the work ends" (order: List<Slot>) {
+  var rack = working_rack()
+  good = add_build(edit rack)
+  bad = add_build(edit rack)
+  dead = each(a1, a2, a3)
+  for slot in order + List.filled_by(200, turn => Slot(turn % 4)) {
+    id = ConsoleId(slot)
+    ending: Ending = if id == dead {
+      :console_hangs
+    } else if rack.consoles[id].job == :run(bad) {
+      :game_hangs
+    } else {
+      :all_well
+    }
+
+    if next_event(rack, id, ending) is some(event) { rack.apply(event) }
+  }
+
+  expect verdicts.judge(rack, good, "A") == :passed and verdicts.judge(rack, good, "B") == :passed
+  expect verdicts.judge(rack, bad, "A") is :blamed(one, other) and one != dead and other != dead
+  expect verdicts.judge(rack, bad, "B") == :inconclusive
+  for id in [a1, a2, a3, b1] { expect id == dead or next_job(rack, id) is none }
+}
