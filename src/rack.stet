@@ -1,4 +1,5 @@
 // All that the worker knows. It changes only by events, and uses no ports.
+import ./history
 import ./names { BuildName, Name }
 
 pub type ConsoleId = index of Rack.consoles
@@ -70,6 +71,32 @@ pub type Rack {
   pub readonly builds: List<Build> = [],
   build_ids: Map<BuildName, BuildId> = Map(),
   step: Step = 0,
+  pub readonly events: ProofOnly<List<Event>> = proof_only([]),
+}
+  claim @step == @events.size
+  claim every event in @events { history.is_in_range(event, @consoles.size, @builds.size) }
+  claim every console in @consoles {
+    if console.job is some(:run(build)) { Int(build) < @builds.size }
+  }
+
+  // No build ever has more power cycles at stake than its allowance.
+  claim every id: BuildId, build in @builds {
+    build.cycles_taken == history.cycles_at_stake(@events, id)
+      and build.cycles_taken <= build.allowance
+  }
+
+  // A console is in service only if nothing has gone wrong on it since it passed a check.
+  claim every id: ConsoleId, console in @consoles { matches_events(console, id, @events) }
+
+spec fn matches_events(console: Unit, id: ConsoleId, events: [Event]) -> Bool {
+  checked = console.last_passed_check
+  checked <= events.size
+    and (checked == 0 or history.is_passed_check(events[checked - 1], id))
+    and if console.standing is :in_service {
+      checked > 0 and every at in checked..events.size { not history.casts_doubt(events[at], id) }
+    } else {
+      true
+    }
 }
 
 pub fn Rack.new() -> Rack { Rack {} }
@@ -82,6 +109,9 @@ pub fn Rack.find_build(self, name: BuildName) -> BuildId? { @build_ids.get(name)
 
 // Whether the event may happen next.
 pub fn Rack.allows(self, event: Event) -> Bool {
+  // A build only ever starts on a console that's trusted.
+  claim if result and event is :started(console, :run(_)) { history.is_trusted(@events, console) }
+
   match event {
     :arrived(name, _) => @find_build(name) is none
     :added(name, _) => @find_console(name) is none
@@ -111,8 +141,13 @@ fn Rack.can_start(self, console: Unit, job: Job) -> Bool {
 
 pub fn Rack.apply(edit self, event: Event) {
   require @allows(event)
+  claim @events == old @events + [event]
+
+  // An allowance never changes.
+  claim every id, build in old @builds { @builds[id].allowance == build.allowance }
 
   @step += 1
+  @events = proof_only(@events + [event])
   match event {
     :arrived(name, allowance) => {
       @build_ids[name] = BuildId(@builds.size)

@@ -1,0 +1,51 @@
+// The spec's terms, defined on a plain list of events. Only claims use these, and they share no
+// code with the rack or the verdicts.
+import ./rack { BuildId, ConsoleId, Event }
+
+pub spec fn is_passed_check(event: Event, console: ConsoleId) -> Bool {
+  event is :finished(id, :check, :passed) and id == console
+}
+
+pub spec fn is_withdrawal(event: Event, console: ConsoleId) -> Bool {
+  match event {
+    :removed(id) => id == console
+    :finished(id, :check | :power_cycle, :failed(_) | :hung(_) | :lost(_)) => id == console
+    else => false
+  }
+}
+
+pub spec fn casts_doubt(event: Event, console: ConsoleId) -> Bool {
+  is_withdrawal(event, console)
+    or (event is :finished(id, :run(_), outcome) and id == console and outcome is not :passed)
+}
+
+// The console has passed the known good program, and nothing has gone wrong on it since.
+pub spec fn is_trusted(events: [Event], console: ConsoleId) -> Bool {
+  any checked in 0..events.size {
+    is_passed_check(events[checked], console)
+      and every later in checked..events.size { not casts_doubt(events[later], console) }
+  }
+}
+
+pub spec fn is_start(event: Event, build: BuildId) -> Bool {
+  event is :started(_, :run(id)) and id == build
+}
+
+pub spec fn is_clean_end(event: Event, build: BuildId) -> Bool {
+  event is :finished(_, :run(id), :passed | :failed(_)) and id == build
+}
+
+// The runs that have left a console in need of a power cycle, or still may.
+pub spec fn cycles_at_stake(events: [Event], build: BuildId) -> Int {
+  events.count(event => is_start(event, build)) - events.count(event => is_clean_end(event, build))
+}
+
+// The event names only consoles and builds that exist.
+pub spec fn is_in_range(event: Event, consoles: Int, builds: Int) -> Bool {
+  match event {
+    :arrived(_, _) | :added(_, _) => true
+    :removed(id) | :returned(id) => Int(id) < consoles
+    :started(id, job) | :finished(id, job, _) => Int(id) < consoles
+      and if job is :run(build) { Int(build) < builds } else { true }
+  }
+}
