@@ -27,6 +27,28 @@ pub spec fn is_trusted(events: [Event], console: ConsoleId) -> Bool {
   }
 }
 
+pub spec fn is_pass(event: Event, build: BuildId, console: ConsoleId) -> Bool {
+  event is :finished(on, :run(id), :passed) and on == console and id == build
+}
+
+// The build failed on the console at this position, and the console hasn't been withdrawn since.
+pub spec fn failure_stands(events: [Event], at: Int, build: BuildId, console: ConsoleId) -> Bool {
+  0 <= at < events.size
+    and events[at] is :finished(on, :run(id), :failed(_) | :hung(_))
+    and on == console
+    and id == build
+    and every later in at..events.size { not is_withdrawal(events[later], console) }
+}
+
+// The build failed on the console, which then passed the known good program, and hasn't been
+// withdrawn since that failure.
+pub spec fn is_witness(events: [Event], build: BuildId, console: ConsoleId) -> Bool {
+  any failed in 0..events.size {
+    failure_stands(events, failed, build, console)
+      and any checked in failed..events.size { is_passed_check(events[checked], console) }
+  }
+}
+
 pub spec fn is_start(event: Event, build: BuildId) -> Bool {
   event is :started(_, :run(id)) and id == build
 }

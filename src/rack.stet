@@ -85,18 +85,39 @@ pub type Rack {
       and build.cycles_taken <= build.allowance
   }
 
-  // A console is in service only if nothing has gone wrong on it since it passed a check.
+  // The consoles and the runs say just what the events do.
   claim every id: ConsoleId, console in @consoles { matches_events(console, id, @events) }
+  claim every id: BuildId, build in @builds {
+    every run in build.runs { is_recorded(run, id, @events) }
+  }
+  claim every at, event in @events {
+    if event is :finished(_, :run(id), _) {
+      any run in @builds[id].runs { run.ended == at + 1 }
+    }
+  }
 
 spec fn matches_events(console: Unit, id: ConsoleId, events: [Event]) -> Bool {
   checked = console.last_passed_check
+  withdrawn = console.last_withdrawal
   checked <= events.size
     and (checked == 0 or history.is_passed_check(events[checked - 1], id))
+    and every at in checked..events.size { not history.is_passed_check(events[at], id) }
+    and withdrawn <= events.size
+    and (withdrawn == 0 or history.is_withdrawal(events[withdrawn - 1], id))
+    and every at in withdrawn..events.size { not history.is_withdrawal(events[at], id) }
     and if console.standing is :in_service {
       checked > 0 and every at in checked..events.size { not history.casts_doubt(events[at], id) }
     } else {
       true
     }
+}
+
+pub spec fn is_recorded(run: Run, build: BuildId, events: [Event]) -> Bool {
+  1 <= run.ended <= events.size
+    and events[run.ended - 1] is :finished(console, :run(id), outcome)
+    and console == run.console
+    and id == build
+    and outcome == run.outcome
 }
 
 pub fn Rack.new() -> Rack { Rack {} }

@@ -8,6 +8,8 @@ const max_losses_on_one_console = 2
 
 // Returns none if the console is busy, or there's nothing for it to do.
 pub fn next_job(rack: Rack, id: ConsoleId) -> Job? {
+  claim if result is some(job) { rack.allows(:started(id, job)) }
+
   console = rack.consoles[id]
   if console.job is not none or console.standing is :removed { return none }
   if console.needs_power_cycle { return :power_cycle }

@@ -1,5 +1,6 @@
 // Decides whether a failure belongs to the build or to the machine. A verdict is never stored, but
 // worked out from the runs, so a withdrawal reopens failures without having to visit them.
+import ./history
 import ./rack { BuildId, ConsoleId, Rack, Run }
 
 // What a run says about its build, as things stand.
@@ -35,8 +36,68 @@ pub fn runs_on(rack: Rack, build: BuildId, revision: Str) -> List<Run> {
   rack.builds[build].runs.filter(run => rack.consoles[run.console].revision == revision)
 }
 
+spec fn is_of_revision(rack: Rack, console: ConsoleId, revision: Str) -> Bool {
+  Int(console) < rack.consoles.size and rack.consoles[console].revision == revision
+}
+
+spec fn can_blame(
+  rack: Rack,
+  build: BuildId,
+  revision: Str,
+  one: ConsoleId,
+  other: ConsoleId,
+) -> Bool {
+  one != other
+    and is_of_revision(rack, one, revision)
+    and is_of_revision(rack, other, revision)
+    and history.is_witness(rack.events, build, one)
+    and history.is_witness(rack.events, build, other)
+}
+
+spec fn has_pass(rack: Rack, build: BuildId, revision: Str) -> Bool {
+  any console: ConsoleId {
+    is_of_revision(rack, console, revision)
+      and any event in rack.events { history.is_pass(event, build, console) }
+  }
+}
+
+spec fn has_standing_failure(rack: Rack, build: BuildId, revision: Str) -> Bool {
+  any console: ConsoleId, at: Int {
+    is_of_revision(rack, console, revision)
+      and history.failure_stands(rack.events, at, build, console)
+  }
+}
+
+// A build's witnesses are the consoles of its confirmed failures.
+proof fn witnesses_are_confirmed(rack: Rack, build: BuildId) {
+  require Int(build) < rack.builds.size
+  claim every run in rack.builds[build].runs {
+    if weigh(rack, run) is :confirmed_failure {
+      history.is_witness(rack.events, build, run.console)
+    }
+  }
+
+  claim every console: ConsoleId {
+    if history.is_witness(rack.events, build, console) {
+      any run in rack.builds[build].runs {
+        run.console == console and weigh(rack, run) is :confirmed_failure
+      }
+    }
+  }
+}
+
 pub fn judge(rack: Rack, build: BuildId, revision: Str) -> Verdict {
+  // A build is blamed when, and only when, two consoles of the revision are witnesses against it.
+  claim if result is :blamed(one, other) { can_blame(rack, build, revision, one, other) }
+  claim every one: ConsoleId, other: ConsoleId {
+    if can_blame(rack, build, revision, one, other) { result is :blamed(_, _) }
+  }
+
+  claim (result is :passed)
+    == (has_pass(rack, build, revision) and not has_standing_failure(rack, build, revision))
+
   runs = runs_on(rack, build, revision)
+  proof witnesses_are_confirmed(rack, build)
   confirmed = runs.filter(run => weigh(rack, run) is :confirmed_failure)
   if confirmed.first() is some(first)
       and confirmed.first_where(run => run.console != first.console) is some(second) {
