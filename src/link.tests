@@ -1,0 +1,106 @@
+import fake_net
+
+with fake_net
+
+const limits = TimeLimits { answer: 5s, silence: 10s, run: 1m }
+
+// What a scripted controller does next.
+type Cue = say(Text) | hear(Text) | pause(Duration) | hang_up
+
+// Opens a link to a controller that follows the cues, and returns how the job ended.
+fn play(cues: [Cue], job: fn(edit Link) -> Outcome) -> Outcome {
+  listener = net.listen("127.0.0.1", 7001)
+  address = settings.parse_peer("127.0.0.1:7001") else panic("that's an address")
+  (outcome, _) = tasks.all(
+    () => {
+      var link = open(Slot { name: "a1", revision: "A", address }, limits) catch e {
+        return Outcome.lost("not opened: {e.reason}")
+      }
+
+      job(edit link)
+    },
+    () => follow(listener, cues),
+  )
+  outcome
+}
+
+fn follow(listener: net.Conn, cues: [Cue]) {
+  :ok(worker) = listener.next_client() else panic("the worker connects")
+  var lines = streams.LineReader.new(100)
+  for cue in cues {
+    match cue {
+      :say(line) => worker.add("{line}\n")
+      :hear(line) => expect worker.next_line(edit lines) and lines.line() == line.bytes
+      :pause(time) => _ = tasks.sleep(time)
+      :hang_up => return
+    }
+  }
+
+  expect not worker.next_line(edit lines)
+}
+
+const loading: List<Cue> = [:say("CONSOLE a1 A"), :hear("LOAD 5"), :hear("game")]
+
+// Plays the cues once the program has started.
+fn run_with(cues: List<Cue>) -> Outcome {
+  start: List<Cue> = [:say("LOADED d6fae2a9"), :hear("RUN"), :say("RUNNING")]
+  play(loading + start + cues, (edit link) => link.run("game\n"))
+}
+
+test "a program says how it ended" {
+  expect run_with([:say("PROGRESS 1"), :pause(9s), :say("PROGRESS 2"), :pause(9s), :say("PASS")])
+    == :passed
+  expect run_with([:say("FAIL level 2 is upside down")]) == :failed("level 2 is upside down")
+  expect run_with([:say("FAIL")]) == :failed("no reason was given")
+}
+
+test "a program has hung if its progress stops rising" {
+  expect run_with([:hear("PING"), :say("PONG")]) == :hung("no progress at all")
+  expect run_with([
+    :say("PROGRESS 3"),
+    :pause(6s),
+    :say("PROGRESS 3"),
+    :pause(6s),
+    :say("PROGRESS 2"),
+    :hear("PING"),
+    :say("PONG"),
+  ]) == :hung("no progress after 3")
+}
+
+test "a program that makes progress forever has hung too" {
+  var cues = List<Cue>()
+  for count in 0..7 { cues.append([:say("PROGRESS {count}"), :pause(9s)]) }
+  expect run_with(cues + [:hear("PING"), :say("PONG")]) == :hung("still running after 60s")
+}
+
+test "news that was held up on the link isn't a hang" {
+  expect run_with([:hear("PING"), :say("PASS")]) == :passed
+  expect run_with([:hear("PING"), :say("PROGRESS 1"), :say("PONG"), :pause(9s), :say("PASS")])
+    == :passed
+}
+
+test "a link that's silent, closed or garbled loses the run" {
+  expect run_with([:hear("PING")]) == :lost("the controller stopped answering")
+  expect run_with([:say("PROGRESS 1"), :hang_up]) == :lost("the controller closed the connection")
+  garbage = each("PAS", "PASS it on", "PROGRESS", "PROGRESS -1", "PONG", "")
+  expect run_with([:say(garbage)]) == :lost("the controller sent \"{garbage}\" during the run")
+  expect run_with([:say("FAIL {"x".repeat(2000)}"), :hang_up]) is :lost(_)
+}
+
+test "a program that was damaged in loading isn't started" {
+  expect play(loading + [:say("LOADED 00000000")], (edit link) => link.run("game\n"))
+    == :lost(`expected "LOADED d6fae2a9", but got "LOADED 00000000"`)
+}
+
+test "a power cycle counts only if the console comes back" {
+  cycling: List<Cue> = [:say("CONSOLE a1 A"), :hear("CYCLE")]
+  expect play(cycling + [:say("READY")], (edit link) => link.cycle_power()) == :passed
+  expect play(cycling, (edit link) => link.cycle_power())
+    == :lost(`expected "READY", but got no answer`)
+}
+
+test "the wrong console is sent nothing" {
+  greeting = each("CONSOLE a2 A", "CONSOLE a1 B")
+  expect play([:say(greeting)], (edit link) => link.cycle_power())
+    == :lost("not opened: expected \"CONSOLE a1 A\", but got \"{greeting}\"")
+}
