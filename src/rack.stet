@@ -1,4 +1,5 @@
 // All that the worker knows. It changes only by events, and uses no ports.
+import bytes { Bytes }
 import ./history
 import ./names { BuildName, Name }
 
@@ -65,6 +66,10 @@ pub type Event =
   | returned(ConsoleId)
   | started(ConsoleId, Job)
   | finished(ConsoleId, Job, Outcome)
+
+pub Event is Bytes { is_saved = true }
+pub ConsoleId is Bytes
+pub BuildId is Bytes
 
 pub type Rack {
   pub readonly consoles: List<Unit> = [],

@@ -1,0 +1,98 @@
+// The rack that the worker's tasks share. Every event is on disk before anything acts on it, so a
+// restart knows of each run that may have started.
+import bytes
+import error
+import tasks
+import server/wal
+import ./folder { Folder }
+import ./names { BuildName, Name }
+import ./rack { Allowance, BuildId, ConsoleId, Event, Job, Outcome, Rack, Unit }
+import ./schedule
+
+const journal_name = "events"
+
+// This is woken after each event.
+pub const changed = tasks.Notify.new()
+
+pub shared port Ledger = Keeper { accept, next_job, start, finish, console, build_name }
+
+pub unique type Keeper { rack: Rack, journal: wal.BlockingLog }
+
+// The journal is never checkpointed, since every run in it is still evidence. It stays locked, so a
+// second worker fails here.
+pub fn open(folder: Folder) -> Keeper {
+  var rack = Rack.new()
+  journal = wal.open_blocking(folder.journal(), journal_name, record => replay(edit rack, record))
+  Keeper { rack, journal }
+}
+
+fn replay(edit rack: Rack, record: [u8]) -> Bool {
+  event = bytes.try_decode<Event>(record) else return false
+  if not rack.allows(event) { return false }
+  rack.apply(event)
+  true
+}
+
+fn Keeper.record(edit self, event: Event) {
+  require @rack.allows(event)
+
+  @journal.append(bytes.encode(event))
+  @rack.apply(event)
+  changed.wake_all()
+}
+
+// A console's failures are evidence about the revision that it had, so that can't change.
+pub data RevisionChanged { console: Name, was: Name }
+
+RevisionChanged is Shown {
+  fn text(self) -> LogLine {
+    "console {@console} was revision {@was}, and a different board needs a new name"
+  }
+}
+
+// Ends the jobs that the last worker left, and makes these the rack's consoles. Returns their ids.
+pub fn Keeper.line_up(edit self, consoles: [(Name, Name)]) -> List<ConsoleId> {
+  for (name, revision) in consoles {
+    known = @rack.consoles[@rack.find_console(name) else continue]
+    if known.revision != revision { fail RevisionChanged { console: name, was: known.revision } }
+  }
+
+  for at, console in copy @rack.consoles {
+    id = ConsoleId(at)
+    if console.job is some(job) { @record(:finished(id, job, :interrupted)) }
+    is_listed = consoles.any(((name, _)) => name == console.name)
+    was_removed = console.standing is :removed
+    if is_listed and was_removed { @record(:returned(id)) }
+    if not is_listed and not was_removed { @record(:removed(id)) }
+  }
+
+  consoles.map(((name, revision)) => @find_or_add(name, revision))
+}
+
+fn Keeper.find_or_add(edit self, name: Name, revision: Name) -> ConsoleId {
+  if @rack.find_console(name) is some(id) { return id }
+  @record(:added(name, revision))
+  ConsoleId(@rack.consoles.size - 1)
+}
+
+// A build that's already known keeps its runs and its allowance.
+fn Keeper.accept(edit self, name: BuildName, allowance: Allowance) fails error.Error {
+  if @rack.find_build(name) is none { @record(:arrived(name, allowance)) }
+}
+
+fn Keeper.next_job(self, id: ConsoleId) -> Job? { schedule.next_job(@rack, id) }
+
+// Returns false if this is no longer the console's next job, as when another console has taken it.
+fn Keeper.start(edit self, id: ConsoleId, job: Job) -> Bool fails error.Error {
+  if @next_job(id) != job { return false }
+  @record(:started(id, job))
+  true
+}
+
+fn Keeper.finish(edit self, id: ConsoleId, job: Job, outcome: Outcome) fails error.Error {
+  @record(:finished(id, job, outcome))
+}
+
+fn Keeper.console(self, id: ConsoleId) -> Unit { @rack.consoles[id] }
+
+fn Keeper.build_name(self, id: BuildId) -> BuildName { @rack.builds[id].name }

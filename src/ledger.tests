@@ -1,0 +1,57 @@
+import system { Disks, FakeDisk, FakeLog }
+import ./stories { a1, a2 }
+
+with Fs, Disk, Disks, FileInfo, FileControl = FakeDisk.new(), Log = FakeLog.new()
+
+const comet = BuildId(0)
+
+// Cuts the power, and opens the ledger as the next worker would.
+fn restart() -> Keeper {
+  Disk.restart(0)
+  open(Folder { top: "data" })
+}
+
+// Leaves a journal in which a1 and a2 are in service, and a1 is running a build.
+fn start_a_run() {
+  var keeper = restart()
+  for id in keeper.line_up([("a1", "A"), ("a2", "A")]) {
+    for job in [Job.power_cycle, :check] {
+      expect keeper.start(id, job)
+      keeper.finish(id, job, :passed)
+    }
+  }
+
+  keeper.accept(BuildName.of_image("ann", "comet", "abc"), 1)
+  expect keeper.start(a1, :run(comet))
+  expect not keeper.start(a2, :run(comet))
+}
+
+test "a run that a restart interrupts keeps the cycle that it took" {
+  start_a_run()
+  var keeper = restart()
+  expect keeper.line_up([("a2", "A"), ("a1", "A")]) == [a2, a1]
+  keeper.accept(keeper.build_name(comet), 10)
+  expect keeper.next_job(a1) == :power_cycle and keeper.next_job(a2) is none
+}
+
+test "a console that's no longer listed is removed, and can return" {
+  start_a_run()
+  var keeper = restart()
+  _ = keeper.line_up([("a2", "A")])
+  expect keeper.console(a1).standing == :removed and keeper.console(a2).standing == :in_service
+  _ = keeper.line_up([("a1", "A"), ("a2", "A")])
+  expect keeper.console(a1).standing == :withdrawn
+}
+
+test "a console can't change its revision" {
+  start_a_run()
+  var keeper = restart()
+  expect keeper.line_up([("a1", "B")]) fails RevisionChanged { console: "a1", was: "A" }
+  expect keeper.console(a2).standing == :in_service
+}
+
+test "a record that isn't a possible event is refused" {
+  var rack = Rack.new()
+  expect not replay(edit rack, "nonsense")
+  expect not replay(edit rack, bytes.encode(Event.started(a1, :check)))
+}
