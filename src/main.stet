@@ -3,8 +3,13 @@
 // Reads the command line, and hands each command to the module that carries it out.
 import cli
 import io
+import settings
+import sockets
+import ./config
 import ./folder { Folder }
+import ./link { TimeLimits }
 import ./names { BuildName, Name }
+import ./worker
 
 // Tests game builds on a rack of unreliable consoles.
 data Options {
@@ -13,9 +18,46 @@ data Options {
 }
 
 type Command =
+  | work(Work)                                         // run the rack, until Ctrl-C or SIGTERM
   | submit(author: Name, title: Name, file: cli.File)  // hand in a build
 
+data Work {
+  consoles: cli.File,       // a JSON list of each console's name, revision and address
+  known_good: cli.File,     // the program that every healthy console passes
+  silence: Wait = 30s,      // how long a program may go without progress
+  run_limit: Wait = 10m,    // how long a program may run
+  answer_limit: Wait = 1m,  // how long a controller may take to load, boot or answer
+  rest: Wait = 10m,         // how long a withdrawn console waits for each new check
+}
+
+type Wait = Duration where it > 0s, "has to be more than zero"
+
 Options is cli.Cli { data as "--data FOLDER", command as "COMMAND" }
+Work is cli.Cli
+
+fn read_consoles() -> List<config.Entry> {
+  settings.load(() => {
+    :work(given) = cli.given<Options>().command else panic("only `work` reads the consoles")
+    settings.read_json<List<config.Entry>>(given.consoles.path())
+  })
+}
+
+fn work(folder: Folder, options: Work) {
+  setup = worker.Setup {
+    folder,
+    slots: config.to_slots(read_consoles()),
+    known_good: io.read(options.known_good.path()),
+    limits: TimeLimits {
+      answer: options.answer_limit,
+      silence: options.silence,
+      run: options.run_limit,
+    },
+    rest: options.rest,
+  }
+
+  // Each job has time limits of its own, and a second Ctrl-C doesn't wait for them.
+  _ = sockets.until_signal([:int, :term, :hup], forever, () => worker.run(setup))
+}
 
 fn submit(folder: Folder, author: Name, title: Name, file: Path) {
   image = io.read(file)
@@ -27,11 +69,12 @@ fn submit(folder: Folder, author: Name, title: Name, file: Path) {
 fn run(options: Options) {
   folder = Folder { top: options.data?.path() else "data" }
   match options.command {
+    :work(given) => work(folder, given)
     :submit(author, title, file) => submit(folder, author, title, file.path())
   }
 }
 
-fn main() -> u8 {
+pub fn main() -> u8 {
   options = cli.read<Options>("rack") catch e { return cli.report(e) }
   run(options) catch e { return io.report(1, "rack: {e}") }
   0

@@ -34,6 +34,16 @@ pub type Outcome =
 // Whether the program ended by itself, which leaves the console ready for another.
 pub fn Outcome.is_clean(self) -> Bool { self is :passed | :failed(_) }
 
+pub fn Outcome.text(self) -> Text {
+  match self {
+    :passed => "passed"
+    :failed(reason) => "failed: {reason}"
+    :hung(reason) => "hung: {reason}"
+    :lost(reason) => "was lost: {reason}"
+    :interrupted => "was interrupted"
+  }
+}
+
 pub data Unit {
   name: Name,
   revision: Name,

@@ -1,0 +1,88 @@
+// The worker has a task for each console, and they share only the ledger.
+import system
+import tasks
+import ./folder { Folder }
+import ./ledger { Ledger }
+import ./link { Link, Slot, TimeLimits }
+import ./rack { ConsoleId, Job, Outcome }
+
+const redial_delay = 5s
+
+pub data Setup {
+  folder: Folder,
+  slots: List<Slot>,
+  known_good: List<u8>,
+  limits: TimeLimits,
+  rest: Duration,  // how long a withdrawn console waits for its next chance
+}
+
+// Works until it's canceled, or until the journal can't be written. Either way, the jobs that have
+// started are finished first.
+pub fn run(setup: Setup) {
+  var keeper = ledger.open(setup.folder)
+  ids = keeper.line_up(setup.slots.map(slot => (slot.name, slot.revision)))
+  with Ledger = take keeper {
+    tasks.each_index(ids.size, at => tend(setup, setup.slots[at], ids[at]))
+  }
+}
+
+fn tend(setup: Setup, slot: Slot, id: ConsoleId) {
+  while ledger.changed.wait_until(forever, () => Ledger.next_job(id) is not none) {
+    // The job is chosen only now, so that a slot that can't be reached never holds up a build.
+    var connection = reach(slot, setup.limits) else return
+    job = Ledger.next_job(id) else continue
+
+    // A cancel would lose the run, and cost its build a power cycle.
+    tasks.uncanceled(forever, () => do_job(setup, slot, edit connection, id, job))
+    _ = take connection  // This closes it.
+
+    // A console that hung in its check is cycled first, so that it doesn't rest while it's stuck.
+    console = Ledger.console(id)
+    if console.standing is :withdrawn and not (job is :check and console.needs_power_cycle) {
+      log(slot, "withdrawn, with another chance in {setup.rest}")
+      _ = tasks.sleep(setup.rest)
+    }
+  }
+}
+
+// Keeps trying, and returns none only if the task is canceled. That a slot can't be reached says
+// nothing about its console, which isn't withdrawn for it.
+fn reach(slot: Slot, limits: TimeLimits) -> Link? {
+  var has_complained = false
+  while not tasks.is_canceled() {
+    connection = link.open(slot, limits) catch e {
+      if tasks.is_canceled() { break }
+      if not has_complained { log(slot, "can't be reached: {e.reason}") }
+      has_complained = true
+      _ = tasks.sleep(redial_delay)
+      continue
+    }
+
+    if has_complained { log(slot, "reached again") }
+    if not tasks.is_canceled() { return connection }
+  }
+
+  none
+}
+
+fn do_job(setup: Setup, slot: Slot, edit connection: Link, id: ConsoleId, job: Job) {
+  if not Ledger.start(id, job) { return }
+  outcome = match job {
+    :power_cycle => connection.cycle_power()
+    :check => connection.run(setup.known_good)
+    :run(_) => panic("no builds are accepted yet")
+  }
+
+  Ledger.finish(id, job, outcome)
+  log(slot, "{describe(job)} {outcome.text()}")
+}
+
+fn describe(job: Job) -> Text {
+  match job {
+    :power_cycle => "power cycle"
+    :check => "known good program"
+    :run(build) => Ledger.build_name(build).text()
+  }
+}
+
+fn log(slot: Slot, news: Str) { Log.line(system.unquoted_line("{slot.name}: {news}")) }
