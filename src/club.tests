@@ -3,9 +3,10 @@
 import json
 import net
 import tasks
-import server/scenarios { HostProcess, start_command }
+import server/scenarios { HostProcess, run_command, start_command, write_file }
 import ./bench/controller { Boards, Play }
 import ./main
+import ./names { BuildName, Name }
 
 const consoles: List<(Text, Text)> = [("a1", "A"), ("a2", "A"), ("a3", "A"), ("b1", "B")]
 const first_port = 7001
@@ -14,17 +15,29 @@ pub const known_good = "known good"
 pub const work = "work --consoles consoles.json --known-good good"
 
 pub shared type TestBoards {
-  pub broken: Set<Text> = Set(),      // These hang whatever they run.
-  pub runs: List<(Text, Text)> = [],  // Each console and program that started.
+  pub broken: Set<Text> = Set(),       // These hang whatever they run.
+  pub runs: List<(Text, Text)> = [],   // Each console and program that started.
+  pub cycles: Map<Text, Int> = Map(),  // How often the power was cut after each program started.
+  pub last_program: Map<Text, Text> = Map(),
+  pub trusted: Set<Text> = Set(),
 }
 
 pub TestBoards is Boards {
   fn start(edit self, console: Str, revision: Str, image: [u8]) -> Play {
-    @runs.push((console, image.utf8_lossy()))
-    if @broken.has(console) { :hangs } else { controller.play_of(image, revision) }
+    program = image.utf8_lossy()
+    play = if @broken.has(console) { Play.hangs } else { controller.play_of(image, revision) }
+    @runs.push((console, program))
+    @last_program[console] = program
+
+    // A console gets a build only if it has passed the known good program since it last failed.
+    expect program == known_good or @trusted.has(console)
+    if play is :passes { @trusted.add(console) } else { @trusted.swap_remove(console) }
+    play
   }
 
-  fn cycle_power(edit self, _console: Str) {}
+  fn cycle_power(edit self, console: Str) {
+    if @last_program.swap_remove(console) is some(program) { @cycles.increment(program) }
+  }
 }
 
 // Returns a list of consoles for the worker, with just the named ones.
@@ -61,3 +74,10 @@ pub fn with_club(scene: fn()) {
 }
 
 pub fn start_worker(options: Str = "") -> HostProcess { start_command("{work} {options}") }
+
+// Submits one of Ann's games.
+pub fn submit(title: Name, program: Str) -> BuildName {
+  write_file(title, program)
+  expect run_command("submit ann {title} {title}").exit_code == 0
+  BuildName.of_image("ann", title, program)
+}

@@ -4,12 +4,35 @@ import ./names { BuildName }
 
 pub data Folder { top: Path }
 
-// Builds wait here for the worker, so they can be submitted whether or not it's running.
-pub fn Folder.inbox(self) -> Path { "{@top}/inbox" }
-
 pub fn Folder.journal(self) -> Path { "{@top}/journal" }
 
+// Builds wait in the inbox, so they can be submitted whether or not the worker is running.
 pub fn Folder.submit(self, name: BuildName, image: [u8]) {
-  io.make_folders(@inbox())
-  io.save("{@inbox()}/{name.text()}", image)
+  io.make_folders("{@top}/inbox")
+  io.save("{@top}/inbox/{name.text()}", image)
+}
+
+// Returns the oldest file first, and leaves out hidden ones, which are still being saved.
+pub fn Folder.list_inbox(self) -> List<Text> {
+  entries = io.list("{@top}/inbox") catch io.Error { reason: :missing, .. } { return [] }
+  entries
+    .filter(entry => entry.stat.kind is :file and not entry.name.starts_with("."))
+    .sorted_by(entry => entry.stat.modified)
+    .map(entry => entry.name)
+}
+
+pub fn Folder.read_from_inbox(self, name: BuildName) -> List<u8> {
+  io.read("{@top}/inbox/{name.text()}")
+}
+
+pub fn Folder.remove_from_inbox(self, name: BuildName) { io.remove("{@top}/inbox/{name.text()}") }
+
+// A build is kept for good, since a withdrawal may reopen it at any time.
+pub fn Folder.store(self, name: BuildName, image: [u8]) {
+  io.make_folders("{@top}/builds")
+  io.save("{@top}/builds/{name.text()}", image)
+}
+
+pub fn Folder.read_stored(self, name: BuildName) -> List<u8> {
+  io.read("{@top}/builds/{name.text()}")
 }

@@ -9,6 +9,7 @@ import ./config
 import ./folder { Folder }
 import ./link { TimeLimits }
 import ./names { BuildName, Name }
+import ./rack { Allowance }
 import ./worker
 
 // Tests game builds on a rack of unreliable consoles.
@@ -22,12 +23,13 @@ type Command =
   | submit(author: Name, title: Name, file: cli.File)  // hand in a build
 
 data Work {
-  consoles: cli.File,       // a JSON list of each console's name, revision and address
-  known_good: cli.File,     // the program that every healthy console passes
-  silence: Wait = 30s,      // how long a program may go without progress
-  run_limit: Wait = 10m,    // how long a program may run
-  answer_limit: Wait = 1m,  // how long a controller may take to load, boot or answer
-  rest: Wait = 10m,         // how long a withdrawn console waits for each new check
+  consoles: cli.File,         // a JSON list of each console's name, revision and address
+  known_good: cli.File,       // the program that every healthy console passes
+  allowance: Allowance = 10,  // how many power cycles each new build may cost
+  silence: Wait = 30s,        // how long a program may go without progress
+  run_limit: Wait = 10m,      // how long a program may run
+  answer_limit: Wait = 1m,    // how long a controller may take to load, boot or answer
+  rest: Wait = 10m,           // how long a withdrawn console waits for each new check
 }
 
 type Wait = Duration where it > 0s, "has to be more than zero"
@@ -52,6 +54,7 @@ fn work(folder: Folder, options: Work) {
       silence: options.silence,
       run: options.run_limit,
     },
+    allowance: options.allowance,
     rest: options.rest,
   }
 

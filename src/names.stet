@@ -18,9 +18,20 @@ pub fn BuildName.of_image(author: Name, title: Name, image: [u8]) -> BuildName {
   BuildName { author, title, digest: codec.hex(sha256.sha256(image)[..digest_bytes]) }
 }
 
+pub fn BuildName.matches(self, image: [u8]) -> Bool {
+  self == BuildName.of_image(@author, @title, image)
+}
+
+pub fn BuildName.parse(text: Str) -> BuildName? {
+  [author, title, digest] = text.split('.').list() else return none
+  BuildName { author: try Name.of(author), title: try Name.of(title), digest: try Name.of(digest) }
+}
+
 pub fn BuildName.text(self) -> Text { "{@author}.{@title}.{@digest}" }
 
 expect BuildName.of_image("ann", "comet", "abc").text() == "ann.comet.ba7816bf8f01"
+expect BuildName.parse("ann.comet.ba7816bf8f01") == BuildName.of_image("ann", "comet", "abc")
+expect BuildName.parse("ann.comet") is none and BuildName.parse("ann..ba7816bf8f01") is none
 
 test "a name can't leave a folder, or split a line" {
   expect Name.of("Comet_2-b") is not none

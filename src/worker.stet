@@ -1,10 +1,11 @@
-// The worker has a task for each console, and they share only the ledger.
+// The worker has a task for each console and one for the inbox, and they share only the ledger.
 import system
 import tasks
 import ./folder { Folder }
+import ./intake
 import ./ledger { Ledger }
 import ./link { Link, Slot, TimeLimits }
-import ./rack { ConsoleId, Job, Outcome }
+import ./rack { Allowance, ConsoleId, Job, Outcome }
 
 const redial_delay = 5s
 
@@ -13,6 +14,7 @@ pub data Setup {
   slots: List<Slot>,
   known_good: List<u8>,
   limits: TimeLimits,
+  allowance: Allowance,
   rest: Duration,  // how long a withdrawn console waits for its next chance
 }
 
@@ -22,7 +24,10 @@ pub fn run(setup: Setup) {
   var keeper = ledger.open(setup.folder)
   ids = keeper.line_up(setup.slots.map(slot => (slot.name, slot.revision)))
   with Ledger = take keeper {
-    tasks.each_index(ids.size, at => tend(setup, setup.slots[at], ids[at]))
+    _ = tasks.all(
+      () => tasks.each_index(ids.size, at => tend(setup, setup.slots[at], ids[at])),
+      () => intake.watch(setup.folder, setup.allowance),
+    )
   }
 }
 
@@ -66,13 +71,17 @@ fn reach(slot: Slot, limits: TimeLimits) -> Link? {
 }
 
 fn do_job(setup: Setup, slot: Slot, edit connection: Link, id: ConsoleId, job: Job) {
-  if not Ledger.start(id, job) { return }
-  outcome = match job {
-    :power_cycle => connection.cycle_power()
-    :check => connection.run(setup.known_good)
-    :run(_) => panic("no builds are accepted yet")
+  // No program is started until that's in the journal.
+  claim before Link.run(_, _) { Ledger.start(id: id, job: job) returned true }
+
+  program: List<u8>? = match job {
+    :power_cycle => none
+    :check => copy setup.known_good
+    :run(build) => setup.folder.read_stored(Ledger.build_name(build))
   }
 
+  if not Ledger.start(id, job) { return }
+  outcome = if program is some(image) { connection.run(image) } else { connection.cycle_power() }
   Ledger.finish(id, job, outcome)
   log(slot, "{describe(job)} {outcome.text()}")
 }

@@ -1,11 +1,73 @@
-import server/scenarios { CommandResult, run_command, wait, write_file }
+import server/scenarios { CommandResult, read_file, run_command, wait, write_file }
 import ./bench/controller { Boards }
-import ./club { TestBoards, known_good, start_worker, with_club }
+import ./club { TestBoards, known_good, start_worker, submit, with_club }
 
 with scenarios, Boards = TestBoards {}
 
 fn runs_on(console: Str) -> List<Text> {
   Boards.runs.filter(run => run.0 == console).map(run => run.1)
+}
+
+fn count_runs(program: Str) -> Int { Boards.runs.count(run => run.1 == program) }
+
+test "builds that arrive before and during the work each run once on each revision" {
+  with_club(() => {
+    early = submit("early", "one")
+    _ = start_worker()
+    wait(5s)
+    _ = submit("late", "two")
+    _ = submit("early", "one")
+    wait(5s)
+    expect count_runs("one") == 2 and count_runs("two") == 2
+    expect runs_on("b1") == [known_good, "one", "two"]
+    expect read_file("data/inbox/{early.text()}") is none
+  })
+}
+
+test "a hang on one console doesn't hold up the others" {
+  with_club(() => {
+    _ = submit("stuck", "hang on A")
+    _ = submit("fine", "fine")
+    _ = start_worker()
+    wait(10s)
+    expect count_runs("hang on A") == 2 and count_runs("fine") == 2
+  })
+}
+
+test "a build that hangs everywhere costs its allowance and no more" {
+  allowance = each(1, 2, 3, 4)
+  with_club(() => {
+    _ = submit("stuck", "hang on A\nhang on B")
+    _ = start_worker("--silence 2s --allowance {allowance}")
+    wait(20s)
+    expect Boards.cycles.get("hang on A\nhang on B") == min(allowance, 3)
+  })
+}
+
+test "SIGTERM lets the running jobs end, and starts no more" {
+  with_club(() => {
+    _ = submit("stuck", "hang on B")
+    worker = start_worker("--silence 5s")
+    wait(3s)
+    worker.signal(:term)
+    _ = submit("fine", "fine")
+    expect worker.wait_for_exit(10s) == 0
+    expect worker.stderr().contains("hung: no progress after 3") and count_runs("fine") == 0
+  })
+}
+
+test "a stray or incomplete file in the inbox is reported once, and never run" {
+  with_club(() => {
+    write_file("data/inbox/notes.txt", "hello")
+    write_file("data/inbox/ann.comet.ba7816bf8f01", "ab")
+    worker = start_worker()
+    wait(5s)
+    expect worker.stderr().count("is ignored") == 2 and runs_on("b1") == [known_good]
+
+    write_file("data/inbox/ann.comet.ba7816bf8f01", "abc")
+    wait(5s)
+    expect runs_on("b1") == [known_good, "abc"]
+  })
 }
 
 test "each console is checked once, and a broken one after each rest until it passes" {
