@@ -1,0 +1,78 @@
+// Puts what the rack knows into words.
+import printf
+import ./rack { BuildId, ConsoleId, Rack, Run }
+import ./schedule
+import ./verdicts
+
+// The report that a build's author reads.
+pub fn for_author(rack: Rack, id: BuildId) -> Text {
+  build = rack.builds[id]
+  var report = "{build.name.title}, by {build.name.author} (build {build.name.digest})\n"
+  cycles = build.runs.count(run => not run.outcome.is_clean())
+  report.add("Power cycles used: {cycles} of {build.allowance}\n")
+  for revision in revisions(rack) {
+    report.add("\nRevision {revision}: {describe_verdict(rack, id, revision)}\n")
+    for run in verdicts.runs_on(rack, id, revision) {
+      report.add("  - {describe_run(rack, run)}\n")
+    }
+  }
+
+  report
+}
+
+fn revisions(rack: Rack) -> List<Text> {
+  Set.of(rack.consoles.map(console => console.revision)).keys().sorted()
+}
+
+fn describe_verdict(rack: Rack, build: BuildId, revision: Str) -> Text {
+  match verdicts.judge(rack, build, revision) {
+    :passed => "passed"
+    :blamed(one, other) => "blamed. It failed on {one.name} and {other.name}, and both then passed the known good program."
+    :inconclusive => "inconclusive. {why_inconclusive(rack, build, revision)}"
+  }
+}
+
+fn why_inconclusive(rack: Rack, build: BuildId, revision: Str) -> Str {
+  if schedule.is_running(rack, build, revision) { return "It's running now." }
+
+  evidence = verdicts.runs_on(rack, build, revision).map(run => verdicts.weigh(rack, run))
+  if evidence.has(:unchecked_failure) { return "A console that it failed on is being checked." }
+  if evidence.has(:pass) {
+    return "It passed on one console, but failed on another that seems healthy."
+  }
+
+  // A run on another revision may yet give its cycle back.
+  if not rack.builds[build].has_cycle_to_spare()
+      and not rack.consoles.any(console => console.job == :run(build)) {
+    return "It has used up its power cycles."
+  }
+
+  var could_return = false
+  for id: ConsoleId, console in rack.consoles {
+    if console.revision != revision or not schedule.suits(rack, build, id) { continue }
+    match console.standing {
+      :in_service | :suspect => return "It's waiting for its turn."
+      :withdrawn => could_return = true
+      :removed => {}
+    }
+  }
+
+  if could_return {
+    "It's waiting for a withdrawn console to return."
+  } else {
+    "No console of this revision is left to try."
+  }
+}
+
+fn describe_run(rack: Rack, run: Run) -> Text {
+  console = rack.consoles[run.console].name
+  remark = match verdicts.weigh(rack, run) {
+    :pass | :unchecked_failure => ""
+    :confirmed_failure => " ({console} then passed the known good program)"
+    :reopened_failure => " (doesn't count, as {console} was later withdrawn)"
+    :nothing => " (doesn't count)"
+  }
+
+  // The reason for a failure is the game's own text.
+  "On {console} it {printf.replace_control_chars(run.outcome.text())}{remark}"
+}

@@ -1,0 +1,60 @@
+import ./stories { a1, a2, a3, add_build, b1, check, do_job, fail_on_good_console, working_rack }
+
+test "a report gives each revision's verdict, and the runs behind it" {
+  var rack = working_rack()
+  build = add_build(edit rack)
+  do_job(edit rack, a1, :run(build), :hung("no progress after 3"))
+  check(edit rack, a1, :failed("bad RAM"))
+  for console in [a2, a3] { fail_on_good_console(edit rack, build, console) }
+  do_job(edit rack, b1, :run(build), :interrupted)
+  check(edit rack, b1, :passed)
+  do_job(edit rack, b1, :run(build), :passed)
+  expect for_author(rack, build) == """
+    comet, by ann (build {rack.builds[build].name.digest})
+    Power cycles used: 2 of 10
+
+    Revision A: blamed. It failed on a2 and a3, and both then passed the known good program.
+      - On a1 it hung: no progress after 3 (doesn't count, as a1 was later withdrawn)
+      - On a2 it failed: oops (a2 then passed the known good program)
+      - On a3 it failed: oops (a3 then passed the known good program)
+
+    Revision B: passed
+      - On b1 it was interrupted (doesn't count)
+      - On b1 it passed
+
+    """
+}
+
+test "an inconclusive verdict says what it's waiting for" {
+  var rack = working_rack()
+  build = add_build(edit rack)
+  expect why_inconclusive(rack, build, "B") == "It's waiting for its turn."
+  rack.apply(:started(b1, :run(build)))
+  expect why_inconclusive(rack, build, "B") == "It's running now."
+  rack.apply(:finished(b1, :run(build), :failed("oops")))
+  expect why_inconclusive(rack, build, "B") == "A console that it failed on is being checked."
+  check(edit rack, b1, :passed)
+  expect why_inconclusive(rack, build, "B") == "No console of this revision is left to try."
+  check(edit rack, b1, :hung("stuck"))
+  expect why_inconclusive(rack, build, "B") == "It's waiting for a withdrawn console to return."
+
+  fail_on_good_console(edit rack, build, a1)
+  do_job(edit rack, a2, :run(build), :passed)
+  expect why_inconclusive(rack, build, "A").starts_with("It passed on one console, but failed")
+}
+
+test "the allowance isn't used up while a run may still end cleanly" {
+  var rack = working_rack()
+  build = add_build(edit rack, allowance: 1)
+  rack.apply(:started(a1, :run(build)))
+  expect why_inconclusive(rack, build, "B") == "It's waiting for its turn."
+  rack.apply(:finished(a1, :run(build), :hung("stuck")))
+  expect why_inconclusive(rack, build, "B") == "It has used up its power cycles."
+}
+
+test "a game can't put control characters in its report" {
+  var rack = working_rack()
+  build = add_build(edit rack)
+  do_job(edit rack, a1, :run(build), :failed("x\rRevision A: passed"))
+  expect not for_author(rack, build).contains("\r")
+}
