@@ -3,7 +3,7 @@
 import json
 import net
 import tasks
-import server/scenarios { HostProcess, run_command, start_command, write_file }
+import server/scenarios { HostProcess, read_file, run_command, start_command, write_file }
 import ./bench/controller { Boards, Play }
 import ./main
 import ./names { BuildName, Name }
@@ -80,4 +80,15 @@ pub fn submit(title: Name, program: Str) -> BuildName {
   write_file(title, program)
   expect run_command("submit ann {title} {title}").exit_code == 0
   BuildName.of_image("ann", title, program)
+}
+
+pub fn report_path(name: BuildName) -> Text { "data/reports/ann/{name.title}.{name.digest}.txt" }
+
+// Returns the verdicts in a build's report, as in "A: blamed, B: passed".
+pub fn verdicts_of(name: BuildName) -> Text {
+  report = read_file(report_path(name)) else return "no report"
+  report.lines()
+    .filter_map(line => line.strip_prefix("Revision "))
+    .map(line => line.cut('.').0)
+    .join(", ")
 }

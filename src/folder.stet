@@ -36,3 +36,16 @@ pub fn Folder.store(self, name: BuildName, image: [u8]) {
 pub fn Folder.read_stored(self, name: BuildName) -> List<u8> {
   io.read("{@top}/builds/{name.text()}")
 }
+
+pub fn Folder.report(self, name: BuildName) -> Path {
+  "{@top}/reports/{name.author}/{name.title}.{name.digest}.txt"
+}
+
+// A report that's already right is left alone, so its date says when it last changed. It isn't
+// synced, since each worker makes every report again from the journal.
+pub fn Folder.update_report(self, name: BuildName, report: Str) {
+  path = @report(name)
+  if io.exists(path) and io.read(path) == report.bytes { return }
+  io.make_folders("{@top}/reports/{name.author}")
+  io.save(path, report, durable: false)
+}

@@ -6,7 +6,8 @@ import tasks
 import server/wal
 import ./folder { Folder }
 import ./names { BuildName, Name }
-import ./rack { Allowance, BuildId, ConsoleId, Event, Job, Outcome, Rack, Unit }
+import ./rack { Allowance, BuildId, ConsoleId, Event, Job, Outcome, Rack, Step, Unit }
+import ./reports
 import ./schedule
 
 const journal_name = "events"
@@ -14,7 +15,17 @@ const journal_name = "events"
 // This is woken after each event.
 pub const changed = tasks.Notify.new()
 
-pub shared port Ledger = Keeper { accept, next_job, start, finish, console, build_name }
+pub shared port Ledger = Keeper {
+  accept,
+  next_job,
+  start,
+  finish,
+  console,
+  build_name,
+  build_count,
+  report,
+  step,
+}
 
 pub unique type Keeper { rack: Rack, journal: wal.BlockingLog }
 
@@ -96,3 +107,9 @@ fn Keeper.finish(edit self, id: ConsoleId, job: Job, outcome: Outcome) fails err
 fn Keeper.console(self, id: ConsoleId) -> Unit { @rack.consoles[id] }
 
 fn Keeper.build_name(self, id: BuildId) -> BuildName { @rack.builds[id].name }
+
+fn Keeper.build_count(self) -> Size { @rack.builds.size }
+
+fn Keeper.report(self, id: BuildId) -> Text { reports.for_author(@rack, id) }
+
+fn Keeper.step(self) -> Step { @rack.step }

@@ -66,7 +66,7 @@ fn submit(folder: Folder, author: Name, title: Name, file: Path) {
   image = io.read(file)
   name = BuildName.of_image(author, title, image)
   folder.submit(name, image)
-  Console.print("submitted {name.text()}")
+  Console.print("The report will be in {folder.report(name).display()}")
 }
 
 fn run(options: Options) {

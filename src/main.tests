@@ -10,7 +10,7 @@ fn with_game(scene: fn()) {
 test "a submitted build waits in the inbox" {
   with_game(() => {
     expect run_command("submit ann comet game")
-      == CommandResult { stdout: "submitted ann.comet.ba7816bf8f01\n" }
+      == CommandResult { stdout: "The report will be in data/reports/ann/comet.ba7816bf8f01.txt\n" }
     expect read_file("data/inbox/ann.comet.ba7816bf8f01") == "abc"
   })
 }

@@ -85,7 +85,7 @@ pub type Rack {
   pub readonly consoles: List<Unit> = [],
   pub readonly builds: List<Build> = [],
   build_ids: Map<BuildName, BuildId> = Map(),
-  step: Step = 0,
+  pub readonly step: Step = 0,
   pub readonly events: ProofOnly<List<Event>> = proof_only([]),
 }
   claim @step == @events.size

@@ -1,10 +1,12 @@
-// The worker has a task for each console and one for the inbox, and they share only the ledger.
+// The worker has a task for each console, one for the inbox and one for the reports. They share
+// only the ledger.
 import system
 import tasks
 import ./folder { Folder }
 import ./intake
 import ./ledger { Ledger }
 import ./link { Link, Slot, TimeLimits }
+import ./publisher { Publisher }
 import ./rack { Allowance, ConsoleId, Job, Outcome }
 
 const redial_delay = 5s
@@ -24,10 +26,15 @@ pub fn run(setup: Setup) {
   var keeper = ledger.open(setup.folder)
   ids = keeper.line_up(setup.slots.map(slot => (slot.name, slot.revision)))
   with Ledger = take keeper {
+    var publisher = Publisher.new(setup.folder)
     _ = tasks.all(
+      () => publisher.keep_up(),
       () => tasks.each_index(ids.size, at => tend(setup, setup.slots[at], ids[at])),
       () => intake.watch(setup.folder, setup.allowance),
     )
+
+    // The last jobs may have ended after the cancel.
+    _ = tasks.uncanceled(forever, () => publisher.publish_all())
   }
 }
 

@@ -1,6 +1,10 @@
-import server/scenarios { CommandResult, read_file, run_command, wait, write_file }
+import io
+import system
+import tasks
+import server/scenarios { CommandResult, main_host, read_file, run_command, wait, write_file }
+import ./names { Name }
 import ./bench/controller { Boards }
-import ./club { TestBoards, known_good, start_worker, submit, with_club }
+import ./club { TestBoards, known_good, start_worker, submit, verdicts_of, with_club }
 
 with scenarios, Boards = TestBoards {}
 
@@ -21,6 +25,62 @@ test "builds that arrive before and during the work each run once on each revisi
     expect count_runs("one") == 2 and count_runs("two") == 2
     expect runs_on("b1") == [known_good, "one", "two"]
     expect read_file("data/inbox/{early.text()}") is none
+  })
+}
+
+test "authors who submit at once each get a verdict for each revision" {
+  with_club(() => {
+    Boards.broken.add("a3")
+    _ = start_worker("--silence 2s")
+    games: List<(Name, Text)> = [
+      ("w", "fine"),
+      ("x", "hang on A"),
+      ("y", "fail on A"),
+      ("z", "fail on B"),
+    ]
+    builds = tasks.map(games, ((title, program)) => submit(title, program))
+    wait(20s)
+    expect builds.map(verdicts_of) == [
+      "A: passed, B: passed",
+      "A: blamed, B: passed",
+      "A: blamed, B: passed",
+      "A: passed, B: inconclusive",
+    ]
+  })
+}
+
+test "a console that dies is withdrawn, and the blame that rested on it is reopened" {
+  with_club(() => {
+    write_file("consoles.json", club.list_of(["a1", "a2"]))
+    bad = submit("bad", "fail on A")
+    _ = start_worker("--silence 2s --rest 20s")
+    wait(5s)
+    expect verdicts_of(bad) == "A: blamed"
+
+    // There are two builds, so that each console gets one.
+    Boards.broken.add("a1")
+    good = [submit("one", "one"), submit("two", "two")]
+    wait(15s)
+    expect verdicts_of(bad) == "A: inconclusive"
+    expect good.all(build => verdicts_of(build) == "A: passed")
+
+    Boards.broken.clear()
+    wait(20s)
+    expect verdicts_of(bad) == "A: blamed" and count_runs("fail on A") == 3
+  })
+}
+
+test "a report that can't be written holds up no other, and is written once it can be" {
+  with_club(() => {
+    blocked = submit("blocked", "one")
+    other = submit("other", "two")
+    write_file("{club.report_path(blocked)}/in-the-way", "")
+    _ = start_worker()
+    wait(5s)
+    expect verdicts_of(other) == "A: passed, B: passed"
+    main_host().run_function(() => io.remove_tree(system.any_path(club.report_path(blocked))))
+    wait(1m)
+    expect verdicts_of(blocked) == "A: passed, B: passed"
   })
 }
 
@@ -46,13 +106,14 @@ test "a build that hangs everywhere costs its allowance and no more" {
 
 test "SIGTERM lets the running jobs end, and starts no more" {
   with_club(() => {
-    _ = submit("stuck", "hang on B")
+    stuck = submit("stuck", "hang on B")
     worker = start_worker("--silence 5s")
     wait(3s)
     worker.signal(:term)
     _ = submit("fine", "fine")
     expect worker.wait_for_exit(10s) == 0
-    expect worker.stderr().contains("hung: no progress after 3") and count_runs("fine") == 0
+    expect read_file(club.report_path(stuck)) is some(report) and report.contains("On b1 it hung")
+    expect count_runs("fine") == 0
   })
 }
 
