@@ -23,6 +23,7 @@ pub shared port Ledger = Keeper {
   console,
   build_name,
   build_count,
+  describe_job,
   report,
   step,
 }
@@ -35,6 +36,13 @@ pub fn open(folder: Folder) -> Keeper {
   var rack = Rack.new()
   journal = wal.open_blocking(folder.journal(), journal_name, record => replay(edit rack, record))
   Keeper { rack, journal }
+}
+
+// Returns the rack as the journal has it now, whether or not a worker is running.
+pub fn read(folder: Folder) -> Rack {
+  var rack = Rack.new()
+  wal.read(folder.journal(), journal_name, record => replay(edit rack, record))
+  rack
 }
 
 fn replay(edit rack: Rack, record: [u8]) -> Bool {
@@ -109,6 +117,8 @@ fn Keeper.console(self, id: ConsoleId) -> Unit { @rack.consoles[id] }
 fn Keeper.build_name(self, id: BuildId) -> BuildName { @rack.builds[id].name }
 
 fn Keeper.build_count(self) -> Size { @rack.builds.size }
+
+fn Keeper.describe_job(self, job: Job) -> Text { reports.describe_job(@rack, job) }
 
 fn Keeper.report(self, id: BuildId) -> Text { reports.for_author(@rack, id) }
 

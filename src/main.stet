@@ -7,9 +7,11 @@ import settings
 import sockets
 import ./config
 import ./folder { Folder }
+import ./ledger
 import ./link { TimeLimits }
 import ./names { BuildName, Name }
 import ./rack { Allowance }
+import ./reports
 import ./worker
 
 // Tests game builds on a rack of unreliable consoles.
@@ -21,6 +23,7 @@ data Options {
 type Command =
   | work(Work)                                         // run the rack, until Ctrl-C or SIGTERM
   | submit(author: Name, title: Name, file: cli.File)  // hand in a build
+  | status                                             // list the consoles and the verdicts
 
 data Work {
   consoles: cli.File,         // a JSON list of each console's name, revision and address
@@ -74,6 +77,7 @@ fn run(options: Options) {
   match options.command {
     :work(given) => work(folder, given)
     :submit(author, title, file) => submit(folder, author, title, file.path())
+    :status => io.write_stdout(reports.overview(ledger.read(folder)))
   }
 }
 

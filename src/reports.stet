@@ -1,6 +1,7 @@
 // Puts what the rack knows into words.
 import printf
-import ./rack { BuildId, ConsoleId, Rack, Run }
+import unicode
+import ./rack { Build, BuildId, ConsoleId, Job, Rack, Run }
 import ./schedule
 import ./verdicts
 
@@ -8,8 +9,7 @@ import ./verdicts
 pub fn for_author(rack: Rack, id: BuildId) -> Text {
   build = rack.builds[id]
   var report = "{build.name.title}, by {build.name.author} (build {build.name.digest})\n"
-  cycles = build.runs.count(run => not run.outcome.is_clean())
-  report.add("Power cycles used: {cycles} of {build.allowance}\n")
+  report.add("Power cycles used: {describe_cycles(build)}\n")
   for revision in revisions(rack) {
     report.add("\nRevision {revision}: {describe_verdict(rack, id, revision)}\n")
     for run in verdicts.runs_on(rack, id, revision) {
@@ -20,16 +20,52 @@ pub fn for_author(rack: Rack, id: BuildId) -> Text {
   report
 }
 
+// Every console and every build, for the operator.
+pub fn overview(rack: Rack) -> Text {
+  var consoles: List<List<Text>> = [["CONSOLE", "REVISION", "STANDING", "JOB"]]
+  for console in rack.consoles {
+    job = if console.job is some(current) { describe_job(rack, current) } else { "-" }
+    consoles.push([console.name, console.revision, console.standing.text, job])
+  }
+
+  columns = revisions(rack)
+  var builds: List<List<Text>> = [["BUILD", "POWER CYCLES"]]
+  builds[0].extend(columns)
+  for id: BuildId, build in rack.builds {
+    var row: List<Text> = [build.name.text(), describe_cycles(build)]
+    for revision in columns { row.push(verdicts.judge(rack, id, revision).word()) }
+    builds.push(row)
+  }
+
+  "{unicode.format_table(consoles, [])}\n{unicode.format_table(builds, [])}"
+}
+
+pub fn describe_job(rack: Rack, job: Job) -> Text {
+  match job {
+    :power_cycle => "power cycle"
+    :check => "known good program"
+    :run(build) => rack.builds[build].name.text()
+  }
+}
+
+fn describe_cycles(build: Build) -> Text {
+  "{build.runs.count(run => not run.outcome.is_clean())} of {build.allowance}"
+}
+
 fn revisions(rack: Rack) -> List<Text> {
   Set.of(rack.consoles.map(console => console.revision)).keys().sorted()
 }
 
 fn describe_verdict(rack: Rack, build: BuildId, revision: Str) -> Text {
-  match verdicts.judge(rack, build, revision) {
-    :passed => "passed"
-    :blamed(one, other) => "blamed. It failed on {one.name} and {other.name}, and both then passed the known good program."
-    :inconclusive => "inconclusive. {why_inconclusive(rack, build, revision)}"
+  verdict = verdicts.judge(rack, build, revision)
+  grounds = match verdict {
+    :passed => return verdict.word()
+    :blamed(one, other) =>
+      "It failed on {one.name} and {other.name}, and both then passed the known good program."
+    :inconclusive => why_inconclusive(rack, build, revision)
   }
+
+  "{verdict.word()}. {grounds}"
 }
 
 fn why_inconclusive(rack: Rack, build: BuildId, revision: Str) -> Str {

@@ -1,6 +1,6 @@
 import ./rack { Event, Outcome }
 import ./stories { a1, a2, a3, add_build, b1, check, do_job, fail_on_good_console, working_rack }
-import ./verdicts { Verdict }
+import ./verdicts
 
 test "a build runs on each revision at once, but on one console of each" {
   var rack = working_rack()
@@ -93,12 +93,6 @@ fn model_verdict(events: [Event], build: BuildId, consoles: [ConsoleId]) -> Str 
   if has_passed and not has_failed { "passed" } else { "inconclusive" }
 }
 
-table word(verdict: Verdict) -> Str {
-  :passed       => "passed"
-  :blamed(_, _) => "blamed"
-  :inconclusive => "inconclusive"
-}
-
 // Counts the power cycles that come next after a run of the build on some console.
 fn model_cycles(events: [Event], build: BuildId) -> Int {
   var last_job = Map<ConsoleId, Job>(), cycles = 0
@@ -138,8 +132,8 @@ test "verdicts and power cycles match the model, whatever happens" (moves: List<
     }
 
     for id: BuildId, build in rack.builds {
-      expect word(verdicts.judge(rack, id, "A")) == model_verdict(events, id, [a1, a2, a3])
-      expect word(verdicts.judge(rack, id, "B")) == model_verdict(events, id, [b1])
+      expect verdicts.judge(rack, id, "A").word() == model_verdict(events, id, [a1, a2, a3])
+      expect verdicts.judge(rack, id, "B").word() == model_verdict(events, id, [b1])
       expect model_cycles(events, id) <= build.allowance
     }
   }

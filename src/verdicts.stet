@@ -13,6 +13,14 @@ pub type Evidence =
 
 pub type Verdict = passed | blamed(ConsoleId, ConsoleId) | inconclusive
 
+pub fn Verdict.word(self) -> Str {
+  match self {
+    :passed => "passed"
+    :blamed(_, _) => "blamed"
+    :inconclusive => "inconclusive"
+  }
+}
+
 pub fn Evidence.is_standing_failure(self) -> Bool {
   self is :unchecked_failure | :confirmed_failure
 }

@@ -90,15 +90,7 @@ fn do_job(setup: Setup, slot: Slot, edit connection: Link, id: ConsoleId, job: J
   if not Ledger.start(id, job) { return }
   outcome = if program is some(image) { connection.run(image) } else { connection.cycle_power() }
   Ledger.finish(id, job, outcome)
-  log(slot, "{describe(job)} {outcome.text()}")
-}
-
-fn describe(job: Job) -> Text {
-  match job {
-    :power_cycle => "power cycle"
-    :check => "known good program"
-    :run(build) => Ledger.build_name(build).text()
-  }
+  log(slot, "{Ledger.describe_job(job)} {outcome.text()}")
 }
 
 fn log(slot: Slot, news: Str) { Log.line(system.unquoted_line("{slot.name}: {news}")) }

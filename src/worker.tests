@@ -155,6 +155,30 @@ test "a slot with the wrong console in it is reported once, and left alone" {
   })
 }
 
+test "status shows the rack while the worker runs" {
+  with_club(() => {
+    expect run_command("status").exit_code == 1
+    Boards.broken.add("a3")
+    failing = submit("failing", "fail on A")
+    _ = start_worker("--silence 5s")
+    wait(10s)
+    stuck = submit("stuck", "hang on B")
+    wait(3s)
+    expect run_command("status").stdout == """
+      CONSOLE  REVISION  STANDING    JOB
+      a1       A         in service  -
+      a2       A         in service  -
+      a3       A         withdrawn   -
+      b1       B         in service  {stuck.text()}
+
+      BUILD                     POWER CYCLES  A       B
+      {failing.text()}  0 of 10       blamed  passed
+      {stuck.text()}    0 of 10       passed  inconclusive
+
+      """
+  })
+}
+
 test "a second worker refuses to start" {
   with_club(() => {
     _ = start_worker()
