@@ -33,8 +33,13 @@ pub fn Folder.store(self, name: BuildName, image: [u8]) {
   io.save("{@top}/builds/{name.text()}", image)
 }
 
-pub fn Folder.read_stored(self, name: BuildName) -> List<u8> {
-  io.read("{@top}/builds/{name.text()}")
+// Returns none if the file is missing, or is no longer what was submitted.
+pub fn Folder.read_stored(self, name: BuildName) -> List<u8>? {
+  image = io.read("{@top}/builds/{name.text()}") catch io.Error { reason: :missing, .. } {
+    return none
+  }
+
+  if name.matches(image) { image } else { none }
 }
 
 pub fn Folder.report(self, name: BuildName) -> Path {

@@ -66,6 +66,7 @@ pub spec fn cycles_at_stake(events: [Event], build: BuildId) -> Int {
 pub spec fn is_in_range(event: Event, consoles: Int, builds: Int) -> Bool {
   match event {
     :arrived(_, _) | :added(_, _) => true
+    :file_lost(build) | :file_restored(build) => Int(build) < builds
     :removed(id) | :returned(id) => Int(id) < consoles
     :started(id, job) | :finished(id, job, _) => Int(id) < consoles
       and if job is :run(build) { Int(build) < builds } else { true }

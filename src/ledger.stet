@@ -17,6 +17,7 @@ pub const changed = tasks.Notify.new()
 
 pub shared port Ledger = Keeper {
   accept,
+  lose_file,
   next_job,
   start,
   finish,
@@ -96,7 +97,12 @@ fn Keeper.find_or_add(edit self, name: Name, revision: Name) -> ConsoleId {
 
 // A build that's already known keeps its runs and its allowance.
 fn Keeper.accept(edit self, name: BuildName, allowance: Allowance) fails error.Error {
-  if @rack.find_build(name) is none { @record(:arrived(name, allowance)) }
+  id = @rack.find_build(name) else return @record(:arrived(name, allowance))
+  if not @rack.builds[id].has_file { @record(:file_restored(id)) }
+}
+
+fn Keeper.lose_file(edit self, id: BuildId) fails error.Error {
+  if @rack.builds[id].has_file { @record(:file_lost(id)) }
 }
 
 fn Keeper.next_job(self, id: ConsoleId) -> Job? { schedule.next_job(@rack, id) }

@@ -65,12 +65,15 @@ pub data Build {
   // So a console that hangs can always be cycled, however many are running the build at once.
   cycles_taken: Int = 0,
   runs: List<Run> = [],
+  has_file: Bool = true,
 }
 
 pub fn Build.has_cycle_to_spare(self) -> Bool { @cycles_taken < @allowance }
 
 pub type Event =
   | arrived(BuildName, Allowance)
+  | file_lost(BuildId)
+  | file_restored(BuildId)
   | added(name: Name, revision: Name)
   | removed(ConsoleId)
   | returned(ConsoleId)
@@ -150,6 +153,8 @@ pub fn Rack.allows(self, event: Event) -> Bool {
 
   match event {
     :arrived(name, _) => @find_build(name) is none
+    :file_lost(id) => @builds.get(Int(id))?.has_file == true
+    :file_restored(id) => @builds.get(Int(id))?.has_file == false
     :added(name, _) => @find_console(name) is none
     :removed(id) => @is_idle(id)
     :returned(id) => @consoles.get(Int(id))?.standing == :removed
@@ -189,6 +194,8 @@ pub fn Rack.apply(edit self, event: Event) {
       @build_ids[name] = BuildId(@builds.size)
       @builds.push(Build { name, allowance })
     }
+    :file_lost(id) => @builds[id].has_file = false
+    :file_restored(id) => @builds[id].has_file = true
     :added(name, revision) => @consoles.push(Unit { name, revision })
     :removed(id) => {
       @consoles[id].withdraw(@step)

@@ -77,6 +77,10 @@ fn why_inconclusive(rack: Rack, build: BuildId, revision: Str) -> Str {
     return "It passed on one console, but failed on another that seems healthy."
   }
 
+  if not rack.builds[build].has_file {
+    return "The rack has lost its file, so please submit it again."
+  }
+
   // A run on another revision may yet give its cycle back.
   if not rack.builds[build].has_cycle_to_spare()
       and not rack.consoles.any(console => console.job == :run(build)) {

@@ -25,7 +25,8 @@ pub fn next_job(rack: Rack, id: ConsoleId) -> Job? {
 
 // Whether another run on this revision could change the verdict, and may start now.
 pub fn needs_run(rack: Rack, build: BuildId, revision: Str) -> Bool {
-  rack.builds[build].has_cycle_to_spare()
+  rack.builds[build].has_file
+    and rack.builds[build].has_cycle_to_spare()
     and lacks_evidence(rack, build, revision)
     and not is_running(rack, build, revision)
 }

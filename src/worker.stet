@@ -84,7 +84,10 @@ fn do_job(setup: Setup, slot: Slot, edit connection: Link, id: ConsoleId, job: J
   program: List<u8>? = match job {
     :power_cycle => none
     :check => copy setup.known_good
-    :run(build) => setup.folder.read_stored(Ledger.build_name(build))
+    :run(build) => setup.folder.read_stored(Ledger.build_name(build)) else {
+      log(slot, "the file of {Ledger.describe_job(job)} is missing or damaged")
+      return Ledger.lose_file(build)
+    }
   }
 
   if not Ledger.start(id, job) { return }

@@ -1,7 +1,9 @@
 import io
 import system
 import tasks
-import server/scenarios { CommandResult, main_host, read_file, run_command, wait, write_file }
+import server/scenarios {
+  CommandResult, main_host, read_file, remove_file, run_command, wait, write_file,
+}
 import ./names { Name }
 import ./bench/controller { Boards }
 import ./club { TestBoards, known_good, start_worker, submit, verdicts_of, with_club }
@@ -114,6 +116,26 @@ test "SIGTERM lets the running jobs end, and starts no more" {
     expect worker.wait_for_exit(10s) == 0
     expect read_file(club.report_path(stuck)) is some(report) and report.contains("On b1 it hung")
     expect count_runs("fine") == 0
+  })
+}
+
+test "a build whose file is lost or damaged isn't run until it's submitted again" {
+  with_club(() => {
+    write_file("consoles.json", club.list_of(["a1"]))
+    _ = submit("slow", "hang on A")
+    _ = start_worker("--silence 5s")
+    wait(1s)
+    build = submit("comet", "fine")
+    wait(2s)
+    stored = "data/builds/{build.text()}"
+    if each(true, false) { remove_file(stored) } else { write_file(stored, "fail on A") }
+    wait(10s)
+    expect read_file(club.report_path(build)) is some(report) and report.contains("submit it again")
+    expect runs_on("a1") == [known_good, "hang on A", known_good]
+
+    _ = submit("comet", "fine")
+    wait(5s)
+    expect verdicts_of(build) == "A: passed"
   })
 }
 
