@@ -12,7 +12,7 @@ const consoles: List<(Text, Text)> = [("a1", "A"), ("a2", "A"), ("a3", "A"), ("b
 const first_port = 7001
 
 pub const known_good = "known good"
-pub const work = "work --consoles consoles.json --known-good good"
+pub const work = "work --consoles consoles.json --known-good known-good.rom"
 
 pub shared type TestBoards {
   pub broken: Set<Text> = Set(),       // These hang whatever they run.
@@ -67,7 +67,7 @@ pub fn with_club(scene: fn()) {
   scenarios.run(
     main.main,
     autostart: false,
-    files: [("consoles.json", listed), ("good", known_good)],
+    files: [("consoles.json", listed), ("known-good.rom", known_good)],
     beside: serve_consoles,
     scene,
   )

@@ -1,0 +1,86 @@
+// The rules have to hold through kills, power cuts, a bad disk and a bad network.
+import server/scenarios {
+  kill, main_host, power_loss, read_file, run_command, set_disk_fault, wait, write_file,
+}
+import ./bench/controller { Boards }
+import ./club { TestBoards, start_worker, submit, verdicts_of, with_club }
+
+with scenarios, Boards = TestBoards {}
+
+const quick = "--silence 1s --answer-limit 2s --rest 2s"
+
+test "whatever fails, no build is lost, and each gets the verdict that it deserves" {
+  set_time_limit(120s)
+  with_club(() => {
+    write_file("consoles.json", club.list_of(["a1", "a2", "a3"]))
+    good = submit("good", "fine")
+    bad = submit("bad", "hang on A")
+    simulate(() => {
+      _ = start_worker(quick)
+      wait(3s)
+    })
+
+    expect not verdicts_of(good).contains("blamed") and not verdicts_of(bad).contains("passed")
+    power_loss()
+    _ = start_worker(quick)
+    wait(12s)
+    expect verdicts_of(good) == "A: passed" and verdicts_of(bad) == "A: blamed"
+  })
+}
+
+test "whatever fails, a build costs no more than its allowance" {
+  set_time_limit(120s)
+  with_club(() => {
+    program = "hang on A\nhang on B"
+    _ = submit("bad", program)
+    simulate(() => {
+      _ = start_worker("{quick} --allowance 2")
+      wait(2s)
+    })
+
+    power_loss()
+    _ = start_worker("{quick} --allowance 2")
+    wait(8s)
+    expect Boards.cycles.get(program) is some(cycles) and cycles <= 2
+  })
+}
+
+test "a worker that's killed in every run still keeps to the allowance" {
+  with_club(() => {
+    write_file("consoles.json", club.list_of(["a1"]))
+    bad = submit("bad", "hang on A")
+    for _ in 0..5 {
+      _ = start_worker("--allowance 3")
+      wait(2s)
+      kill()
+    }
+
+    expect Boards.cycles.get("hang on A") == 3 and verdicts_of(bad) == "A: inconclusive"
+  })
+}
+
+test "a worker that's frozen during a run doesn't take that for a hang" {
+  with_club(() => {
+    good = submit("good", "fine")
+    _ = start_worker(quick)
+    expect scenarios.becomes_true(5s, () => Boards.runs.any(run => run.1 == "fine"))
+    main_host().pause(1m)
+    wait(70s)
+    expect read_file(club.report_path(good)) is some(report) and not report.contains("hung")
+    expect verdicts_of(good) == "A: passed, B: passed"
+  })
+}
+
+test "a worker that can't write its journal stops, and the next one carries on" {
+  with_club(() => {
+    bad = submit("bad", "hang on A\nfail on B")
+    worker = start_worker("--silence 5s")
+    wait(3s)
+    set_disk_fault(:error)
+    expect worker.wait_for_exit(10s) == 1
+    set_disk_fault(:ok)
+    _ = start_worker(quick)
+    wait(10s)
+    expect verdicts_of(bad) == "A: blamed, B: inconclusive"
+  })
+}
