@@ -1,7 +1,80 @@
 #!/bin/sh
-# Tests the built program, $PROGRAM. It runs in an empty folder.
+# Runs the built worker, $PROGRAM, against pretend consoles, with real sockets and signals. It runs
+# in an empty folder.
 set -eu
 
-printf abc > game
-"$PROGRAM" submit ann comet game
-cmp game data/inbox/ann.comet.ba7816bf8f01
+started=""
+trap 'kill -KILL $started 2> /dev/null || true' EXIT
+
+# start_console NAME REVISION PORT [OPTION...]
+start_console() {
+  name=$1 revision=$2 port=$3
+  shift 3
+  "$BIN/bench" "$name" "$revision" --listen "127.0.0.1:$port" "$@" 2>> bench.log &
+  console=$!
+  started="$started $console"
+}
+
+start_worker() {
+  "$PROGRAM" work --consoles consoles.json --known-good good.rom --silence 2s --rest 1s 2>> log &
+  worker=$!
+  started="$started $worker"
+}
+
+# wait_for PATTERN: waits up to a minute for a line of the status to match.
+wait_for() {
+  for _ in $(seq 300); do
+    if "$PROGRAM" status 2> /dev/null | grep -Eq "$1"; then return; fi
+    sleep 0.2
+  done
+  echo "the status never matched: $1"
+  "$PROGRAM" status
+  cat log
+  exit 1
+}
+
+cat > consoles.json <<END
+[
+  {"name": "a1", "revision": "A", "address": "127.0.0.1:$PORT"},
+  {"name": "a2", "revision": "A", "address": "127.0.0.1:$((PORT + 1))"},
+  {"name": "b1", "revision": "B", "address": "127.0.0.1:$((PORT + 2))"}
+]
+END
+echo "known good" > good.rom
+echo "hang on A" > stuck.rom
+head -c 64000000 /dev/urandom > large.rom
+
+start_console a1 A "$PORT"
+start_console b1 B $((PORT + 2))
+start_console a2 A $((PORT + 1))
+start_worker
+"$PROGRAM" submit ann stuck stuck.rom
+"$PROGRAM" submit bo large large.rom
+wait_for '^ann\.stuck\..* 2 of 10 +blamed +passed'
+wait_for '^bo\.large\..* 0 of 10 +passed +passed'
+
+# The verdicts outlast a kill.
+kill -KILL $worker
+wait $worker || true
+start_worker
+
+# a2 dies, and the next build to reach it gives it away.
+kill $console
+wait $console || true
+start_console a2 A $((PORT + 1)) --flaky 100
+echo "fail on A" > wrong.rom
+"$PROGRAM" submit ann wrong wrong.rom
+wait_for '^a2 +A +withdrawn'
+wait_for '^ann\.stuck\..* inconclusive +passed'
+
+# It's mended, and settles both builds.
+kill $console
+wait $console || true
+start_console a2 A $((PORT + 1))
+wait_for '^ann\.stuck\..* 3 of 10 +blamed +passed'
+wait_for '^ann\.wrong\..* blamed +passed'
+
+kill -TERM $worker
+wait $worker
+grep -q '^Revision A: blamed' data/reports/ann/stuck.*.txt
+grep -q 'a2 was later withdrawn' data/reports/ann/stuck.*.txt
