@@ -41,7 +41,7 @@ pub fn run(setup: Setup) {
 fn tend(setup: Setup, slot: Slot, id: ConsoleId) {
   while ledger.changed.wait_until(forever, () => Ledger.next_job(id) is not none) {
     // The job is chosen only now, so that a slot that can't be reached never holds up a build.
-    var connection = reach(slot, setup.limits) else return
+    var connection = reach(setup, slot, id) else return
     job = Ledger.next_job(id) else continue
 
     // A cancel would lose the run, and cost its build a power cycle.
@@ -58,14 +58,16 @@ fn tend(setup: Setup, slot: Slot, id: ConsoleId) {
 }
 
 // Keeps trying, and returns none only if the task is canceled. That a slot can't be reached says
-// nothing about its console, which isn't withdrawn for it.
-fn reach(slot: Slot, limits: TimeLimits) -> Link? {
+// nothing against a console that's in service.
+fn reach(setup: Setup, slot: Slot, id: ConsoleId) -> Link? {
+  patience_ends = Clock.monotonic() + setup.rest
   var has_complained = false
   while not tasks.is_canceled() {
-    connection = link.open(slot, limits) catch e {
+    connection = link.open(slot, setup.limits) catch e {
       if tasks.is_canceled() { break }
       if not has_complained { log(slot, "can't be reached: {e.reason}") }
       has_complained = true
+      if Clock.monotonic() >= patience_ends { withdraw_if_suspect(slot, id) }
       _ = tasks.sleep(redial_delay)
       continue
     }
@@ -75,6 +77,16 @@ fn reach(slot: Slot, limits: TimeLimits) -> Link? {
   }
 
   none
+}
+
+// A suspect that can never be checked would leave its failures open for good. So its check, or the
+// power cycle before that, is recorded as lost.
+fn withdraw_if_suspect(slot: Slot, id: ConsoleId) {
+  if Ledger.console(id).standing is not :suspect { return }
+  if Ledger.next_job(id) is some(job) and Ledger.start(id, job) {
+    Ledger.finish(id, job, :lost("the slot can't be reached"))
+    log(slot, "withdrawn until it can be reached and checked")
+  }
 }
 
 fn do_job(setup: Setup, slot: Slot, edit connection: Link, id: ConsoleId, job: Job) {

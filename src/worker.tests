@@ -2,7 +2,7 @@ import io
 import system
 import tasks
 import server/scenarios {
-  CommandResult, main_host, read_file, remove_file, run_command, wait, write_file,
+  CommandResult, kill, main_host, read_file, remove_file, run_command, wait, write_file,
 }
 import ./names { Name }
 import ./bench/controller { Boards }
@@ -174,6 +174,28 @@ test "a slot with the wrong console in it is reported once, and left alone" {
     wait(30s)
     expect worker.stderr().count("a2: can't be reached") == 1
     expect Boards.runs == [("a1", known_good)]
+  })
+}
+
+test "of two consoles that can't be reached, only the suspect is withdrawn" {
+  with_club(() => {
+    write_file("consoles.json", club.list_of(["a1", "a2"]))
+    blamed = submit("blamed", "fail on A")
+    _ = start_worker()
+    wait(5s)
+
+    // One console is left in the middle of a run, and then both go away.
+    _ = submit("stuck", "hang on A")
+    wait(5s)
+    kill()
+    write_file("consoles.json", club.list_of(["a1", "a2"]).replace(":700", ":800"))
+    _ = start_worker("--rest 30s")
+    wait(25s)
+    expect verdicts_of(blamed) == "A: blamed"
+    wait(20s)
+    status = run_command("status").stdout
+    expect status.count("withdrawn") == 1 and status.count("in service") == 1
+    expect verdicts_of(blamed) == "A: inconclusive"
   })
 }
 
