@@ -21,3 +21,28 @@
 4. A suspect or withdrawn console gets nobody's build until it passes the known good program.
 5. I'm told that my build passed on a revision only if it did, and no failure there still stands.
 6. A build that was accepted is never lost, and its report comes to say what the rack knows.
+
+## Other rules that a user would notice
+- A build is its author, its title and its bytes. Submitting it again doesn't rerun it or renew its
+  allowance, which is the one that the worker had when the build arrived.
+- Names are 1 to 64 ASCII letters, digits, hyphens and underscores. Nobody signs in: whoever can
+  write to the data folder can submit under any name.
+- The oldest build goes first, on one console of each revision at a time. A console of a new
+  revision is given all the old builds too.
+- A build starts only if it has a power cycle to spare. So one that has used them all stays
+  inconclusive when a failure is reopened.
+- A console that has lost a build's run twice, as by a bad load, isn't given that build again.
+- Any run but a pass makes its console a suspect. So is a new console, which begins with a power
+  cycle and a check.
+- A check or a power cycle that goes wrong in any way withdraws the console, unless it's the worker
+  that died. A withdrawn console gets a new chance after each `--rest`, and at each restart.
+- A slot that can't be reached, or holds the wrong console, is logged and tried every 5 seconds. Its
+  console is withdrawn for that only if it's a suspect, and stays out of reach for `--rest`.
+- Taking a console off the list withdraws it. A console can't change its revision, so a new board
+  needs a new name.
+- A file in the inbox that `rack submit` didn't write is logged and left there.
+- If a build's stored file is missing or damaged, it isn't run until it's submitted again.
+- Reports are rewritten as things change, about a second behind, so no verdict is final. One that's
+  deleted comes back at its next change, or at a restart.
+- The worker stops with exit code 1 if it can't write its journal, or a stored build can't be read.
+- Nothing is ever deleted from the journal, the builds or the reports.
