@@ -42,7 +42,11 @@ pub fn open(folder: Folder) -> Keeper {
 // Returns the rack as the journal has it now, whether or not a worker is running.
 pub fn read(folder: Folder) -> Rack {
   var rack = Rack.new()
-  wal.read(folder.journal(), journal_name, record => replay(edit rack, record))
+  wal.read(folder.journal(), journal_name, record => replay(edit rack, record)) catch e {
+    if e.cause is :missing { fail error.other("no worker has used this data folder yet") }
+    fail e
+  }
+
   rack
 }
 

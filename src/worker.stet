@@ -28,7 +28,10 @@ pub fn run(setup: Setup) {
   with Ledger = take keeper {
     var publisher = Publisher.new(setup.folder)
     _ = tasks.all(
-      () => publisher.keep_up(),
+      () => {
+        publisher.keep_up()
+        Log.line("stopping, once the running jobs have ended")
+      },
       () => tasks.each_index(ids.size, at => tend(setup, setup.slots[at], ids[at])),
       () => intake.watch(setup.folder, setup.allowance),
     )

@@ -115,7 +115,7 @@ test "SIGTERM lets the running jobs end, and starts no more" {
     _ = submit("fine", "fine")
     expect worker.wait_for_exit(10s) == 0
     expect read_file(club.report_path(stuck)) is some(report) and report.contains("On b1 it hung")
-    expect count_runs("fine") == 0
+    expect count_runs("fine") == 0 and worker.stderr().contains("stopping")
   })
 }
 
@@ -201,7 +201,8 @@ test "of two consoles that can't be reached, only the suspect is withdrawn" {
 
 test "status shows the rack while the worker runs" {
   with_club(() => {
-    expect run_command("status").exit_code == 1
+    expect run_command("status")
+      == CommandResult { exit_code: 1, stderr: "rack: no worker has used this data folder yet\n" }
     Boards.broken.add("a3")
     failing = submit("failing", "fail on A")
     _ = start_worker("--silence 5s")
