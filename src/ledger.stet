@@ -58,10 +58,11 @@ fn replay(edit rack: Rack, record: [u8]) -> Bool {
 }
 
 fn Keeper.record(edit self, event: Event) {
-  require @rack.allows(event)
+  // The journal could never be read again if it held an impossible event.
+  if not @rack.allows(event) { panic("the rack doesn't allow this event") }
 
   @journal.append(bytes.encode(event))
-  @rack.apply(event)
+  @rack.apply(event)  // allow(slow-guard): at most, it looks through the consoles again
   changed.wake_all()
 }
 
