@@ -84,6 +84,10 @@ pub fn submit(title: Name, program: Str) -> BuildName {
 
 pub fn report_path(name: BuildName) -> Text { "data/reports/ann/{name.title}.{name.digest}.txt" }
 
+pub fn report_of(name: BuildName) -> Text {
+  read_file(report_path(name)) else panic("{name.text()} has no report")
+}
+
 // Returns the verdicts in a build's report, as in "A: blamed, B: passed".
 pub fn verdicts_of(name: BuildName) -> Text {
   report = read_file(report_path(name)) else return "no report"

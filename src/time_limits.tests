@@ -5,7 +5,7 @@ import error
 import net
 import streams
 import tasks
-import server/scenarios { read_file, wait }
+import server/scenarios { wait }
 import ./club { start_worker, submit }
 import ./main
 
@@ -74,7 +74,7 @@ fn expect_run(options: Str, game: Str, time: Duration, ending: Str) {
     _ = start_worker(options)
     wait(time)
     wait(5s)
-    report = read_file(club.report_path(build)) else panic("there's no report")
+    report = club.report_of(build)
     first_run = report.lines().first_where(line => line.starts_with("  - ")) else "no run"
     expect first_run.starts_with("  - On a1 it {ending}")
   })

@@ -1,0 +1,105 @@
+import server/scenarios { kill, power_loss, read_file, run_command, wait, write_file }
+import ./bench/controller { Boards }
+import ./club { TestBoards, known_good, start_worker, submit, verdicts_of, with_club }
+import ./names { Name }
+
+with scenarios, Boards = TestBoards {}
+
+test "builds that wait in the inbox run in the order that they were submitted" {
+  with_club(() => {
+    write_file("consoles.json", club.list_of(["a1"]))
+
+    // This is neither the order of their names nor its reverse.
+    titles: List<Name> = ["maze", "zebra", "apple", "quest"]
+    for title in titles {
+      _ = submit(title, title)
+      wait(1s)
+    }
+
+    _ = start_worker()
+    wait(5s)
+    expect Boards.runs.map(run => run.1) == [known_good, "maze", "zebra", "apple", "quest"]
+  })
+}
+
+test "a build keeps the allowance that the worker had when it arrived" {
+  with_club(() => {
+    early = submit("early", "one")
+    _ = start_worker("--allowance 3")
+    wait(5s)
+    kill()
+    _ = submit("early", "one")
+    late = submit("late", "two")
+    _ = start_worker()
+    wait(5s)
+    expect club.report_of(early).contains("Power cycles used: 0 of 3\n")
+    expect club.report_of(late).contains("Power cycles used: 0 of 10\n")
+  })
+}
+
+test "another author, title or file makes another build" {
+  with_club(() => {
+    write_file("consoles.json", club.list_of(["a1"]))
+    _ = start_worker()
+    write_file("one", "one")
+    write_file("two", "two")
+    for build in [
+      "ann comet one", "bo comet one", "ann maze one", "ann comet two", "ann comet one",
+    ] {
+      expect run_command("submit {build}").exit_code == 0
+      wait(2s)
+    }
+
+    expect Boards.runs.map(run => run.1) == [known_good, "one", "one", "one", "two"]
+  })
+}
+
+test "a power cut at any stage after a submission doesn't lose the build" {
+  time_before_cut = each(0s, 500ms, 1s, 5s)
+  with_club(() => {
+    _ = start_worker()
+    wait(1.2s)
+    build = submit("comet", "fine")
+    wait(time_before_cut)
+    power_loss()
+    _ = start_worker()
+    wait(5s)
+    expect verdicts_of(build) == "A: passed, B: passed"
+  })
+}
+
+test "a file that's still being saved in the inbox, or a folder there, is passed over in silence" {
+  with_club(() => {
+    write_file("data/inbox/.ann.comet.ba7816bf8f01.tmp", "ab")
+    write_file("data/inbox/old/notes.txt", "hello")
+    worker = start_worker()
+    wait(3s)
+    expect not worker.stderr().contains("inbox")
+    expect read_file("data/inbox/.ann.comet.ba7816bf8f01.tmp") == "ab"
+  })
+}
+
+test "a build that can't be stored waits in the inbox until it can be" {
+  with_club(() => {
+    write_file("data/builds", "a file in the folder's place")
+    build = submit("comet", "fine")
+    worker = start_worker()
+    wait(5s)
+    expect worker.stderr().count("inbox: ") == 1 and verdicts_of(build) == "no report"
+    scenarios.remove_file("data/builds")
+    wait(5s)
+    expect verdicts_of(build) == "A: passed, B: passed"
+  })
+}
+
+test "every command keeps to the folder that --data names" {
+  with_club(() => {
+    write_file("game", "abc")
+    expect run_command("--data club submit ann comet game").exit_code == 0
+    _ = scenarios.start_command("--data club {club.work}")
+    wait(5s)
+    expect read_file("club/reports/ann/comet.ba7816bf8f01.txt") is not none
+    expect run_command("--data club status").stdout.contains("ann.comet.ba7816bf8f01")
+    expect run_command("status").exit_code == 1
+  })
+}
