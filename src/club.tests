@@ -40,18 +40,13 @@ pub TestBoards is Boards {
   }
 }
 
-// Returns a list of consoles for the worker, with just the named ones.
-pub fn list_of(names: [Str]) -> Text {
-  var entries = List<Text>()
-  for at, (name, revision) in consoles {
-    if not names.has(name) { continue }
-    address = "127.0.0.1:{first_port + at}"
-    entries.push(
-      json.object().put("name", name).put("revision", revision).put("address", address).finish()
-    )
-  }
+// Returns a list of consoles for the worker, with just the named ones, in this order.
+pub fn list_of(names: [Str]) -> Text { "[{names.map(entry_of).join(",")}]" }
 
-  "[{entries.join(",")}]"
+fn entry_of(name: Str) -> Text {
+  at = consoles.find_where(console => console.0 == name) else panic("the club has no {name}")
+  address = "127.0.0.1:{first_port + at}"
+  json.object().put("name", name).put("revision", consoles[at].1).put("address", address).finish()
 }
 
 fn serve_consoles() {

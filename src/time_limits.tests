@@ -17,18 +17,24 @@ fn program(steps: Int, pace: Duration, load: Duration = 0s) -> Text {
   "{steps} {pace.seconds()} {load.seconds()}\n"
 }
 
-fn serve_slow_console() {
+// The console doesn't come back from its first `failed_boots` power cycles.
+fn serve_slow_console(failed_boots: Int) {
   listener = net.listen("127.0.0.1", 7001) catch e { panic("{e}") }
+  var boots_to_fail = failed_boots
   while listener.next_client() is :ok(worker) {
-    talk(worker) catch error.Error(_) {}  // The worker hangs up on a job that's late.
+    // The worker hangs up on a job that's late.
+    talk(worker, edit boots_to_fail) catch error.Error(_) {}
   }
 }
 
-fn talk(worker: net.Conn) {
+fn talk(worker: net.Conn, edit boots_to_fail: Int) {
   var lines = streams.LineReader.new(100)
   worker.add("CONSOLE a1 A\n")
   if not worker.next_line(edit lines) { return }
-  if lines.line() == "CYCLE".bytes { return worker.add("READY\n") }
+  if lines.line() == "CYCLE".bytes {
+    boots_to_fail -= 1
+    return worker.add(if boots_to_fail >= 0 { "NO PICTURE\n" } else { "READY\n" })
+  }
 
   expect worker.next_line(edit lines)
   image = "{lines.line().utf8_lossy()}\n"
@@ -57,12 +63,12 @@ fn play(worker: net.Conn, steps: Int, pace: Duration) {
   worker.add("PASS\n")
 }
 
-fn with_slow_console(known_good: Str, scene: fn()) {
+fn with_slow_console(known_good: Str, failed_boots: Int = 0, scene: fn()) {
   scenarios.run(
     main.main,
     autostart: false,
     files: [("consoles.json", club.list_of(["a1"])), ("known-good.rom", known_good)],
-    beside: serve_slow_console,
+    beside: () => serve_slow_console(failed_boots),
     scene,
   )
 }
@@ -120,6 +126,18 @@ test "a withdrawn console waits for --rest" {
     expect worker.stderr().count("known good program hung") == 1
     wait(3s)
     expect worker.stderr().count("known good program hung") == 2
+  })
+}
+
+test "a console that doesn't boot gets a whole new chance after each --rest" {
+  with_slow_console(program(0, 0s), failed_boots: 2, () => {
+    worker = start_worker("--rest 45s")
+    wait(44s)
+    expect worker.stderr().count("power cycle was lost") == 1
+    wait(45s)
+    expect worker.stderr().count("power cycle was lost") == 2
+    wait(2s)
+    expect worker.stderr().contains("known good program passed")
   })
 }
 

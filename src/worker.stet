@@ -42,20 +42,27 @@ pub fn run(setup: Setup) {
 }
 
 fn tend(setup: Setup, slot: Slot, id: ConsoleId) {
+  // A console rests for failing a job, and not just for being withdrawn. Otherwise one that needs a
+  // power cycle would spend its next chance on that, and never get as far as the check.
+  var owes_rest = false
   while ledger.changed.wait_until(forever, () => Ledger.next_job(id) is not none) {
     // The job is chosen only now, so that a slot that can't be reached never holds up a build.
     var connection = reach(setup, slot, id) else return
     job = Ledger.next_job(id) else continue
+    last_withdrawal = Ledger.console(id).last_withdrawal
 
     // A cancel would lose the run, and cost its build a power cycle.
     tasks.uncanceled(forever, () => do_job(setup, slot, edit connection, id, job))
     _ = take connection  // This closes it.
 
-    // A console that hung in its check is cycled first, so that it doesn't rest while it's stuck.
     console = Ledger.console(id)
-    if console.standing is :withdrawn and not (job is :check and console.needs_power_cycle) {
+    if console.last_withdrawal != last_withdrawal { owes_rest = true }
+
+    // A console that hung in its check is cycled first, so that it doesn't rest while it's stuck.
+    if owes_rest and not (job is :check and console.needs_power_cycle) {
       log(slot, "withdrawn, with another chance in {setup.rest}")
       _ = tasks.sleep(setup.rest)
+      owes_rest = false
     }
   }
 }

@@ -16,6 +16,13 @@ fn runs_on(console: Str) -> List<Text> {
 
 fn count_runs(program: Str) -> Int { Boards.runs.count(run => run.1 == program) }
 
+fn restart_with(list: Str) {
+  kill()
+  write_file("consoles.json", list)
+  _ = start_worker()
+  wait(5s)
+}
+
 test "builds that arrive before and during the work each run once on each revision" {
   with_club(() => {
     early = submit("early", "one")
@@ -164,6 +171,25 @@ test "each console is checked once, and a broken one after each rest until it pa
     Boards.broken.clear()
     wait(1m)
     expect runs_on("a2").size == 3 and runs_on("a1") == [known_good]
+  })
+}
+
+test "a withdrawn console is checked at a restart, even if it needs a power cycle first" {
+  with_club(() => {
+    write_file("consoles.json", club.list_of(["a1", "a2"]))
+    bad = submit("bad", "fail on A")
+    _ = start_worker()
+    wait(5s)
+    expect verdicts_of(bad) == "A: blamed"
+
+    restart_with(club.list_of(["a1"]))
+    expect verdicts_of(bad) == "A: inconclusive"
+
+    // The order of the list doesn't say which console is which.
+    restart_with(club.list_of(["a2", "a1"]))
+    expect runs_on("a2")
+      == [known_good, "fail on A", known_good, known_good, "fail on A", known_good]
+    expect verdicts_of(bad) == "A: blamed"
   })
 }
 
