@@ -38,6 +38,8 @@
   that died. A withdrawn console gets a new chance after each `--rest`, and at each restart.
 - A slot that can't be reached, or holds the wrong console, is logged and tried every 5 seconds. Its
   console is withdrawn for that only if it's a suspect, and stays out of reach for `--rest`.
+- A list of consoles is refused if it's empty, or gives a name or an address twice. Two names for one
+  host aren't noticed, and the tries at the wrong console would then cut off the right one's runs.
 - Taking a console off the list withdraws it. A console can't change its revision, so a new board
   needs a new name.
 - A file in the inbox that `rack submit` didn't write is logged and left there.

@@ -11,7 +11,7 @@ pub data Entry is Json { name: Name, revision: Name, address: system.Setting }
 pub fn to_slots(entries: [Entry]) -> List<Slot> {
   // An empty list would remove every console, and so reopen every failure.
   if entries.is_empty() { fail error.other("no consoles are listed") }
-  entries.map(entry => {
+  slots = entries.map(entry => {
     if entries.count(other => other.name == entry.name) > 1 {
       fail error.other("console {entry.name} is listed twice")
     }
@@ -21,4 +21,20 @@ pub fn to_slots(entries: [Entry]) -> List<Slot> {
 
     Slot { name: entry.name, revision: entry.revision, address }
   })
+
+  // A new connection replaces any earlier one, so each try at the wrong console would cut off the
+  // right one's run, and cost that build a power cycle.
+  for at, slot in slots {
+    if slots[..at].first_where(other => is_same_address(other, slot)) is some(other) {
+      fail error.other("consoles {other.name} and {slot.name} have the same address")
+    }
+  }
+
+  slots
+}
+
+// This doesn't notice two names for one host.
+fn is_same_address(one: Slot, other: Slot) -> Bool {
+  one.address.port == other.address.port
+    and "{one.address.host}".equals_no_case_ascii("{other.address.host}")
 }

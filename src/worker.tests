@@ -264,6 +264,7 @@ test "a second worker refuses to start" {
 table BadList | text: Str | complaint: Str {
   empty       | "[]"      | "no consoles are listed"
   twice       | `[{"name":"a","revision":"A","address":"x:1"},{"name":"a","revision":"A","address":"x:2"}]` | "console a is listed twice"
+  one_slot    | `[{"name":"a","revision":"A","address":"x:1"},{"name":"b","revision":"A","address":"X:1"}]` | "a and b have the same address"
   no_port     | `[{"name":"a","revision":"A","address":"x"}]` | "has to be HOST:PORT"
   bad_name    | `[{"name":"a 1","revision":"A","address":"x:1"}]` | "ASCII letters"
 }
@@ -274,5 +275,14 @@ test "a bad list of consoles is refused" {
     write_file("consoles.json", list.text)
     result = run_command(club.work)
     expect result.exit_code == 1 and result.stderr.contains(list.complaint)
+  })
+}
+
+test "consoles on different hosts may use the same port" {
+  with_club(() => {
+    write_file("consoles.json", club.list_of(["a1", "a2"]).replace("1:7002", "2:7001"))
+    worker = start_worker()
+    wait(5s)
+    expect worker.exit_code() is none and runs_on("a1") == [known_good]
   })
 }
