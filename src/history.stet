@@ -2,6 +2,11 @@
 // code with the rack or the verdicts.
 import ./rack { BuildId, ConsoleId, Event }
 
+// Builds and consoles are numbered in the order of these events.
+pub spec fn arrivals(events: [Event]) -> [Event] { events.filter(event => event is :arrived(_, _)) }
+
+pub spec fn additions(events: [Event]) -> [Event] { events.filter(event => event is :added(_, _)) }
+
 pub spec fn is_passed_check(event: Event, console: ConsoleId) -> Bool {
   event is :finished(id, :check, :passed) and id == console
 }

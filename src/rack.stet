@@ -97,6 +97,20 @@ pub type Rack {
     if console.job is some(:run(build)) { Int(build) < @builds.size }
   }
 
+  // Each build has the name and the allowance that it arrived with, and each console has the name
+  // and the revision that it was added with.
+  claim history.arrivals(@events)
+    == @builds.map(build => Event.arrived(build.name, build.allowance))
+  claim history.additions(@events)
+    == @consoles.map(console => Event.added(console.name, console.revision))
+
+  // No build arrives twice, for a second allowance, and no console can pass for two.
+  claim every id: BuildId, build in @builds { @build_ids.get(build.name) == id }
+  claim every name, id in @build_ids { Int(id) < @builds.size and @builds[id].name == name }
+  claim every at, console in @consoles {
+    every earlier in 0..at { @consoles[earlier].name != console.name }
+  }
+
   // No build ever has more power cycles at stake than its allowance.
   claim every id: BuildId, build in @builds {
     build.cycles_taken == history.cycles_at_stake(@events, id)
@@ -141,10 +155,18 @@ pub spec fn is_recorded(run: Run, build: BuildId, events: [Event]) -> Bool {
 pub fn Rack.new() -> Rack { Rack {} }
 
 pub fn Rack.find_console(self, name: Str) -> ConsoleId? {
+  claim every id: ConsoleId, console in @consoles { (result == id) == (console.name == name) }
+  claim if result is some(id) { Int(id) < @consoles.size }
+
   ConsoleId(try @consoles.find_where(console => console.name == name))
 }
 
-pub fn Rack.find_build(self, name: BuildName) -> BuildId? { @build_ids.get(name) }
+pub fn Rack.find_build(self, name: BuildName) -> BuildId? {
+  claim every id: BuildId, build in @builds { (result == id) == (build.name == name) }
+  claim if result is some(id) { Int(id) < @builds.size }
+
+  @build_ids.get(name)
+}
 
 // Whether the event may happen next.
 pub fn Rack.allows(self, event: Event) -> Bool {
