@@ -1,6 +1,6 @@
 // The spec's terms, defined on a plain list of events. Only claims use these, and they share no
 // code with the rack or the verdicts.
-import ./rack { BuildId, ConsoleId, Event }
+import ./rack { BuildId, ConsoleId, Event, Job }
 
 // Builds and consoles are numbered in the order of these events.
 pub spec fn arrivals(events: [Event]) -> [Event] { events.filter(event => event is :arrived(_, _)) }
@@ -30,6 +30,59 @@ pub spec fn is_trusted(events: [Event], console: ConsoleId) -> Bool {
     is_passed_check(events[checked], console)
       and every later in checked..events.size { not casts_doubt(events[later], console) }
   }
+}
+
+spec fn is_about(event: Event, console: ConsoleId) -> Bool {
+  match event {
+    :removed(id) | :returned(id) | :started(id, _) | :finished(id, _, _) => id == console
+    else => false
+  }
+}
+
+// The latest thing that happened to the console since it was added.
+pub spec fn latest(events: [Event], console: ConsoleId) -> Event? {
+  claim if result is some(event) { events.has(event) and is_about(event, console) }
+
+  event = events.last() else return none
+  if is_about(event, console) { event } else { latest(events[..events.size - 1], console) }
+}
+
+pub spec fn current_job(events: [Event], console: ConsoleId) -> Job? {
+  if latest(events, console) is some(:started(_, job)) { job } else { none }
+}
+
+pub spec fn is_removed(events: [Event], console: ConsoleId) -> Bool {
+  latest(events, console) is some(:removed(_))
+}
+
+pub spec fn is_idle(events: [Event], console: ConsoleId) -> Bool {
+  current_job(events, console) is none and not is_removed(events, console)
+}
+
+// The console has just booted, or its last program ended by itself.
+pub spec fn is_ready(events: [Event], console: ConsoleId) -> Bool {
+  latest(events, console)
+    is some(:finished(_, _, :passed) | :finished(_, :check | :run(_), :failed(_)))
+}
+
+// A console does one job at a time. It's cycled only if it needs that, and gets a build only if
+// it's trusted.
+pub spec fn may_follow(events: [Event], event: Event) -> Bool {
+  match event {
+    :started(id, :power_cycle) => is_idle(events, id) and not is_ready(events, id)
+    :started(id, :check) => is_ready(events, id)
+    :started(id, :run(_)) => is_ready(events, id) and is_trusted(events, id)
+    :finished(id, job, _) => current_job(events, id) == job
+    :removed(id) => is_idle(events, id)
+    :returned(id) => is_removed(events, id)
+    :arrived(_, _) | :added(_, _) | :file_lost(_) | :file_restored(_) => true
+  }
+}
+
+pub spec fn is_orderly(events: [Event]) -> Bool {
+  event = events.last() else return true
+  earlier = events[..events.size - 1]
+  may_follow(earlier, event) and is_orderly(earlier)
 }
 
 pub spec fn is_pass(event: Event, build: BuildId, console: ConsoleId) -> Bool {

@@ -111,6 +111,8 @@ pub type Rack {
     every earlier in 0..at { @consoles[earlier].name != console.name }
   }
 
+  claim history.is_orderly(@events)
+
   // No build ever has more power cycles at stake than its allowance.
   claim every id: BuildId, build in @builds {
     build.cycles_taken == history.cycles_at_stake(@events, id)
@@ -119,6 +121,7 @@ pub type Rack {
 
   // The consoles and the runs say just what the events do.
   claim every id: ConsoleId, console in @consoles { matches_events(console, id, @events) }
+  claim every id: ConsoleId, console in @consoles { matches_latest_event(console, id, @events) }
   claim every id: BuildId, build in @builds {
     every run in build.runs { is_recorded(run, id, @events) }
   }
@@ -140,8 +143,15 @@ spec fn matches_events(console: Unit, id: ConsoleId, events: [Event]) -> Bool {
     and if console.standing is :in_service {
       checked > 0 and every at in checked..events.size { not history.casts_doubt(events[at], id) }
     } else {
-      true
+      checked == 0 or any at in checked..events.size { history.casts_doubt(events[at], id) }
     }
+}
+
+spec fn matches_latest_event(console: Unit, id: ConsoleId, events: [Event]) -> Bool {
+  console.job == history.current_job(events, id)
+    and (console.standing is :removed) == history.is_removed(events, id)
+    and (not history.is_idle(events, id)
+      or console.needs_power_cycle != history.is_ready(events, id))
 }
 
 pub spec fn is_recorded(run: Run, build: BuildId, events: [Event]) -> Bool {
@@ -172,6 +182,10 @@ pub fn Rack.find_build(self, name: BuildName) -> BuildId? {
 pub fn Rack.allows(self, event: Event) -> Bool {
   // A build only ever starts on a console that's trusted.
   claim if result and event is :started(console, :run(_)) { history.is_trusted(@events, console) }
+  claim if result { history.may_follow(@events, event) }
+
+  // A job that has started can always end.
+  claim if event is :finished(_, _, _) and history.may_follow(@events, event) { result }
 
   match event {
     :arrived(name, _) => @find_build(name) is none

@@ -112,6 +112,13 @@ pub fn judge(rack: Rack, build: BuildId, revision: Str) -> Verdict {
     return :blamed(first.console, second.console)
   }
 
+  // With one console behind every confirmed failure, no other can be a witness.
+  prove every console: ConsoleId {
+    if is_of_revision(rack, console, revision) and history.is_witness(rack.events, build, console) {
+      confirmed.size > 0 and confirmed[0].console == console
+    }
+  }
+
   has_passed = runs.any(run => weigh(rack, run) is :pass)
   is_in_doubt = runs.any(run => weigh(rack, run).is_standing_failure())
   if has_passed and not is_in_doubt { :passed } else { :inconclusive }
