@@ -107,6 +107,21 @@ pub spec fn is_witness(events: [Event], build: BuildId, console: ConsoleId) -> B
   }
 }
 
+// How many of the build's runs the console has lost, as by a bad load.
+pub spec fn losses(events: [Event], build: BuildId, console: ConsoleId) -> Int {
+  events.count(
+    event => event is :finished(on, :run(id), :lost(_)) and on == console and id == build
+  )
+}
+
+pub spec fn is_file_lost(events: [Event], build: BuildId) -> Bool {
+  claim if result { events.has(:file_lost(build)) }
+
+  event = events.last() else return false
+  event == :file_lost(build)
+    or (event != :file_restored(build) and is_file_lost(events[..events.size - 1], build))
+}
+
 pub spec fn is_start(event: Event, build: BuildId) -> Bool {
   event is :started(_, :run(id)) and id == build
 }

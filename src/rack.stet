@@ -130,6 +130,13 @@ pub type Rack {
       any run in @builds[id].runs { run.ended == at + 1 }
     }
   }
+  claim every id: BuildId, build in @builds { build.has_file != history.is_file_lost(@events, id) }
+  claim every id: BuildId, build in @builds {
+    every console: ConsoleId {
+      history.losses(@events, id, console)
+        == build.runs.count(run => run.console == console and run.outcome is :lost(_))
+    }
+  }
 
 spec fn matches_events(console: Unit, id: ConsoleId, events: [Event]) -> Bool {
   checked = console.last_passed_check

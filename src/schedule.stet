@@ -1,6 +1,9 @@
 // Chooses each console's next job.
+part schedule_proofs
+
+import ./history
 import ./rack { BuildId, ConsoleId, Job, Rack }
-import ./verdicts
+import ./verdicts { has_pass, is_of_revision }
 
 // A console may pass its checks and still be unable to load some build, such as a large one. It
 // mustn't use up that build's whole allowance.
@@ -9,6 +12,18 @@ const max_losses_on_one_console = 2
 // Returns none if the console is busy, or there's nothing for it to do.
 pub fn next_job(rack: Rack, id: ConsoleId) -> Job? {
   claim if result is some(job) { rack.allows(:started(id, job)) }
+  claim (result == :power_cycle)
+    == (history.is_idle(rack.events, id) and not history.is_ready(rack.events, id))
+  claim (result == :check)
+    == (history.is_ready(rack.events, id) and not history.is_trusted(rack.events, id))
+
+  // A free console gets the oldest build that's due, and is left idle only if none is.
+  claim if result is some(:run(build)) { is_free(rack, id) and is_due(rack, id, build) }
+  claim every build: BuildId {
+    if is_free(rack, id) and is_due(rack, id, build) {
+      result is some(:run(oldest)) and oldest <= build
+    }
+  }
 
   console = rack.consoles[id]
   if console.job is not none or console.standing is :removed { return none }
@@ -17,7 +32,12 @@ pub fn next_job(rack: Rack, id: ConsoleId) -> Job? {
 
   // The oldest build goes first, so a crosscheck or a reopened failure comes before new work.
   for build: BuildId, _ in rack.builds {
+    invariant every older: BuildId {
+      if Int(older) < build { not is_due(rack, id, older) }
+    }
+
     if needs_run(rack, build, console.revision) and suits(rack, build, id) { return :run(build) }
+    prove not is_due(rack, id, build)
   }
 
   none
@@ -31,26 +51,56 @@ pub fn needs_run(rack: Rack, build: BuildId, revision: Str) -> Bool {
     and not is_running(rack, build, revision)
 }
 
-// One pass ends the testing on a revision, and so do two failures, unless one is reopened.
+// One pass ends the testing on a revision, and so do failures on two consoles, until one is
+// reopened.
 pub fn lacks_evidence(rack: Rack, build: BuildId, revision: Str) -> Bool {
-  var failures = 0
-  for run in rack.builds[build].runs {
+  claim result == not (has_pass(rack, build, revision) or has_failed_on_two(rack, build, revision))
+
+  runs = rack.builds[build].runs
+  proof failures_match_runs(rack, build)
+  prove has_pass(rack, build, revision) == any run in runs {
+    is_of_revision(rack, run.console, revision) and run.outcome is :passed
+  }
+
+  var failed_on: ConsoleId? = none
+  for at, run in runs {
+    invariant if failed_on is some(console) {
+      is_of_revision(rack, console, revision) and has_failed_on(rack, build, console)
+    }
+
+    invariant every earlier in runs[..at] {
+      if is_of_revision(rack, earlier.console, revision) {
+        earlier.outcome is not :passed
+          and (failed_on == earlier.console
+            or not verdicts.weigh(rack, earlier).is_standing_failure())
+      }
+    }
+
     if rack.consoles[run.console].revision != revision { continue }
     evidence = verdicts.weigh(rack, run)
     if evidence is :pass { return false }
-    if evidence.is_standing_failure() { failures += 1 }
+    if not evidence.is_standing_failure() { continue }
+    if failed_on is some(other) and other != run.console { return false }
+    failed_on = run.console
   }
 
-  failures < 2
+  true
 }
 
 pub fn is_running(rack: Rack, build: BuildId, revision: Str) -> Bool {
+  claim result == is_being_run(rack, build, revision)
+
   rack.consoles.any(console => console.job == :run(build) and console.revision == revision)
 }
 
 // Whether this console has anything to add about the build.
 pub fn suits(rack: Rack, build: BuildId, console: ConsoleId) -> Bool {
-  runs = rack.builds[build].runs.filter(run => run.console == console)
-  not runs.any(run => verdicts.weigh(rack, run).is_standing_failure())
-    and runs.count(run => run.outcome is :lost(_)) < max_losses_on_one_console
+  claim result
+    == (not has_failed_on(rack, build, console) and history.losses(rack.events, build, console) < 2)
+
+  runs = rack.builds[build].runs
+  proof failures_match_runs(rack, build)
+  not runs.any(run => run.console == console and verdicts.weigh(rack, run).is_standing_failure())
+    and runs.count(run => run.console == console and run.outcome is :lost(_))
+      < max_losses_on_one_console
 }

@@ -31,6 +31,28 @@ test "a blamed build is run again only when a failure is reopened" {
   expect next_job(rack, a3) == :run(build) and next_job(rack, a2) is none
 }
 
+test "two failures on one console still call for a crosscheck" {
+  var rack = working_rack()
+  build = add_build(edit rack)
+  for _ in 0..2 { fail_on_good_console(edit rack, build, a1) }
+  expect next_job(rack, a2) == :run(build)
+}
+
+test "a reopened failure goes before newer builds, if it has a power cycle to spare" {
+  (allowance, gets_a_run) = each((3, true), (2, false))
+  var rack = working_rack()
+  reopened = add_build(edit rack, allowance)
+  for console in [a1, a2] {
+    do_job(edit rack, console, :run(reopened), :hung("stuck"))
+    check(edit rack, console, :passed)
+  }
+
+  newer = add_build(edit rack)
+  check(edit rack, a1, :failed("bad RAM"))
+  check(edit rack, a1, :passed)
+  expect next_job(rack, each(a1, a3)) == :run(if gets_a_run { reopened } else { newer })
+}
+
 test "a console that has lost a build twice leaves it to the others" {
   var rack = working_rack()
   build = add_build(edit rack)

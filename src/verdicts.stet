@@ -44,7 +44,7 @@ pub fn runs_on(rack: Rack, build: BuildId, revision: Str) -> List<Run> {
   rack.builds[build].runs.filter(run => rack.consoles[run.console].revision == revision)
 }
 
-spec fn is_of_revision(rack: Rack, console: ConsoleId, revision: Str) -> Bool {
+pub spec fn is_of_revision(rack: Rack, console: ConsoleId, revision: Str) -> Bool {
   Int(console) < rack.consoles.size and rack.consoles[console].revision == revision
 }
 
@@ -62,7 +62,7 @@ spec fn can_blame(
     and history.is_witness(rack.events, build, other)
 }
 
-spec fn has_pass(rack: Rack, build: BuildId, revision: Str) -> Bool {
+pub spec fn has_pass(rack: Rack, build: BuildId, revision: Str) -> Bool {
   any console: ConsoleId {
     is_of_revision(rack, console, revision)
       and any event in rack.events { history.is_pass(event, build, console) }
