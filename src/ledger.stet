@@ -50,7 +50,14 @@ pub fn read(folder: Folder) -> Rack {
   rack
 }
 
+claim every event: Event { bytes.try_decode<Event>(bytes.encode(event)) == event }
+
 fn replay(edit rack: Rack, record: [u8]) -> Bool {
+  claim result == (bytes.try_decode<Event>(record) is some(event) and (old rack).allows(event))
+  claim if result and bytes.try_decode<Event>(record) is some(event) {
+    rack.events == old rack.events + [event]
+  }
+
   event = bytes.try_decode<Event>(record) else return false
   if not rack.allows(event) { return false }
   rack.apply(event)
@@ -58,6 +65,11 @@ fn replay(edit rack: Rack, record: [u8]) -> Bool {
 }
 
 fn Keeper.record(edit self, event: Event) {
+  claim @rack.events == if succeeds { old @rack.events + [event] } else { old @rack.events }
+  claim before wal.BlockingLog.append(_, record) { record == bytes.encode(event) }
+  claim if succeeds { wal.BlockingLog.append.calls.size == 1 }
+  claim before Rack.apply(_, _) { wal.BlockingLog.append returned _ }
+
   // The journal could never be read again if it held an impossible event.
   if not @rack.allows(event) { panic("the rack doesn't allow this event") }
 
@@ -77,6 +89,12 @@ RevisionChanged is Shown {
 
 // Ends the jobs that the last worker left, and makes these the rack's consoles. Returns their ids.
 pub fn Keeper.line_up(edit self, consoles: [(Name, Name)]) -> List<ConsoleId> {
+  // So no slot's runs are put down to another console.
+  claim if succeeds {
+    result.size == consoles.size
+      and every at, id in result { @rack.find_console(consoles[at].0) == id }
+  }
+
   for (name, revision) in consoles {
     known = @rack.consoles[@rack.find_console(name) else continue]
     if known.revision != revision { fail RevisionChanged { console: name, was: known.revision } }
@@ -91,10 +109,30 @@ pub fn Keeper.line_up(edit self, consoles: [(Name, Name)]) -> List<ConsoleId> {
     if not is_listed and not was_removed { @record(:removed(id)) }
   }
 
-  consoles.map(((name, revision)) => @find_or_add(name, revision))
+  var ids = List<ConsoleId>()
+  for done, (name, revision) in consoles {
+    invariant ids.size == done
+    invariant every at, id in ids {
+      Int(id) < @rack.consoles.size and @rack.consoles[id].name == consoles[at].0
+    }
+
+    ids.push(@find_or_add(name, revision))
+  }
+
+  ids
 }
 
 fn Keeper.find_or_add(edit self, name: Name, revision: Name) -> ConsoleId {
+  claim if succeeds {
+    Int(result) < @rack.consoles.size and @rack.consoles[result].name == name
+  }
+
+  claim @rack.consoles.size >= old @rack.consoles.size
+  claim every at, console in old @rack.consoles { @rack.consoles[at].name == console.name }
+  claim if succeeds and (old @rack).find_console(name) is none {
+    @rack.events == old @rack.events + [:added(name, revision)]
+  }
+
   if @rack.find_console(name) is some(id) { return id }
   @record(:added(name, revision))
   ConsoleId(@rack.consoles.size - 1)
@@ -102,6 +140,14 @@ fn Keeper.find_or_add(edit self, name: Name, revision: Name) -> ConsoleId {
 
 // A build that's already known keeps its runs and its allowance.
 fn Keeper.accept(edit self, name: BuildName, allowance: Allowance) fails error.Error {
+  claim if succeeds {
+    @rack.find_build(name) is some(id) and @rack.builds[id].has_file
+  }
+
+  claim if succeeds and (old @rack).find_build(name) is none {
+    @rack.events == old @rack.events + [:arrived(name, allowance)]
+  }
+
   id = @rack.find_build(name) else return @record(:arrived(name, allowance))
   if not @rack.builds[id].has_file { @record(:file_restored(id)) }
 }
@@ -114,18 +160,32 @@ fn Keeper.next_job(self, id: ConsoleId) -> Job? { schedule.next_job(@rack, id) }
 
 // Returns false if this is no longer the console's next job, as when another console has taken it.
 fn Keeper.start(edit self, id: ConsoleId, job: Job) -> Bool fails error.Error {
+  claim if succeeds {
+    result == (schedule.next_job(old @rack, id) == job)
+      and @rack.events
+        == if result { old @rack.events + [:started(id, job)] } else { old @rack.events }
+  }
+
   if @next_job(id) != job { return false }
   @record(:started(id, job))
   true
 }
 
 fn Keeper.finish(edit self, id: ConsoleId, job: Job, outcome: Outcome) fails error.Error {
+  claim if succeeds {
+    @rack.events == old @rack.events + [:finished(id, job, outcome)]
+  }
+
   @record(:finished(id, job, outcome))
 }
 
 fn Keeper.console(self, id: ConsoleId) -> Unit { @rack.consoles[id] }
 
-fn Keeper.build_name(self, id: BuildId) -> BuildName { @rack.builds[id].name }
+fn Keeper.build_name(self, id: BuildId) -> BuildName {
+  claim @rack.find_build(result) == id
+
+  @rack.builds[id].name
+}
 
 fn Keeper.build_count(self) -> Size { @rack.builds.size }
 

@@ -99,9 +99,36 @@ fn withdraw_if_suspect(slot: Slot, id: ConsoleId) {
   }
 }
 
+spec fn is_program_of(job: Job, image: [u8], known_good: [u8]) -> Bool {
+  match job {
+    :power_cycle => false
+    :check => image == known_good
+    :run(build) => any Ledger.build_name(id) returned name { id == build and name.matches(image) }
+  }
+}
+
 fn do_job(setup: Setup, slot: Slot, edit connection: Link, id: ConsoleId, job: Job) {
-  // No program is started until that's in the journal.
-  claim before Link.run(_, _) { Ledger.start(id: id, job: job) returned true }
+  // Nothing is done to the console until that's in the journal, and then only that job, once.
+  claim before Link.run(_, image) {
+    Ledger.start(id: id, job: job) returned true and is_program_of(job, image, setup.known_good)
+  }
+
+  claim before Link.cycle_power(_) {
+    Ledger.start(id: id, job: job) returned true and job is :power_cycle
+  }
+
+  claim Link.run.calls.size + Link.cycle_power.calls.size <= 1
+
+  // What's recorded is how that job ended, and no job is left without an ending.
+  claim before Ledger.finish(console, ended, outcome) {
+    console == id
+      and ended == job
+      and (Link.run returned outcome or Link.cycle_power returned outcome)
+  }
+
+  claim if succeeds {
+    after Ledger.start returned true { Ledger.finish returned _ }
+  }
 
   program: List<u8>? = match job {
     :power_cycle => none
