@@ -8,6 +8,10 @@ pub fn Folder.journal(self) -> Path { "{@top}/journal" }
 
 // Builds wait in the inbox, so they can be submitted whether or not the worker is running.
 pub fn Folder.submit(self, name: BuildName, image: [u8]) {
+  claim if succeeds {
+    any io.save(_, contents, durable) returned _ { contents == image and durable }
+  }
+
   io.make_folders("{@top}/inbox")
   io.save("{@top}/inbox/{name.text()}", image)
 }
@@ -29,6 +33,10 @@ pub fn Folder.remove_from_inbox(self, name: BuildName) { io.remove("{@top}/inbox
 
 // A build is kept for good, since a withdrawal may reopen it at any time.
 pub fn Folder.store(self, name: BuildName, image: [u8]) {
+  claim if succeeds {
+    any io.save(_, contents, durable) returned _ { contents == image and durable }
+  }
+
   io.make_folders("{@top}/builds")
   io.save("{@top}/builds/{name.text()}", image)
 }

@@ -12,6 +12,8 @@ const poll_interval = 1s
 
 // Runs until it's canceled. A file that can't be taken stays where it is, and is tried again.
 pub fn watch(folder: Folder, allowance: Allowance) {
+  claim never uses Folder.remove_from_inbox except [take_one]
+
   var complaints = Set<Text>()
   loop {
     var new_complaints = Set<Text>()
@@ -46,6 +48,11 @@ data NotSubmitted {}
 fn take_one(folder: Folder, file: Str, allowance: Allowance) {
   claim before Folder.remove_from_inbox(_, removed) {
     Folder.store(name: removed) returned _ and Ledger.accept(name: removed) returned _
+  }
+
+  claim before Folder.store(_, stored, image) { stored.matches(image) }
+  claim before Ledger.accept(accepted, given) {
+    Folder.store(name: accepted) returned _ and given == allowance
   }
 
   name = BuildName.parse(file) else fail NotSubmitted {}

@@ -24,6 +24,8 @@ pub data Trouble { reason: Text }
 // Fails unless the console that answers is the one that the slot names. Otherwise one machine that
 // was listed twice could blame a build by itself.
 pub fn open(slot: Slot, limits: TimeLimits) -> Link {
+  claim if succeeds { was_told("CONSOLE {slot.name} {slot.revision}") }
+
   connection = net.connect(slot.address.host, slot.address.port) catch e {
     fail Trouble { reason: "{e}" }
   }
@@ -33,12 +35,31 @@ pub fn open(slot: Slot, limits: TimeLimits) -> Link {
   link
 }
 
+// The last wait for a line brought this one.
+spec fn was_told(expected: Str) -> Bool {
+  last Link.next_line returned some(line) and line == expected
+}
+
 pub fn Link.cycle_power(edit self) -> Outcome {
+  claim (result is :passed) == was_told("READY")
+  claim result is :passed | :lost(_)
+  claim Link.send.calls.size <= 1
+
   @ask("CYCLE\n", "READY") catch e { return :lost(e.reason) }
   :passed
 }
 
 pub fn Link.run(edit self, image: [u8]) -> Outcome {
+  // A run counts for or against a program only on the controller's word, so a link that breaks or
+  // goes quiet can't blame a build.
+  claim if result is :passed { was_told("PASS") }
+  claim if result is :hung(_) { was_told("PONG") }
+  claim if result is :failed(_) {
+    last Link.next_line returned some(line) and line.starts_with("FAIL")
+  }
+
+  claim result is not :interrupted
+
   {
     @ask(concat(["LOAD {image.size}\n", image]), "LOADED {crc.crc32(0, image).hex(8)}")
     @ask("RUN\n", "RUNNING")

@@ -23,6 +23,11 @@ pub data Setup {
 // Works until it's canceled, or until the journal can't be written. Either way, the jobs that have
 // started are finished first.
 pub fn run(setup: Setup) {
+  // Nothing gets around the claims of these functions.
+  claim never uses Link.run except [do_job]
+  claim never uses Link.cycle_power except [do_job]
+  claim never uses Ledger.finish except [do_job, withdraw_if_suspect]
+
   var keeper = ledger.open(setup.folder)
   ids = keeper.line_up(setup.slots.map(slot => (slot.name, slot.revision)))
   with Ledger = take keeper {
@@ -92,6 +97,8 @@ fn reach(setup: Setup, slot: Slot, id: ConsoleId) -> Link? {
 // A suspect that can never be checked would leave its failures open for good. So its check, or the
 // power cycle before that, is recorded as lost.
 fn withdraw_if_suspect(slot: Slot, id: ConsoleId) {
+  claim before Ledger.finish(console, _, outcome) { console == id and outcome is :lost(_) }
+
   if Ledger.console(id).standing is not :suspect { return }
   if Ledger.next_job(id) is some(job) and Ledger.start(id, job) {
     Ledger.finish(id, job, :lost("the slot can't be reached"))
