@@ -1,4 +1,5 @@
 import ./rack { Event, Outcome }
+import ./reports
 import ./stories { a1, a2, a3, add_build, b1, check, do_job, fail_on_good_console, working_rack }
 import ./verdicts
 
@@ -128,6 +129,23 @@ fn model_cycles(events: [Event], build: BuildId) -> Int {
   cycles
 }
 
+// The authors and the operator have to be told what the model says.
+fn expect_reports_to_match(rack: Rack, events: [Event]) {
+  status = reports.overview(rack).lines().map(line => line.words().list().join(" "))
+  for id: BuildId, build in rack.builds {
+    on_a = model_verdict(events, id, [a1, a2, a3])
+    on_b = model_verdict(events, id, [b1])
+    charged = events.count(event => {
+      event is :finished(_, job, :hung(_) | :lost(_) | :interrupted) and job == :run(id)
+    })
+
+    report = reports.for_author(rack, id)
+    expect report.contains("Revision A: {on_a}") and report.contains("Revision B: {on_b}")
+    expect report.contains("Power cycles used: {charged} of {build.allowance}\n")
+    expect status.has("{build.name.text()} {charged} of {build.allowance} {on_a} {on_b}")
+  }
+}
+
 test "verdicts and power cycles match the model, whatever happens" (moves: List<Move>, rounds: u8) {
   var rack = working_rack(), events = List<Event>()
   _ = add_build(edit rack, allowance: 3)
@@ -158,6 +176,8 @@ test "verdicts and power cycles match the model, whatever happens" (moves: List<
       expect verdicts.judge(rack, id, "B").word() == model_verdict(events, id, [b1])
       expect model_cycles(events, id) <= build.allowance
     }
+
+    expect_reports_to_match(rack, events)
   }
 }
 

@@ -1,0 +1,71 @@
+import io
+import system
+import server/scenarios { kill, main_host, read_file, remove_file, wait, write_file }
+import ./bench/controller { Boards }
+import ./club { TestBoards, report_of, report_path, start_worker, submit, verdicts_of, with_club }
+import ./names { BuildName }
+
+with scenarios, Boards = TestBoards {}
+
+fn stat_of(build: BuildName) -> io.Stat? {
+  main_host().run_function(() => io.stat(system.any_path(report_path(build))))
+}
+
+test "a report that's right is left alone, through other work and a restart" {
+  with_club(() => {
+    build = submit("comet", "fine")
+    _ = start_worker()
+    wait(5s)
+    written = stat_of(build) else panic("there's no report")
+    _ = submit("other", "fail on A")
+    wait(5s)
+    kill()
+    _ = start_worker()
+    wait(5s)
+    expect stat_of(build)?.modified == written.modified
+  })
+}
+
+test "a report that's deleted or damaged comes back at a restart" {
+  with_club(() => {
+    build = submit("comet", "fail on A")
+    _ = start_worker()
+    wait(5s)
+    report = report_of(build)
+    kill()
+    if each(true, false) {
+      remove_file(report_path(build))
+    } else {
+      write_file(report_path(build), "")
+    }
+
+    _ = start_worker()
+    wait(2s)
+    expect read_file(report_path(build)) == report
+  })
+}
+
+test "a report is no more than two seconds behind" {
+  with_club(() => {
+    build = submit("comet", "hang on B")
+    worker = start_worker("--silence 5s")
+    expect scenarios.becomes_true(10s, () => worker.stderr().contains("hung"))
+    wait(1.5s)
+    expect report_of(build).contains("On b1 it hung")
+  })
+}
+
+test "a console of a new revision is given the old builds, whose reports gain its verdict" {
+  with_club(() => {
+    write_file("consoles.json", club.list_of(["b1"]))
+    build = submit("comet", "fail on B")
+    _ = start_worker()
+    wait(5s)
+    expect verdicts_of(build) == "B: inconclusive"
+    kill()
+    write_file("consoles.json", club.list_of(["b1", "a1"]))
+    _ = start_worker()
+    wait(5s)
+    expect verdicts_of(build) == "A: passed, B: inconclusive"
+  })
+}
