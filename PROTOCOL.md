@@ -3,7 +3,8 @@ Each console sits in a slot, whose controller has a loader cartridge, a power re
 The controller goes on working while its console is stuck.
 
 The worker opens a connection for each job, and a new connection replaces any earlier one. Messages
-are lines of at most 1,024 bytes. The controller speaks first, with `CONSOLE name revision`.
+are lines of at most 1,024 bytes, counting the line feed. The controller speaks first, with
+`CONSOLE name revision`.
 
 | The worker sends | The controller answers |
 |-|-|

@@ -104,3 +104,62 @@ test "the wrong console is sent nothing" {
   expect play([:say(greeting)], (edit link) => link.cycle_power())
     == :lost("not opened: expected \"CONSOLE a1 A\", but got \"{greeting}\"")
 }
+
+test "a program that only repeats its count is pinged as soon as a silent one" {
+  repeating: List<Cue> = [:say("PROGRESS 3"), :pause(6s), :say("PROGRESS 3"), :pause(6s)]
+
+  // This PONG would be out of turn unless the PING had already been sent.
+  expect run_with(repeating + [:say("PONG"), :hear("PING")]) == :hung("no progress after 3")
+}
+
+test "a PONG has the controller's time limit, and not the program's" {
+  expect run_with([:hear("PING"), :pause(4s), :say("PONG")]) == :hung("no progress at all")
+  expect run_with([:hear("PING"), :pause(6s), :hang_up])
+    == :lost("the controller stopped answering")
+}
+
+test "a PONG that's slow to come doesn't put the program over its time limit" {
+  var cues = List<Cue>()
+  for count in 0..7 { cues.append([:pause(7s), :say("PROGRESS {count}")]) }
+
+  // The first PING goes at 59 seconds, so its PONG says nothing of the 60th.
+  cues.append([:hear("PING"), :say("PROGRESS 7"), :pause(2s), :say("PONG")])
+  expect run_with(cues + [:hear("PING"), :say("PASS")]) == :passed
+}
+
+test "a line may have 1,024 bytes with its line feed, and no more" {
+  reason = "x".repeat(1024 - "FAIL \n".size)
+  expect run_with([:say("FAIL {reason}")]) == :failed(reason)
+  expect run_with([:say("FAIL {reason}x"), :hang_up]) is :lost(_)
+}
+
+test "a controller that stops reading can't hold up a load past its limit" {
+  outcome = play([:say("CONSOLE a1 A"), :pause(1m), :hang_up], (edit link) => {
+    began = Clock.monotonic()
+    ending = link.run(List.filled(20_000_000, u8(0)))
+    expect Clock.monotonic() - began == limits.answer
+    ending
+  })
+
+  expect outcome is :lost(_)
+}
+
+test "a flood of lines neither outlasts a deadline nor holds up other tasks" {
+  _ = play([:say("CONSOLE a1 A{"\nPROGRESS 1".repeat(50)}")], (edit link) => {
+    expect link.next_line(Clock.monotonic()) is none
+
+    deadline = Clock.monotonic() + 1s
+    (has_let_others_run, _) = tasks.race(
+      () => {
+        for _ in 0..40 {
+          _ = link.next_line(deadline) catch _ { none }
+        }
+
+        tasks.is_canceled()
+      },
+      () => {},
+    )
+    expect has_let_others_run
+    :passed
+  })
+}

@@ -37,3 +37,13 @@ test "a name can't leave a folder, or split a line" {
   expect Name.of("Comet_2-b") is not none
   expect Name.of(each("", "..", "a/b", "a b", "a\nb")) is none
 }
+
+expect Name.of("x".repeat(64)) is not none and Name.of("x".repeat(65)) is none
+
+test "a build's name covers its last byte" {
+  var image = List.filled(100_000, u8(0))
+  name = BuildName.of_image("ann", "comet", image)
+  expect name.matches(image) and not name.matches(image[..image.size - 1])
+  image[image.size - 1] = 1
+  expect not name.matches(image)
+}

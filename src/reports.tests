@@ -43,6 +43,16 @@ test "an inconclusive verdict says what it's waiting for" {
   expect why_inconclusive(rack, build, "A").starts_with("It passed on one console, but failed")
 }
 
+test "a build waits its turn on a suspect, but never for a console that's been removed" {
+  var rack = working_rack()
+  other = add_build(edit rack)
+  do_job(edit rack, b1, :run(other), :failed("oops"))
+  build = add_build(edit rack)
+  expect why_inconclusive(rack, build, "B") == "It's waiting for its turn."
+  rack.apply(:removed(b1))
+  expect why_inconclusive(rack, build, "B") == "No console of this revision is left to try."
+}
+
 test "the allowance isn't used up while a run may still end cleanly" {
   var rack = working_rack()
   build = add_build(edit rack, allowance: 1)
