@@ -49,7 +49,8 @@ fn entry_of(name: Str) -> Text {
   json.object().put("name", name).put("revision", consoles[at].1).put("address", address).finish()
 }
 
-fn serve_consoles() {
+fn serve_consoles(switched_on_after: Duration) {
+  if switched_on_after > 0s and tasks.sleep(switched_on_after) is not :woke { return }
   tasks.each_index(consoles.size, at => {
     port = net.Port.of(first_port + at) else panic("that's a port")
     listener = net.listen("127.0.0.1", port) catch e { panic("{e}") }
@@ -57,13 +58,13 @@ fn serve_consoles() {
   })
 }
 
-pub fn with_club(scene: fn()) {
+pub fn with_club(switched_on_after: Duration = 0s, scene: fn()) {
   listed = list_of(["a1", "a2", "a3", "b1"])
   scenarios.run(
     main.main,
     autostart: false,
     files: [("consoles.json", listed), ("known-good.rom", known_good)],
-    beside: serve_consoles,
+    beside: () => serve_consoles(switched_on_after),
     scene,
   )
 }

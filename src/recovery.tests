@@ -84,3 +84,24 @@ test "a worker that can't write its journal stops, and the next one carries on" 
     expect verdicts_of(bad) == "A: blamed, B: inconclusive"
   })
 }
+
+test "whichever sync fails as a build arrives, the build isn't lost" {
+  syncs_that_work = each(0..8)
+  with_club(() => {
+    write_file("consoles.json", club.list_of(["a1"]))
+    worker = start_worker()
+    wait(2.5s)
+    good = submit("good", "fine")
+    set_disk_fault(:error_after(syncs_that_work), optional: true)
+    wait(3s)
+
+    // Only trouble with a build's own files is waited out. The journal's stops the worker.
+    complaints = worker.stderr().lines().filter_map(line => line.strip_prefix("inbox: "))
+    expect complaints.all(line => line.contains("data/builds") or line.contains("data/inbox"))
+    set_disk_fault(:ok)
+    power_loss()
+    _ = start_worker()
+    wait(5s)
+    expect verdicts_of(good) == "A: passed"
+  })
+}

@@ -1,6 +1,7 @@
 import io
 import system
 import tasks
+import unix
 import server/scenarios {
   CommandResult, kill, main_host, read_file, remove_file, run_command, wait, write_file,
 }
@@ -126,6 +127,40 @@ test "SIGTERM lets the running jobs end, and starts no more" {
   })
 }
 
+test "each signal to stop waits for a long job, and a second Ctrl-C doesn't" {
+  signal = each(unix.SignalKind.int, :term, :hup)
+  is_impatient = each(false, true)
+  with_club(() => {
+    stuck = submit("stuck", "hang on B")
+    worker = start_worker("--silence 3m")
+    wait(3s)
+    worker.signal(signal)
+    wait(2m)
+    expect worker.exit_code() is none
+    if is_impatient {
+      worker.signal(:int)
+      expect worker.wait_for_exit(1s) == 130
+    } else {
+      expect worker.wait_for_exit(1m) == 0 and club.report_of(stuck).contains("On b1 it hung")
+    }
+  })
+}
+
+test "a stored build that can't be read stops the worker, and isn't taken for lost" {
+  with_club(() => {
+    write_file("consoles.json", club.list_of(["a1"]))
+    build = submit("comet", "fine")
+    _ = start_worker()
+    wait(5s)
+    kill()
+    remove_file("data/builds/{build.text()}")
+    write_file("data/builds/{build.text()}/in-the-way", "")
+    write_file("consoles.json", club.list_of(["a1", "b1"]))
+    expect start_worker().wait_for_exit(5s) == 1
+    expect club.report_of(build).contains("Revision B: inconclusive. It's waiting for its turn.")
+  })
+}
+
 test "a build whose file is lost or damaged isn't run until it's submitted again" {
   with_club(() => {
     write_file("consoles.json", club.list_of(["a1"]))
@@ -166,6 +201,7 @@ test "each console is checked once, and a broken one after each rest until it pa
     worker = start_worker("--silence 5s --rest 20s")
     wait(15s)
     expect runs_on("a2").size == 1 and worker.stderr().contains("a2: withdrawn")
+    expect Boards.cycles.get(known_good) == 1  // It isn't left stuck while it rests.
     wait(25s)
     expect runs_on("a2").size == 2
     Boards.broken.clear()
@@ -222,6 +258,28 @@ test "of two consoles that can't be reached, only the suspect is withdrawn" {
     status = run_command("status").stdout
     expect status.count("withdrawn") == 1 and status.count("in service") == 1
     expect verdicts_of(blamed) == "A: inconclusive"
+  })
+}
+
+test "a console that's out of reach is withdrawn once, and checked as soon as it's back" {
+  with_club(switched_on_after: 5m, () => {
+    write_file("consoles.json", club.list_of(["a1"]))
+    build = submit("comet", "fine")
+    worker = start_worker("--rest 1m")
+    wait(299s)
+    expect worker.stderr().count("a1: withdrawn") == 1
+    wait(8s)
+    expect worker.stderr().contains("a1: reached again") and verdicts_of(build) == "A: passed"
+  })
+}
+
+test "a worker that's told of a changed revision says so, and doesn't start" {
+  with_club(() => {
+    restart_with(club.list_of(["a1"]))
+    kill()
+    write_file("consoles.json", club.list_of(["a1"]).replace(`"A"`, `"B"`))
+    result = run_command(club.work)
+    expect result.exit_code == 1 and result.stderr.contains("console a1 was revision A")
   })
 }
 
