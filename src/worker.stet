@@ -7,7 +7,7 @@ import ./intake
 import ./ledger { Ledger }
 import ./link { Link, Slot, TimeLimits }
 import ./publisher { Publisher }
-import ./rack { Allowance, ConsoleId, Job, Outcome }
+import ./rack { Allowance, ConsoleId, Job, Outcome, Rack }
 
 const redial_delay = 5s
 
@@ -27,6 +27,7 @@ pub fn run(setup: Setup) {
   claim never uses Link.run except [do_job]
   claim never uses Link.cycle_power except [do_job]
   claim never uses Ledger.finish except [do_job, withdraw_if_suspect]
+  claim never uses Rack.apply except [ledger.Keeper.record, ledger.replay]
 
   var keeper = ledger.open(setup.folder)
   ids = keeper.line_up(setup.slots.map(slot => (slot.name, slot.revision)))
