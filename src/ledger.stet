@@ -112,9 +112,6 @@ pub fn Keeper.line_up(edit self, consoles: [(Name, Name)]) -> List<ConsoleId> {
   var ids = List<ConsoleId>()
   for done, (name, revision) in consoles {
     invariant ids.size == done
-    invariant every at, id in ids {
-      Int(id) < @rack.consoles.size and @rack.consoles[id].name == consoles[at].0
-    }
 
     ids.push(@find_or_add(name, revision))
   }

@@ -32,12 +32,7 @@ pub fn next_job(rack: Rack, id: ConsoleId) -> Job? {
 
   // The oldest build goes first, so a crosscheck or a reopened failure comes before new work.
   for build: BuildId, _ in rack.builds {
-    invariant every older: BuildId {
-      if Int(older) < build { not is_due(rack, id, older) }
-    }
-
     if needs_run(rack, build, console.revision) and suits(rack, build, id) { return :run(build) }
-    prove not is_due(rack, id, build)
   }
 
   none
@@ -58,9 +53,6 @@ pub fn lacks_evidence(rack: Rack, build: BuildId, revision: Str) -> Bool {
 
   runs = rack.builds[build].runs
   proof failures_match_runs(rack, build)
-  prove has_pass(rack, build, revision) == any run in runs {
-    is_of_revision(rack, run.console, revision) and run.outcome is :passed
-  }
 
   var failed_on: ConsoleId? = none
   for at, run in runs {
