@@ -109,14 +109,7 @@ pub fn Keeper.line_up(edit self, consoles: [(Name, Name)]) -> List<ConsoleId> {
     if not is_listed and not was_removed { @record(:removed(id)) }
   }
 
-  var ids = List<ConsoleId>()
-  for done, (name, revision) in consoles {
-    invariant ids.size == done
-
-    ids.push(@find_or_add(name, revision))
-  }
-
-  ids
+  consoles.map(((name, revision)) => @find_or_add(name, revision))
 }
 
 fn Keeper.find_or_add(edit self, name: Name, revision: Name) -> ConsoleId {
