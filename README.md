@@ -47,18 +47,42 @@ These hold for every sequence of events that the worker can record:
   each then passed the known good program, and neither has been withdrawn since that failure.
 - It passes exactly when it passed on that revision, and every console there that it failed on has
   since been withdrawn.
-- A build's runs that have left a console in need of a power cycle, together with those still
-  running, never outnumber its allowance, which never changes.
+- A build keeps the allowance that it arrived with, and a console the revision that it was added
+  with. No build arrives twice, and no two consoles share a name.
+- The power cycles that come straight after a build's runs never outnumber its allowance. Repeats of
+  a cycle, and the first one after a console comes back on the list, aren't counted.
+- A console does one job at a time. It isn't cycled straight after a good boot, or after a program
+  that ended by itself.
 - A build starts on a console only if that has passed the known good program, and has passed every
   build and not been withdrawn since.
+- An idle console's next job is a power cycle if it needs one, then a check if it's in doubt, and
+  otherwise the earliest build to have arrived that's due there. It has none only if none is due.
+- A build is due on a console exactly when it has its file and a power cycle to spare, isn't running
+  on that revision, and has neither passed there nor failed on two of its consoles, and this console
+  has neither failed it nor lost it twice. Reopened failures don't count, so they're run again.
 
-It's also proved that the worker starts a program only after the ledger has accepted that job, and
-removes a build from the inbox only after storing it and giving it to the ledger.
+These hold for the code that makes the events:
+- The worker runs a program or cycles the power only after that job's start is written to the
+  journal, and just once for it. The program is the known good one for a check, and otherwise matches
+  that build's digest. The outcome that it records is the one that the link gave for that job.
+- A run passes only if the controller's last line was `PASS`, fails only if that began with `FAIL`,
+  and hangs only if it was `PONG`. So a link that breaks or goes quiet can't count against a build.
+- Every event is written to the journal before it takes effect, and its bytes read back as itself.
+- A build leaves the inbox only after bytes that match its digest have been saved durably, and the
+  ledger has it.
 
-## What's only tested
-- That the events are true: telling a hang from a broken link, and cycling the power just once for
-  each run that needs it. The simulated consoles count their own power cycles.
-- That the journal and the builds survive kills, power cuts and a failing disk.
-- Which job comes next, that the work ends, and that the reports and the status show the verdicts.
+## Where the proofs stop
+A proof of what a function answers covers the calls that return, so it doesn't rule out a panic or a
+stall. The proofs trust Stet's libraries to save what they say that they've saved. These are only
+tested:
+- That the worker gets round to each next job, rests a withdrawn console, and finishes its work.
+- When a program has been quiet or has run for too long, and that each option sets its own limit.
+- The bytes that are sent to a controller, the test of their CRC, and which slot a task talks to.
+  The simulated consoles count their own power cycles.
+- That builds arrive in the order that they were submitted, and are saved under the right paths.
+- That a restart ends the interrupted jobs and removes the unlisted consoles, and that the journal
+  and the builds survive kills, power cuts and a failing disk.
+- That the reports and the status show the verdicts, and that the reports keep up.
 
-Each event is checked at run time, before it's recorded and again when the journal is read.
+Each event is checked at run time, before it's recorded and again when the journal is read. So are
+the list of consoles, and each stored build's digest before it's run.
