@@ -28,8 +28,8 @@
 - Names are 1 to 64 ASCII letters, digits, hyphens and underscores. Nobody signs in: whoever can
   write to the data folder can submit under any name.
 - The oldest build goes first, on one console of each revision at a time. A console of a new
-  revision is given all the old builds too. A build that's still in the inbox is as old as its latest
-  submission.
+  revision is given all the old builds too. A build that's still in the inbox is as old as its
+  latest submission.
 - A build starts only if it has a power cycle to spare. So one that has used them all stays
   inconclusive when a failure is reopened.
 - A console that has lost a build's run twice, as by a bad load, isn't given that build again.
@@ -40,8 +40,8 @@
 - A slot that can't be reached, or holds the wrong console, is logged and tried every 5 seconds. Its
   console is withdrawn for that only if it's a suspect, and stays out of reach for `--rest`. It then
   gets its new chance as soon as it's reached.
-- A list of consoles is refused if it's empty, or gives a name or an address twice. Two names for one
-  host aren't noticed, and the tries at the wrong console would then cut off the right one's runs.
+- A list of consoles is refused if it's empty, or gives a name or an address twice. Two names for
+  one host aren't noticed, and the tries at the wrong console then cut off the right one's runs.
 - Taking a console off the list withdraws it. A console can't change its revision, so a new board
   needs a new name.
 - A file in the inbox that `rack submit` didn't write is logged and left there.

@@ -63,8 +63,8 @@ These hold for every sequence of events that the worker can record:
 
 These hold for the code that makes the events:
 - The worker runs a program or cycles the power only after that job's start is written to the
-  journal, and just once for it. The program is the known good one for a check, and otherwise matches
-  that build's digest. The outcome that it records is the one that the link gave for that job.
+  journal, and just once for it. The program is the known good one for a check, and otherwise
+  matches that build's digest. The outcome that it records is the link's answer for that job.
 - A run passes only if the controller's last line was `PASS`, fails only if that began with `FAIL`,
   and hangs only if it was `PONG`. So a link that breaks or goes quiet can't count against a build.
 - Every event is written to the journal before it takes effect, and its bytes read back as itself.
@@ -77,6 +77,8 @@ stall. The proofs trust Stet's libraries to save what they say that they've save
 tested:
 - That the worker gets round to each next job, rests a withdrawn console, and finishes its work.
 - When a program has been quiet or has run for too long, and that each option sets its own limit.
+- That a run which goes well is recorded as such, and not as lost.
+- That a build's digest covers all of its bytes.
 - The bytes that are sent to a controller, the test of their CRC, and which slot a task talks to.
   The simulated consoles count their own power cycles.
 - That builds arrive in the order that they were submitted, and are saved under the right paths.
