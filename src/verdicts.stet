@@ -107,6 +107,13 @@ pub fn judge(rack: Rack, build: BuildId, revision: Str) -> Verdict {
   runs = runs_on(rack, build, revision)
   proof witnesses_are_confirmed(rack, build)
   confirmed = runs.filter(run => weigh(rack, run) is :confirmed_failure)
+
+  // Each of these is on a witness of the right revision.
+  prove every run in confirmed {
+    is_of_revision(rack, run.console, revision)
+      and history.is_witness(rack.events, build, run.console)
+  }
+
   if confirmed.first() is some(first)
       and confirmed.first_where(run => run.console != first.console) is some(second) {
     return :blamed(first.console, second.console)
