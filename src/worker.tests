@@ -114,6 +114,22 @@ test "a build that hangs everywhere costs its allowance and no more" {
   })
 }
 
+test "a build that fails and leaves its console stuck costs its allowance, and lets others by" {
+  with_club(() => {
+    write_file("consoles.json", club.list_of(["a1"]))
+    program = "fail on A\nwreck the console"
+    wrecker = submit("wrecker", program)
+    wait(1s)
+    good = submit("good", "fine")
+    _ = start_worker("--silence 1s --rest 2s --allowance 3")
+    wait(30s)
+    expect count_runs(program) == 3 and Boards.cycles.get(known_good) == 3
+    expect verdicts_of(good) == "A: passed"
+    expect club.report_of(wrecker).contains("Power cycles used: 3 of 3\n")
+    expect club.report_of(wrecker).contains("inconclusive. It has used up its power cycles.")
+  })
+}
+
 test "SIGTERM lets the running jobs end, and starts no more" {
   with_club(() => {
     stuck = submit("stuck", "hang on B")
