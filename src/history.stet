@@ -135,6 +135,25 @@ pub spec fn cycles_at_stake(events: [Event], build: BuildId) -> Int {
   events.count(event => is_start(event, build)) - events.count(event => is_clean_end(event, build))
 }
 
+// The build that the console's latest finished job was a run of, if that ended with a FAIL and the
+// console hasn't been removed since.
+pub spec fn just_failed(events: [Event], console: ConsoleId) -> BuildId? {
+  match try events.last() {
+    :finished(id, :run(build), :failed(_)) if id == console => build
+    :finished(id, _, _) | :removed(id) if id == console => none
+    else => just_failed(events[..events.size - 1], console)
+  }
+}
+
+// The runs that ended with a FAIL, but for those whose console passed its very next check.
+pub spec fn cycles_held(events: [Event], build: BuildId) -> Int {
+  event = events.last() else return 0
+  earlier = events[..events.size - 1]
+  holds = event is :finished(_, :run(id), :failed(_)) and id == build
+  frees = event is :finished(console, :check, :passed) and just_failed(earlier, console) == build
+  cycles_held(earlier, build) + Int(holds) - Int(frees)
+}
+
 // The event names only consoles and builds that exist.
 pub spec fn is_in_range(event: Event, consoles: Int, builds: Int) -> Bool {
   match event {

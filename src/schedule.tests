@@ -80,6 +80,7 @@ table Ending    | of_run: Outcome  | of_other: Outcome {
   game_hangs    | :hung("stuck")   | :passed
   link_breaks   | :lost("no link") | :passed
   console_hangs | :hung("stuck")   | :hung("stuck")
+  console_fails | :failed("oops")  | :failed("bad RAM")
   worker_dies   | :interrupted     | :interrupted
 }
 
@@ -129,6 +130,23 @@ fn model_cycles(events: [Event], build: BuildId) -> Int {
   cycles
 }
 
+// Counts the runs of the build after which the console was cycled or withdrawn, before it had
+// passed any program again.
+fn model_upsets(events: [Event], build: BuildId) -> Int {
+  var in_doubt = Set<ConsoleId>(), upsets = 0
+  for event in events {
+    for console in [a1, a2, a3, b1] {
+      if event == :started(console, :run(build)) { in_doubt.add(console) }
+      is_upset = event == :started(console, :power_cycle) or withdraws(event, console)
+      if is_upset and in_doubt.has(console) { upsets += 1 }
+      has_passed = event is :finished(id, :check | :run(_), :passed) and id == console
+      if is_upset or has_passed { in_doubt.swap_remove(console) }
+    }
+  }
+
+  upsets
+}
+
 // The authors and the operator have to be told what the model says.
 fn expect_reports_to_match(rack: Rack, events: [Event]) {
   status = reports.overview(rack).lines().map(line => line.words().list().join(" "))
@@ -175,6 +193,7 @@ test "verdicts and power cycles match the model, whatever happens" (moves: List<
       expect verdicts.judge(rack, id, "A").word() == model_verdict(events, id, [a1, a2, a3])
       expect verdicts.judge(rack, id, "B").word() == model_verdict(events, id, [b1])
       expect model_cycles(events, id) <= build.allowance
+      expect model_upsets(events, id) <= build.allowance
     }
 
     expect_reports_to_match(rack, events)
@@ -203,4 +222,35 @@ test "one dead console doesn't change any verdict, and the work ends" (order: Li
   expect verdicts.judge(rack, bad, "A") is :blamed(one, other) and one != dead and other != dead
   expect verdicts.judge(rack, bad, "B") == :inconclusive
   for id in [a1, a2, a3, b1] { expect id == dead or next_job(rack, id) is none }
+}
+
+test "whatever a build does to its consoles, the next one passes, and the work ends" (
+  order: List<Slot>,
+  allowance: SmallAllowance,
+  its_run: Ending,
+  next_job_there: Ending,
+) {
+  var rack = working_rack(), has_just_run_it = Set<ConsoleId>()
+  harmful = add_build(edit rack, allowance)
+  good = add_build(edit rack)
+  for slot in order + List.filled_by(400, turn => Slot(turn % 4)) {
+    id = ConsoleId(slot)
+    ending = if rack.consoles[id].job == :run(harmful) {
+      its_run
+    } else if has_just_run_it.has(id) and rack.consoles[id].job != :run(good) {
+      next_job_there
+    } else {
+      Ending.all_well
+    }
+
+    event = next_event(rack, id, ending) else continue
+    rack.apply(event)
+    :finished(_, job, _) = event else continue
+    if job == :run(harmful) { has_just_run_it.add(id) } else { has_just_run_it.swap_remove(id) }
+  }
+
+  expect verdicts.judge(rack, good, "A") == :passed and verdicts.judge(rack, good, "B") == :passed
+  for id in [a1, a2, a3, b1] {
+    expect rack.consoles[id].job is none and next_job(rack, id) is none
+  }
 }

@@ -25,7 +25,8 @@ spec fn can_take(rack: Rack, console: ConsoleId, build: BuildId) -> Bool {
   Int(console) < rack.consoles.size
     and Int(build) < rack.builds.size
     and not history.is_file_lost(rack.events, build)
-    and history.cycles_at_stake(rack.events, build) < rack.builds[build].allowance
+    and history.cycles_at_stake(rack.events, build) + history.cycles_held(rack.events, build)
+      < rack.builds[build].allowance
     and not has_failed_on(rack, build, console)
     and history.losses(rack.events, build, console) < 2
     and not is_being_run(rack, build, rack.consoles[console].revision)
