@@ -8,16 +8,17 @@
   supply a second failure.
 - **How far back does a withdrawal reach?** We reopen every failure ever seen on that console, and
   they stay reopened after it returns. Its passes stand.
-- **Which power cycles are a build's?** We charge one for each of its runs that doesn't end with the
-  game's own pass or fail, even if the console or the worker was at fault, and never refund it. The
-  allowance is for all revisions together. Cycles after the known good program, and repeats of a
-  cycle that wasn't confirmed, are the console's.
+- **Which power cycles are a build's?** We charge one for each of its runs, unless the game passes,
+  or says that it failed and the console then passes its very next check. That's so even if the
+  console or the worker was at fault, and it's never refunded. The allowance is for all revisions
+  together. Any further cycles before the console is back in service are the console's.
 
 ## Rules that must always hold
 1. My build is blamed on a revision only if it failed on two different consoles of that revision,
    and each of them passed the known good program afterward.
 2. Once a console is withdrawn, nothing that failed on it until then counts against any build.
-3. My build never costs more power cycles than its allowance, even if the worker is killed.
+3. My build never costs more power cycles than its allowance, even if the worker is killed. Nor
+   do more of its runs than that take a console out of service.
 4. A suspect or withdrawn console gets nobody's build until it passes the known good program.
 5. I'm told that my build passed on a revision only if it did, and no failure there still stands.
 6. A build that was accepted is never lost, and its report comes to say what the rack knows.
@@ -31,7 +32,7 @@
   revision is given all the old builds too. A build that's still in the inbox is as old as its
   latest submission.
 - A build starts only if it has a power cycle to spare. So one that has used them all stays
-  inconclusive when a failure is reopened.
+  inconclusive when a failure is reopened. A run that says FAIL holds its cycle until the check.
 - A console that has lost a build's run twice, as by a bad load, isn't given that build again.
 - Any run but a pass makes its console a suspect. So is a new console, which begins with a power
   cycle and a check.

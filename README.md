@@ -60,6 +60,7 @@ These hold for every sequence of events that the worker can record:
 - A build is due on a console exactly when it has its file and a power cycle to spare, isn't running
   on that revision, and has neither passed there nor failed on two of its consoles, and this console
   has neither failed it nor lost it twice. Reopened failures don't count, so they're run again.
+  A run that says `FAIL` keeps its cycle unless the console passes its very next check.
 
 These hold for the code that makes the events:
 - The worker runs a program or cycles the power only after that job's start is written to the
@@ -76,6 +77,7 @@ A proof of what a function answers covers the calls that return, so it doesn't r
 stall. The proofs trust Stet's libraries to save what they say that they've saved. These are only
 tested:
 - That the worker gets round to each next job, rests a withdrawn console, and finishes its work.
+- That the allowance also covers the cycle or the withdrawal that comes of a bad check after a `FAIL`.
 - When a program has been quiet or has run for too long, and that each option sets its own limit.
 - That a run which goes well is recorded as such, and not as lost.
 - That a build's digest covers all of its bytes.

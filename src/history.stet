@@ -135,9 +135,18 @@ pub spec fn cycles_at_stake(events: [Event], build: BuildId) -> Int {
   events.count(event => is_start(event, build)) - events.count(event => is_clean_end(event, build))
 }
 
+spec fn has_run(events: [Event], build: BuildId) -> Bool {
+  any event in events { event is :finished(_, :run(id), _) and id == build }
+}
+
 // The build that the console's latest finished job was a run of, if that ended with a FAIL and the
 // console hasn't been removed since.
 pub spec fn just_failed(events: [Event], console: ConsoleId) -> BuildId? {
+  claim if result is some(build) { has_run(events, build) }
+  claim if result is not none {
+    any event in events { is_about(event, console) }
+  }
+
   match try events.last() {
     :finished(id, :run(build), :failed(_)) if id == console => build
     :finished(id, _, _) | :removed(id) if id == console => none
@@ -147,6 +156,8 @@ pub spec fn just_failed(events: [Event], console: ConsoleId) -> BuildId? {
 
 // The runs that ended with a FAIL, but for those whose console passed its very next check.
 pub spec fn cycles_held(events: [Event], build: BuildId) -> Int {
+  claim result == 0 or has_run(events, build)
+
   event = events.last() else return 0
   earlier = events[..events.size - 1]
   holds = event is :finished(_, :run(id), :failed(_)) and id == build

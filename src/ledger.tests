@@ -1,5 +1,5 @@
 import system { Disks, FakeDisk, FakeLog }
-import ./stories { a1, a2 }
+import ./stories { a1, a2, add_build, working_rack }
 
 with Fs, Disk, Disks, FileInfo, FileControl = FakeDisk.new(), Log = FakeLog.new()
 
@@ -54,4 +54,17 @@ test "a record that isn't a possible event is refused" {
   var rack = Rack.new()
   expect not replay(edit rack, "nonsense")
   expect not replay(edit rack, bytes.encode(Event.started(a1, :check)))
+}
+
+test "an older journal is read, though its runs went on past the cycles that FAILs now hold" {
+  var rack = working_rack()
+  job = Job.run(add_build(edit rack, allowance: 1))
+  for event in [
+    Event.started(a1, job),
+    :finished(a1, job, :failed("oops")),
+    :started(a2, job),
+    :finished(a2, job, :failed("oops")),
+  ] {
+    expect replay(edit rack, bytes.encode(event))
+  }
 }

@@ -53,6 +53,8 @@ pub data Unit {
   job: Job? = none,
   last_passed_check: Step = 0,
   last_withdrawal: Step = 0,
+  // The build that has just said FAIL here, until the check that follows has ended.
+  just_failed: BuildId? = none,
 }
 
 // A run that has ended.
@@ -64,11 +66,14 @@ pub data Build {
   // A run takes a cycle from the allowance before it starts, and gives it back if it ends cleanly.
   // So a console that hangs can always be cycled, however many are running the build at once.
   cycles_taken: Int = 0,
+  // A FAIL may leave its console unfit too. So its cycle is held until that console's next check,
+  // and for good unless that passes. Otherwise the withdrawal would reopen it, over and over.
+  cycles_held: Int = 0,
   runs: List<Run> = [],
   has_file: Bool = true,
 }
 
-pub fn Build.has_cycle_to_spare(self) -> Bool { @cycles_taken < @allowance }
+pub fn Build.has_cycle_to_spare(self) -> Bool { @cycles_taken + @cycles_held < @allowance }
 
 pub type Event =
   | arrived(BuildName, Allowance)
@@ -96,6 +101,9 @@ pub type Rack {
   claim every console in @consoles {
     if console.job is some(:run(build)) { Int(build) < @builds.size }
   }
+  claim every console in @consoles {
+    if console.just_failed is some(build) { Int(build) < @builds.size }
+  }
 
   // Each build has the name and the allowance that it arrived with, and each console has the name
   // and the revision that it was added with.
@@ -117,6 +125,11 @@ pub type Rack {
   claim every id: BuildId, build in @builds {
     build.cycles_taken == history.cycles_at_stake(@events, id)
       and build.cycles_taken <= build.allowance
+  }
+
+  claim every id: BuildId, build in @builds {
+    build.cycles_held == history.cycles_held(@events, id)
+      and build.cycles_held >= @consoles.count(console => console.just_failed == id)
   }
 
   // The consoles and the runs say just what the events do.
@@ -156,6 +169,7 @@ spec fn matches_events(console: Unit, id: ConsoleId, events: [Event]) -> Bool {
 
 spec fn matches_latest_event(console: Unit, id: ConsoleId, events: [Event]) -> Bool {
   console.job == history.current_job(events, id)
+    and console.just_failed == history.just_failed(events, id)
     and (console.standing is :removed) == history.is_removed(events, id)
     and (not history.is_idle(events, id)
       or console.needs_power_cycle != history.is_ready(events, id))
@@ -183,6 +197,12 @@ pub fn Rack.find_build(self, name: BuildName) -> BuildId? {
   claim if result is some(id) { Int(id) < @builds.size }
 
   @build_ids.get(name)
+}
+
+// The power cycles that the build won't get back.
+pub fn Rack.cycles_used(self, id: BuildId) -> Int {
+  unsettled = @consoles.count(console => console.job == :run(id) or console.just_failed == id)
+  @builds[id].cycles_taken + @builds[id].cycles_held - unsettled
 }
 
 // Whether the event may happen next.
@@ -216,10 +236,11 @@ fn Rack.can_start(self, console: Unit, job: Job) -> Bool {
   match job {
     :power_cycle => console.needs_power_cycle
     :check => not console.needs_power_cycle
+    // Only the schedule counts the held cycles, since older journals have runs that didn't.
     :run(id) => console.standing is :in_service
       and not console.needs_power_cycle
       and @builds.get(Int(id)) is some(build)
-      and build.has_cycle_to_spare()
+      and build.cycles_taken < build.allowance
   }
 }
 
@@ -243,6 +264,7 @@ pub fn Rack.apply(edit self, event: Event) {
     :removed(id) => {
       @consoles[id].withdraw(@step)
       @consoles[id].standing = :removed
+      @consoles[id].just_failed = none
     }
     :returned(id) => {
       @consoles[id].standing = :withdrawn
@@ -253,6 +275,10 @@ pub fn Rack.apply(edit self, event: Event) {
       if job is :run(build) { @builds[build].cycles_taken += 1 }
     }
     :finished(id, job, outcome) => {
+      if (job, outcome) is (:check, :passed) and @consoles[id].just_failed is some(build) {
+        @builds[build].cycles_held -= 1
+      }
+
       @consoles[id].finish(job, outcome, @step)
       if job is :run(build) {
         @builds[build].finish(Run { console: id, outcome, ended: @step })
@@ -263,11 +289,13 @@ pub fn Rack.apply(edit self, event: Event) {
 
 fn Build.finish(edit self, take run: Run) {
   if run.outcome.is_clean() { @cycles_taken -= 1 }
+  if run.outcome is :failed(_) { @cycles_held += 1 }
   @runs.push(run)
 }
 
 fn Unit.finish(edit self, job: Job, outcome: Outcome, step: Step) {
   @job = none
+  @just_failed = if (job, outcome) is (:run(build), :failed(_)) { build } else { none }
   @needs_power_cycle = if job is :power_cycle {
     outcome is not :passed
   } else {

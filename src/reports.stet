@@ -1,7 +1,7 @@
 // Puts what the rack knows into words.
 import printf
 import unicode
-import ./rack { Build, BuildId, ConsoleId, Job, Rack, Run }
+import ./rack { BuildId, ConsoleId, Job, Rack, Run }
 import ./schedule
 import ./verdicts
 
@@ -9,7 +9,7 @@ import ./verdicts
 pub fn for_author(rack: Rack, id: BuildId) -> Text {
   build = rack.builds[id]
   var report = "{build.name.title}, by {build.name.author} (build {build.name.digest})\n"
-  report.add("Power cycles used: {describe_cycles(build)}\n")
+  report.add("Power cycles used: {describe_cycles(rack, id)}\n")
   for revision in revisions(rack) {
     report.add("\nRevision {revision}: {describe_verdict(rack, id, revision)}\n")
     for run in verdicts.runs_on(rack, id, revision) {
@@ -32,7 +32,7 @@ pub fn overview(rack: Rack) -> Text {
   var builds: List<List<Text>> = [["BUILD", "POWER CYCLES"]]
   builds[0].extend(columns)
   for id: BuildId, build in rack.builds {
-    var row: List<Text> = [build.name.text(), describe_cycles(build)]
+    var row: List<Text> = [build.name.text(), describe_cycles(rack, id)]
     for revision in columns { row.push(verdicts.judge(rack, id, revision).word()) }
     builds.push(row)
   }
@@ -48,8 +48,8 @@ pub fn describe_job(rack: Rack, job: Job) -> Text {
   }
 }
 
-fn describe_cycles(build: Build) -> Text {
-  "{build.runs.count(run => not run.outcome.is_clean())} of {build.allowance}"
+fn describe_cycles(rack: Rack, build: BuildId) -> Text {
+  "{rack.cycles_used(build)} of {rack.builds[build].allowance}"
 }
 
 fn revisions(rack: Rack) -> List<Text> {
@@ -81,9 +81,7 @@ fn why_inconclusive(rack: Rack, build: BuildId, revision: Str) -> Str {
     return "The rack has lost its file, so please submit it again."
   }
 
-  // A run on another revision may yet give its cycle back.
-  if not rack.builds[build].has_cycle_to_spare()
-      and not rack.consoles.any(console => console.job == :run(build)) {
+  if rack.cycles_used(build) >= rack.builds[build].allowance {
     return "It has used up its power cycles."
   }
 

@@ -54,6 +54,25 @@ test "a reopened failure goes before newer builds, if it has a power cycle to sp
   expect next_job(rack, each(a1, a3)) == :run(if gets_a_run { reopened } else { newer })
 }
 
+test "a FAIL holds its build's last cycle until the check, and gets it back only if that passes" {
+  (outcome, gets_a_run) = each(
+    (Outcome.passed, true),
+    (Outcome.failed("bad RAM"), false),
+    (Outcome.hung("stuck"), false),
+    (Outcome.interrupted, false),
+  )
+  var rack = working_rack()
+  build = add_build(edit rack, allowance: 1)
+  do_job(edit rack, a1, :run(build), :failed("oops"))
+  expect next_job(rack, a2) is none and rack.cycles_used(build) == 0
+  check(edit rack, a1, outcome)
+  expect (next_job(rack, a2) == :run(build)) == gets_a_run
+
+  // No later check changes that.
+  check(edit rack, a1, :passed)
+  expect rack.cycles_used(build) == Int(not gets_a_run)
+}
+
 test "a console that has lost a build twice leaves it to the others" {
   var rack = working_rack()
   build = add_build(edit rack)
@@ -147,16 +166,31 @@ fn model_upsets(events: [Event], build: BuildId) -> Int {
   upsets
 }
 
+// Counts the runs of the build that didn't end by themselves, and the FAILs after which the console
+// was removed, or didn't pass its check.
+fn model_charges(events: [Event], build: BuildId) -> Int {
+  var charges = 0
+  for at, event in events {
+    :finished(console, job, outcome) = event else continue
+    if job != :run(build) or outcome is :passed { continue }
+    sequel = events[at + 1..].first_where(later => {
+      later is :finished(id, _, _) | :removed(id) and id == console
+    })
+
+    if outcome is :failed(_) and sequel is none | some(:finished(_, :check, :passed)) { continue }
+    charges += 1
+  }
+
+  charges
+}
+
 // The authors and the operator have to be told what the model says.
 fn expect_reports_to_match(rack: Rack, events: [Event]) {
   status = reports.overview(rack).lines().map(line => line.words().list().join(" "))
   for id: BuildId, build in rack.builds {
     on_a = model_verdict(events, id, [a1, a2, a3])
     on_b = model_verdict(events, id, [b1])
-    charged = events.count(event => {
-      event is :finished(_, job, :hung(_) | :lost(_) | :interrupted) and job == :run(id)
-    })
-
+    charged = model_charges(events, id)
     report = reports.for_author(rack, id)
     expect report.contains("Revision A: {on_a}") and report.contains("Revision B: {on_b}")
     expect report.contains("Power cycles used: {charged} of {build.allowance}\n")
