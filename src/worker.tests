@@ -352,6 +352,16 @@ test "a bad list of consoles is refused" {
   })
 }
 
+test "two names for one slot are refused before either can cut off the other's jobs" {
+  with_club(() => {
+    list = club.list_of(["a1", "a2"]).replace("127.0.0.1:7002", "localhost:7001")
+    write_file("consoles.json", list)
+    worker = start_worker()
+    expect worker.wait_for_exit(30s) == 1 and Boards.runs.is_empty()
+    expect worker.stderr() == "rack: consoles a1 and a2 have the same address\n"
+  })
+}
+
 test "consoles on different hosts may use the same port" {
   with_club(() => {
     write_file("consoles.json", club.list_of(["a1", "a2"]).replace("1:7002", "2:7001"))
