@@ -41,8 +41,9 @@
 - A slot that can't be reached, or holds the wrong console, is logged and tried every 5 seconds. Its
   console is withdrawn for that only if it's a suspect, and stays out of reach for `--rest`. It then
   gets its new chance as soon as it's reached.
-- A list of consoles is refused if it's empty, or gives a name or an address twice. Two names for
-  one host aren't noticed, and the tries at the wrong console then cut off the right one's runs.
+- A list of consoles is refused if it's empty, or gives a name or an address twice. Host names are
+  looked up for that at the start. If a slot still gets listed twice, as by a name that can't be
+  looked up then, the tries at the wrong console cut off the right one's runs.
 - Taking a console off the list withdraws it. A console can't change its revision, so a new board
   needs a new name.
 - A file in the inbox that `rack submit` didn't write is logged and left there.

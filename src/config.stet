@@ -1,8 +1,10 @@
 // The operator's list of consoles.
 import error
 import json { Json }
+import net { Dns }
 import settings
 import system
+import tasks
 import ./link { Slot }
 import ./names { Name }
 
@@ -24,17 +26,24 @@ pub fn to_slots(entries: [Entry]) -> List<Slot> {
 
   // A new connection replaces any earlier one, so each try at the wrong console would cut off the
   // right one's run, and cost that build a power cycle.
-  for at, slot in slots {
-    if slots[..at].first_where(other => is_same_address(other, slot)) is some(other) {
-      fail error.other("consoles {other.name} and {slot.name} have the same address")
+  var listed_at = Map<(Text, net.Port), Name>()
+  for at, hosts in tasks.map(slots, slot => names_of(slot.address.host)) {
+    slot = slots[at]
+    for host in hosts {
+      other = listed_at.get_or_insert((host, slot.address.port), slot.name)
+      if other != slot.name {
+        fail error.other("consoles {other} and {slot.name} have the same address")
+      }
     }
   }
 
   slots
 }
 
-// This doesn't notice two names for one host.
-fn is_same_address(one: Slot, other: Slot) -> Bool {
-  one.address.port == other.address.port
-    and "{one.address.host}".equals_no_case_ascii("{other.address.host}")
+// Returns the host's name and its IP addresses. A host that can't be looked up may only be switched
+// off, and mustn't keep the other consoles from working.
+fn names_of(host: net.Host) -> List<Text> {
+  var names: List<Text> = ["{host}".lower_ascii()]
+  if Dns.lookup(host) is :ok(addresses) { names.append(addresses.map(address => "{address}")) }
+  names
 }
