@@ -85,6 +85,19 @@ test "a worker that can't write its journal stops, and the next one carries on" 
   })
 }
 
+test "a worker that's stopped by its journal says so in its last line" {
+  fault = each(scenarios.DiskFault.full, :error)
+  with_club(() => {
+    _ = submit("bad", "hang on A")
+    worker = start_worker("--silence 5s")
+    wait(3s)
+    set_disk_fault(fault)
+    expect worker.wait_for_exit(10s) == 1
+    last_line = worker.stderr().lines().last() else ""
+    expect last_line.starts_with("rack: ") and last_line.contains("journal")
+  })
+}
+
 test "whichever sync fails as a build arrives, the build isn't lost" {
   syncs_that_work = each(0..8)
   with_club(() => {
