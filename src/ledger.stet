@@ -73,7 +73,8 @@ fn Keeper.record(edit self, event: Event) {
   // The journal could never be read again if it held an impossible event.
   if not @rack.allows(event) { panic("the rack doesn't allow this event") }
 
-  @journal.append(bytes.encode(event))
+  @journal.append(bytes.encode(event)) catch e { fail error.with_context(e, "writing the journal") }
+
   @rack.apply(event)  // allow(slow-guard): at most, it looks through the consoles again
   changed.wake_all()
 }
