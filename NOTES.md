@@ -12,6 +12,23 @@
   or says that it failed and the console then passes its very next check. That's so even if the
   console or the worker was at fault, and it's never refunded. The allowance is for all revisions
   together. Any further cycles before the console is back in service are the console's.
+- **Should a console be cycled when the known good program says FAIL?** We cycle it only if a program
+  didn't end by itself. So one that only a power cycle would cure stays withdrawn, through every rest
+  and restart, until someone cycles it by hand. It could be cycled before each new chance instead.
+- **May a mistyped revision be corrected?** We fix a console's revision when it's first listed, even
+  if it never answers. After a typo it needs a new name, and every report keeps the false revision.
+  It could be fixed at the first answer instead, and be left out of the status until then.
+- **Should a withdrawal forgive a console's lost runs?** We say no, so a build that it lost twice
+  isn't given to it even once it's mended, and may stay inconclusive with cycles to spare. If they
+  were forgiven, a console that keeps relapsing could use up the build's allowance.
+- **Should one stored build that can't be read stop the whole rack?** It does, at each start, until
+  the file is mended or removed. It could be held back as a missing one is, but then a passing fault
+  would make authors submit again.
+- **Is any file a build?** We take any, even an empty one. The worker needs about twice a build's
+  size in memory for each console that's loading it.
+- **Must the rack stand up to an author who cheats?** We say no, as authors can write to the data
+  folder anyway. A build's bytes are known by a 48-bit digest, so in a minute or so an author can
+  make two files that pass for one build, and the second then has the first one's verdict.
 
 ## Rules that must always hold
 1. My build is blamed on a revision only if it failed on two different consoles of that revision,
@@ -40,7 +57,8 @@
   that died. A withdrawn console gets a new chance after each `--rest`, and at each restart.
 - A slot that can't be reached, or holds the wrong console, is logged and tried every 5 seconds. Its
   console is withdrawn for that only if it's a suspect, and stays out of reach for `--rest`. It then
-  gets its new chance as soon as it's reached.
+  gets its new chance as soon as it's reached. One that's in service stays so, and the reports say
+  that its builds are waiting for their turn.
 - A list of consoles is refused if it's empty, or gives a name or an address twice. Host names are
   looked up for that at the start. If a slot still gets listed twice, as by a name that can't be
   looked up then, the tries at the wrong console cut off the right one's runs.

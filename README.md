@@ -67,7 +67,8 @@ These hold for the code that makes the events:
   journal, and just once for it. The program is the known good one for a check, and otherwise
   matches that build's digest. The outcome that it records is the link's answer for that job.
 - A run passes only if the controller's last line was `PASS`, fails only if that began with `FAIL`,
-  and hangs only if it was `PONG`. So a link that breaks or goes quiet can't count against a build.
+  and hangs only if it was `PONG`. So a link that breaks or goes quiet can't get a build blamed,
+  though it does cost the build a power cycle.
 - Every event is written to the journal before it takes effect, and its bytes read back as itself.
 - A build leaves the inbox only after bytes that match its digest have been saved durably, and the
   ledger has it.
@@ -77,16 +78,17 @@ A proof of what a function answers covers the calls that return, so it doesn't r
 stall. The proofs trust Stet's libraries to save what they say that they've saved. These are only
 tested:
 - That the worker gets round to each next job, rests a withdrawn console, and finishes its work.
-- That the allowance also covers the cycle or the withdrawal that comes of a bad check after a `FAIL`.
+- That a build's runs take consoles out of service no more often than its allowance, and that this
+  also covers the power cycle after a check that its `FAIL` led to.
 - When a program has been quiet or has run for too long, and that each option sets its own limit.
 - That a run which goes well is recorded as such, and not as lost.
-- That a build's digest covers all of its bytes.
-- The bytes that are sent to a controller, the test of their CRC, and which slot a task talks to.
-  The simulated consoles count their own power cycles.
+- That a build's digest covers all of its bytes. It's too short to stop a forgery (NOTES.md).
+- The bytes that are sent to a controller, the test of their CRC, the reading of its lines, and which
+  slot a task talks to. The simulated consoles count their own power cycles.
 - That builds arrive in the order that they were submitted, and are saved under the right paths.
 - That a restart ends the interrupted jobs and removes the unlisted consoles, and that the journal
   and the builds survive kills, power cuts and a failing disk.
-- That the reports and the status show the verdicts, and that the reports keep up.
+- That the reports and the status show the verdicts and the cycles used, and that the reports keep up.
 
 Each event is checked at run time, before it's recorded and again when the journal is read. So are
 the list of consoles, and each stored build's digest before it's run.
