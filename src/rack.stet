@@ -127,6 +127,7 @@ pub type Rack {
       and build.cycles_taken <= build.allowance
   }
 
+  // The held cycles are those of the events, and include one for each FAIL that awaits its check.
   claim every id: BuildId, build in @builds {
     build.cycles_held == history.cycles_held(@events, id)
       and build.cycles_held >= @consoles.count(console => console.just_failed == id)
