@@ -12,9 +12,10 @@
   or says that it failed and the console then passes its very next check. That's so even if the
   console or the worker was at fault, and it's never refunded. The allowance is for all revisions
   together. Any further cycles before the console is back in service are the console's.
-- **Should a console be cycled when the known good program says FAIL?** We cycle it only if a program
-  didn't end by itself. So one that only a power cycle would cure stays withdrawn, through every rest
-  and restart, until someone cycles it by hand. It could be cycled before each new chance instead.
+- **Should a console be cycled when the known good program says FAIL?** We cycle it only if a
+  program didn't end by itself. So one that only a power cycle would cure stays withdrawn, through
+  every rest and restart, until someone cycles it by hand. It could be cycled before each new chance
+  instead.
 - **May a mistyped revision be corrected?** We fix a console's revision when it's first listed, even
   if it never answers. After a typo it needs a new name, and every report keeps the false revision.
   It could be fixed at the first answer instead, and be left out of the status until then.

@@ -83,12 +83,13 @@ tested:
 - When a program has been quiet or has run for too long, and that each option sets its own limit.
 - That a run which goes well is recorded as such, and not as lost.
 - That a build's digest covers all of its bytes. It's too short to stop a forgery (NOTES.md).
-- The bytes that are sent to a controller, the test of their CRC, the reading of its lines, and which
-  slot a task talks to. The simulated consoles count their own power cycles.
+- The bytes that are sent to a controller, the test of their CRC, the reading of its lines, and
+  which slot a task talks to. The simulated consoles count their own power cycles.
 - That builds arrive in the order that they were submitted, and are saved under the right paths.
 - That a restart ends the interrupted jobs and removes the unlisted consoles, and that the journal
   and the builds survive kills, power cuts and a failing disk.
-- That the reports and the status show the verdicts and the cycles used, and that the reports keep up.
+- That the reports and the status show the verdicts and the cycles used, and that the reports keep
+  up.
 
 Each event is checked at run time, before it's recorded and again when the journal is read. So are
 the list of consoles, and each stored build's digest before it's run.
