@@ -1,17 +1,6 @@
 # Notes
 
 ## Open questions about the spec
-- **Must the two consoles that blame a build be of one revision?** We say yes, since a verdict is
-  for one revision. So a revision with a single console can pass a build but never blame it.
-- **What if a build fails on a console that then proves good, and passes on another?** We call that
-  inconclusive, and stop there: every further try would be another chance for an old console to
-  supply a second failure.
-- **How far back does a withdrawal reach?** We reopen every failure ever seen on that console, and
-  they stay reopened after it returns. Its passes stand.
-- **Which power cycles are a build's?** We charge one for each of its runs, unless the game passes,
-  or says that it failed and the console then passes its very next check. That's so even if the
-  console or the worker was at fault, and it's never refunded. The allowance is for all revisions
-  together. Any further cycles before the console is back in service are the console's.
 - **Should a console be cycled when the known good program says FAIL?** We cycle it only if a
   program didn't end by itself. So one that only a power cycle would cure stays withdrawn, through
   every rest and restart, until someone cycles it by hand. It could be cycled before each new chance
@@ -19,22 +8,18 @@
 - **May a mistyped revision be corrected?** We fix a console's revision when it's first listed, even
   if it never answers. After a typo it needs a new name, and every report keeps the false revision.
   It could be fixed at the first answer instead, and be left out of the status until then.
-- **Should a withdrawal forgive a console's lost runs?** We say no, so a build that it lost twice
-  isn't given to it even once it's mended, and may stay inconclusive with cycles to spare. If they
-  were forgiven, a console that keeps relapsing could use up the build's allowance.
 - **Should one stored build that can't be read stop the whole rack?** It does, at each start, until
   the file is mended or removed. It could be held back as a missing one is, but then a passing fault
   would make authors submit again.
 - **Is any file a build?** We take any, even an empty one. The worker needs about twice a build's
   size in memory for each console that's loading it.
-- **Must the rack stand up to an author who cheats?** We say no, as authors can write to the data
-  folder anyway. A build's bytes are known by a 48-bit digest, so in a minute or so an author can
-  make two files that pass for one build, and the second then has the first one's verdict.
 
 ## Rules that must always hold
 1. My build is blamed on a revision only if it failed on two different consoles of that revision,
-   and each of them passed the known good program afterward.
-2. Once a console is withdrawn, nothing that failed on it until then counts against any build.
+   and each of them passed the known good program afterward. So a revision with a single console
+   can pass a build but never blame it.
+2. Once a console is withdrawn, nothing that failed on it until then counts against any build, even
+   after it returns. Its passes stand.
 3. My build never costs more power cycles than its allowance, even if the worker is killed. Nor
    do more of its runs than that take a console out of service.
 4. A suspect or withdrawn console gets nobody's build until it passes the known good program.
@@ -46,12 +31,21 @@
   allowance, which is the one that the worker had when the build arrived.
 - Names are 1 to 64 ASCII letters, digits, hyphens and underscores. Nobody signs in: whoever can
   write to the data folder can submit under any name.
+- The rack needn't stand up to an author who cheats. A build's bytes are known by a 48-bit digest,
+  so two files can be made to pass for one build, and the second then has the first one's verdict.
 - The oldest build goes first, on one console of each revision at a time. A console of a new
   revision is given all the old builds too. A build that's still in the inbox is as old as its
   latest submission.
+- A build that fails on a console that then proves good, and passes on another of that revision, is
+  inconclusive there, and isn't tried again.
+- Each run costs its build a power cycle, unless the game passes, or says that it failed and the
+  console then passes its very next check. That's so even if the console or the worker was at fault,
+  and it's never refunded. The allowance is for all revisions together. Any further cycles before
+  the console is back in service are the console's.
 - A build starts only if it has a power cycle to spare. So one that has used them all stays
   inconclusive when a failure is reopened. A run that says FAIL holds its cycle until the check.
-- A console that has lost a build's run twice, as by a bad load, isn't given that build again.
+- A console that has lost a build's run twice, as by a bad load, isn't given that build again, even
+  after a withdrawal. So the build may stay inconclusive with cycles to spare.
 - Any run but a pass makes its console a suspect. So is a new console, which begins with a power
   cycle and a check.
 - A check or a power cycle that goes wrong in any way withdraws the console, unless it's the worker
