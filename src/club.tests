@@ -17,6 +17,7 @@ pub const work = "work --consoles consoles.json --known-good known-good.rom"
 pub shared type TestBoards {
   pub broken: Set<Text> = Set(),       // These hang whatever they run.
   pub wrecked: Set<Text> = Set(),      // So do these, until their power is cycled.
+  pub garbled: Set<Text> = Set(),      // These say FAIL to everything, until they're cycled.
   pub runs: List<(Text, Text)> = [],   // Each console and program that started.
   pub cycles: Map<Text, Int> = Map(),  // How often the power was cut after each program started.
   pub last_program: Map<Text, Text> = Map(),
@@ -27,8 +28,16 @@ pub TestBoards is Boards {
   fn start(edit self, console: Str, revision: Str, image: [u8]) -> Play {
     program = image.utf8_lossy()
     is_stuck = @broken.has(console) or @wrecked.has(console)
-    play = if is_stuck { Play.hangs } else { controller.play_of(image, revision) }
+    play = if is_stuck {
+      Play.hangs
+    } else if @garbled.has(console) {
+      Play.fails("bad RAM")
+    } else {
+      controller.play_of(image, revision)
+    }
+
     if program.lines().has("wreck the console") { @wrecked.add(console) }
+    if program.lines().has("garble the console") { @garbled.add(console) }
     @runs.push((console, program))
     @last_program[console] = program
 
@@ -40,6 +49,7 @@ pub TestBoards is Boards {
 
   fn cycle_power(edit self, console: Str) {
     @wrecked.swap_remove(console)
+    @garbled.swap_remove(console)
     if @last_program.swap_remove(console) is some(program) { @cycles.increment(program) }
   }
 }

@@ -130,6 +130,23 @@ test "a build that fails and leaves its console stuck costs its allowance, and l
   })
 }
 
+test "a build that leaves its consoles saying FAIL costs its allowance, and they come back" {
+  with_club(() => {
+    write_file("consoles.json", club.list_of(["a1", "a2"]))
+    program = "fail on A\ngarble the console"
+    wreck = submit("wreck", program)
+    _ = start_worker("--rest 5s --allowance 3")
+    wait(3s)
+    good = submit("good", "fine")
+    wait(30s)
+    expect verdicts_of(good) == "A: passed" and verdicts_of(wreck) == "A: inconclusive"
+    expect count_runs(program) == 3 and Boards.cycles.get(known_good) == 3
+    expect club.report_of(wreck).contains("Power cycles used: 3 of 3\n")
+    expect club.report_of(good).contains("Power cycles used: 0 of 3\n")
+    expect run_command("status").stdout.count("in service") == 2
+  })
+}
+
 test "SIGTERM lets the running jobs end, and starts no more" {
   with_club(() => {
     stuck = submit("stuck", "hang on B")
