@@ -17,6 +17,11 @@ pub fn next_job(rack: Rack, id: ConsoleId) -> Job? {
   claim (result == :check)
     == (history.is_ready(rack.events, id) and not history.is_trusted(rack.events, id))
 
+  // Whatever got a console withdrawn, the next thing that's tried is a power cycle.
+  claim if history.latest(rack.events, id) is some(event) and history.is_withdrawal(event, id) {
+    result == :power_cycle or history.is_removed(rack.events, id)
+  }
+
   // A free console gets the oldest build that's due, and is left idle only if none is.
   claim if result is some(:run(build)) { is_free(rack, id) and is_due(rack, id, build) }
   claim every build: BuildId {

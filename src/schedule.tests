@@ -288,3 +288,26 @@ test "whatever a build does to its consoles, the next one passes, and the work e
     expect rack.consoles[id].job is none and next_job(rack, id) is none
   }
 }
+
+test "whatever ails a console, it comes back if a power cycle cures that" (
+  turns: List<(Slot, Ending)>,
+) {
+  var rack = working_rack(), ailments = Map<ConsoleId, Ending>()
+  for _ in 0..4 { _ = add_build(edit rack, allowance: 3) }
+  for (slot, ending) in turns + List.filled_by(400, turn => (Slot(turn % 4), Ending.all_well)) {
+    // Once a job has gone wrong, every program there ends the same way until a good boot.
+    id = ConsoleId(slot)
+    is_booting = rack.consoles[id].job == :power_cycle
+    fate = if is_booting { ending } else { ailments.get(id) else ending }
+    event = next_event(rack, id, fate) else continue
+    rack.apply(event)
+    :finished(_, _, outcome) = event else continue
+    if outcome is not :passed {
+      ailments[id] = fate
+    } else if is_booting {
+      ailments.swap_remove(id)
+    }
+  }
+
+  expect rack.consoles.all(console => console.standing is :in_service)
+}
