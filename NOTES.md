@@ -1,10 +1,6 @@
 # Notes
 
 ## Open questions about the spec
-- **Should a console be cycled when the known good program says FAIL?** We cycle it only if a
-  program didn't end by itself. So one that only a power cycle would cure stays withdrawn, through
-  every rest and restart, until someone cycles it by hand. It could be cycled before each new chance
-  instead.
 - **May a mistyped revision be corrected?** We fix a console's revision when it's first listed, even
   if it never answers. After a typo it needs a new name, and every report keeps the false revision.
   It could be fixed at the first answer instead, and be left out of the status until then.
@@ -25,6 +21,7 @@
 4. A suspect or withdrawn console gets nobody's build until it passes the known good program.
 5. I'm told that my build passed on a revision only if it did, and no failure there still stands.
 6. A build that was accepted is never lost, and its report comes to say what the rack knows.
+7. A console that a power cycle would cure comes back into service with nobody touching it.
 
 ## Other rules that a user would notice
 - A build is its author, its title and its bytes. Submitting it again doesn't rerun it or renew its
@@ -49,7 +46,8 @@
 - Any run but a pass makes its console a suspect. So is a new console, which begins with a power
   cycle and a check.
 - A check or a power cycle that goes wrong in any way withdraws the console, unless it's the worker
-  that died. A withdrawn console gets a new chance after each `--rest`, and at each restart.
+  that died. After a check that goes wrong, even by saying FAIL, the console is cycled once, before
+  its rest. A withdrawn console gets a new chance after each `--rest`, and at each restart.
 - A slot that can't be reached, or holds the wrong console, is logged and tried every 5 seconds. Its
   console is withdrawn for that only if it's a suspect, and stays out of reach for `--rest`. It then
   gets its new chance as soon as it's reached. One that's in service stays so, and the reports say

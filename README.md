@@ -2,7 +2,8 @@
 `rack` runs club members' game builds on a rack of unreliable consoles, all at once, and works out
 whether each failure belongs to the build or the machine. It listens for progress, cycles the power
 after a hang, crosschecks the failure on another console, and runs a known good program on the
-suspect. A console that doesn't pass that is withdrawn until it does, and its failures are reopened.
+suspect. A console that doesn't pass that is withdrawn, and its failures are reopened. It's cycled,
+rested and checked again until it does.
 
 Each author gets a report with a verdict for each board revision:
 
@@ -51,12 +52,13 @@ These hold for every sequence of events that the worker can record:
   with. No build arrives twice, and no two consoles share a name.
 - The power cycles that come straight after a build's runs never outnumber its allowance. Repeats of
   a cycle, and the first one after a console comes back on the list, aren't counted.
-- A console does one job at a time. It isn't cycled straight after a good boot, or after a program
-  that ended by itself.
+- A console does one job at a time. It isn't cycled straight after a good boot, a program that
+  passed, or a build that said `FAIL`.
 - A build starts on a console only if that has passed the known good program, and has passed every
   build and not been withdrawn since.
 - An idle console's next job is a power cycle if it needs one, then a check if it's in doubt, and
   otherwise the earliest build to have arrived that's due there. It has none only if none is due.
+  It needs a power cycle after any check that it doesn't pass, even one that says `FAIL`.
 - A build is due on a console exactly when it has its file and a power cycle to spare, isn't running
   on that revision, and has neither passed there nor failed on two of its consoles, and this console
   has neither failed it nor lost it twice. Reopened failures don't count, so they're run again.
@@ -78,6 +80,7 @@ A proof of what a function answers covers the calls that return, so it doesn't r
 stall. The proofs trust Stet's libraries to save what they say that they've saved. These are only
 tested:
 - That the worker gets round to each next job, rests a withdrawn console, and finishes its work.
+- That a console which a power cycle would cure comes back into service.
 - That a build's runs take consoles out of service no more often than its allowance, and that this
   also covers the power cycle after a check that its `FAIL` led to.
 - When a program has been quiet or has run for too long, and that each option sets its own limit.

@@ -59,10 +59,13 @@ pub spec fn is_idle(events: [Event], console: ConsoleId) -> Bool {
   current_job(events, console) is none and not is_removed(events, console)
 }
 
-// The console has just booted, or its last program ended by itself.
+// The console has just booted, or passed its last program, or that was a build which said FAIL.
 pub spec fn is_ready(events: [Event], console: ConsoleId) -> Bool {
-  latest(events, console)
-    is some(:finished(_, _, :passed) | :finished(_, :check | :run(_), :failed(_)))
+  latest(events, console) is some(:finished(_, _, :passed) | :finished(_, :run(_), :failed(_)))
+}
+
+pub spec fn check_said_fail(events: [Event], console: ConsoleId) -> Bool {
+  latest(events, console) is some(:finished(_, :check, :failed(_)))
 }
 
 // A console does one job at a time. It's cycled only if it needs that, and gets a build only if
@@ -70,7 +73,7 @@ pub spec fn is_ready(events: [Event], console: ConsoleId) -> Bool {
 pub spec fn may_follow(events: [Event], event: Event) -> Bool {
   match event {
     :started(id, :power_cycle) => is_idle(events, id) and not is_ready(events, id)
-    :started(id, :check) => is_ready(events, id)
+    :started(id, :check) => is_ready(events, id) or check_said_fail(events, id)
     :started(id, :run(_)) => is_ready(events, id) and is_trusted(events, id)
     :finished(id, job, _) => current_job(events, id) == job
     :removed(id) => is_idle(events, id)

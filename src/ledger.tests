@@ -34,6 +34,25 @@ test "a run that a restart interrupts keeps the cycle that it took" {
   expect keeper.next_job(a1) == :power_cycle and keeper.next_job(a2) is none
 }
 
+test "a check that says FAIL is followed by one power cycle, wherever the restarts come" {
+  start_a_run()
+  var keeper = restart()
+  keeper.finish(a1, :run(comet), :failed("oops"))
+  for (job, outcome) in [
+    (Job.check, Outcome.failed("bad RAM")),
+    (:power_cycle, :passed),
+    (:check, :passed),
+  ] {
+    _ = take keeper
+    keeper = restart()
+    _ = keeper.line_up([("a1", "A"), ("a2", "A")])
+    expect keeper.start(a1, job)
+    keeper.finish(a1, job, outcome)
+  }
+
+  expect keeper.console(a1).standing == :in_service and keeper.rack.cycles_used(comet) == 1
+}
+
 test "a console that's no longer listed is removed, and can return" {
   start_a_run()
   var keeper = restart()
@@ -66,5 +85,18 @@ test "an older journal is read, though its runs went on past the cycles that FAI
     :finished(a2, job, :failed("oops")),
   ] {
     expect replay(edit rack, bytes.encode(event))
+  }
+}
+
+test "an older journal is read, though its checks that said FAIL had no power cycle between them" {
+  var rack = working_rack()
+  for outcome in [
+    Outcome.failed("bad RAM"),
+    :failed("bad RAM"),
+    each(:passed, :failed("bad RAM")),
+  ] {
+    expect replay(edit rack, bytes.encode(Event.started(a1, :check)))
+    expect replay(edit rack, bytes.encode(Event.finished(a1, :check, outcome)))
+    expect schedule.next_job(rack, a1) == if outcome is :passed { none } else { :power_cycle }
   }
 }

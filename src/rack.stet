@@ -31,7 +31,7 @@ pub type Outcome =
   | lost(reason: Text)    // The load or the link went wrong, so the program's fate is unknown.
   | interrupted           // The worker died during the job.
 
-// Whether the program ended by itself, which leaves the console ready for another.
+// Whether the program ended by itself.
 pub fn Outcome.is_clean(self) -> Bool { self is :passed | :failed(_) }
 
 pub fn Outcome.text(self) -> Text {
@@ -55,6 +55,8 @@ pub data Unit {
   last_withdrawal: Step = 0,
   // The build that has just said FAIL here, until the check that follows has ended.
   just_failed: BuildId? = none,
+  // The known good program has just said FAIL here, and nothing has happened since.
+  check_said_fail: Bool = false,
 }
 
 // A run that has ended.
@@ -171,6 +173,7 @@ spec fn matches_events(console: Unit, id: ConsoleId, events: [Event]) -> Bool {
 spec fn matches_latest_event(console: Unit, id: ConsoleId, events: [Event]) -> Bool {
   console.job == history.current_job(events, id)
     and console.just_failed == history.just_failed(events, id)
+    and console.check_said_fail == history.check_said_fail(events, id)
     and (console.standing is :removed) == history.is_removed(events, id)
     and (not history.is_idle(events, id)
       or console.needs_power_cycle != history.is_ready(events, id))
@@ -236,7 +239,8 @@ fn Rack.is_idle(self, id: ConsoleId) -> Bool {
 fn Rack.can_start(self, console: Unit, job: Job) -> Bool {
   match job {
     :power_cycle => console.needs_power_cycle
-    :check => not console.needs_power_cycle
+    // The schedule cycles a console after a check that says FAIL, but older journals didn't.
+    :check => not console.needs_power_cycle or console.check_said_fail
     // Only the schedule counts the held cycles, since older journals have runs that didn't.
     :run(id) => console.standing is :in_service
       and not console.needs_power_cycle
@@ -266,6 +270,7 @@ pub fn Rack.apply(edit self, event: Event) {
       @consoles[id].withdraw(@step)
       @consoles[id].standing = :removed
       @consoles[id].just_failed = none
+      @consoles[id].check_said_fail = false
     }
     :returned(id) => {
       @consoles[id].standing = :withdrawn
@@ -273,6 +278,7 @@ pub fn Rack.apply(edit self, event: Event) {
     }
     :started(id, job) => {
       @consoles[id].job = job
+      @consoles[id].check_said_fail = false
       if job is :run(build) { @builds[build].cycles_taken += 1 }
     }
     :finished(id, job, outcome) => {
@@ -297,11 +303,8 @@ fn Build.finish(edit self, take run: Run) {
 fn Unit.finish(edit self, job: Job, outcome: Outcome, step: Step) {
   @job = none
   @just_failed = if (job, outcome) is (:run(build), :failed(_)) { build } else { none }
-  @needs_power_cycle = if job is :power_cycle {
-    outcome is not :passed
-  } else {
-    not outcome.is_clean()
-  }
+  @check_said_fail = (job, outcome) is (:check, :failed(_))
+  @needs_power_cycle = if job is :run(_) { not outcome.is_clean() } else { outcome is not :passed }
 
   match (job, outcome) {
     (:check, :passed) => {

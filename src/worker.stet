@@ -64,7 +64,7 @@ fn tend(setup: Setup, slot: Slot, id: ConsoleId) {
     console = Ledger.console(id)
     if console.last_withdrawal != last_withdrawal { owes_rest = true }
 
-    // A console that hung in its check is cycled first, so that it doesn't rest while it's stuck.
+    // A console that didn't pass its check is cycled first, so it doesn't rest while it's stuck.
     if owes_rest and not (job is :check and console.needs_power_cycle) {
       log(slot, "withdrawn, with another chance in {setup.rest}")
       _ = tasks.sleep(setup.rest)

@@ -243,6 +243,19 @@ test "each console is checked once, and a broken one after each rest until it pa
   })
 }
 
+test "a console whose check says FAIL is cycled once, and still rests" {
+  with_club(() => {
+    write_file("consoles.json", club.list_of(["a1"]))
+    _ = submit("wreck", "fail on A\ngarble the console")
+    worker = start_worker("--rest 20s --allowance 1")
+    wait(19s)
+    expect count_runs(known_good) == 2
+    wait(4s)
+    expect count_runs(known_good) == 3 and run_command("status").stdout.contains("in service")
+    expect worker.stderr().count("power cycle passed") == 2  // A new console begins with one.
+  })
+}
+
 test "a withdrawn console is checked at a restart, even if it needs a power cycle first" {
   with_club(() => {
     write_file("consoles.json", club.list_of(["a1", "a2"]))
