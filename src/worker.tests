@@ -179,7 +179,7 @@ test "each signal to stop waits for a long job, and a second Ctrl-C doesn't" {
   })
 }
 
-test "a stored build that can't be read stops the worker, and isn't taken for lost" {
+test "a stored build that can't be read is held back, and a newer one gets its verdict" {
   with_club(() => {
     write_file("consoles.json", club.list_of(["a1"]))
     build = submit("comet", "fine")
@@ -189,8 +189,12 @@ test "a stored build that can't be read stops the worker, and isn't taken for lo
     remove_file("data/builds/{build.text()}")
     write_file("data/builds/{build.text()}/in-the-way", "")
     write_file("consoles.json", club.list_of(["a1", "b1"]))
-    expect start_worker().wait_for_exit(5s) == 1
-    expect club.report_of(build).contains("Revision B: inconclusive. It's waiting for its turn.")
+    newer = submit("newer", "newer")
+    worker = start_worker()
+    wait(5s)
+    expect worker.exit_code() is none and verdicts_of(newer) == "A: passed, B: passed"
+    expect worker.stderr().contains("it's a folder")
+    expect verdicts_of(build) == "A: passed, B: inconclusive"
   })
 }
 
