@@ -138,6 +138,9 @@ fn do_job(setup: Setup, slot: Slot, edit connection: Link, id: ConsoleId, job: J
     after Ledger.start returned true { Ledger.finish returned _ }
   }
 
+  // Only the journal can stop a console's work, and never a build's file.
+  claim if fails { Ledger.start failed _ or Ledger.finish failed _ or Ledger.lose_file failed _ }
+
   program: List<u8>? = match job {
     :power_cycle => none
     :check => copy setup.known_good

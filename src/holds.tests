@@ -1,0 +1,94 @@
+import file_details
+import io
+import system
+import server/scenarios { kill, main_host, read_file, run_command, wait, write_file }
+import ./bench/controller { Boards }
+import ./club { TestBoards, known_good, report_of, start_worker, submit, verdicts_of, with_club }
+import ./names { BuildName }
+
+with scenarios, Boards = TestBoards {}
+
+table Trouble | complaint: Str {
+  missing     | "missing"
+  damaged     | "damaged"
+  emptied     | "damaged"
+  folder      | "it's a folder"
+  denied      | "access is denied"
+  link_loop   | "invalid"
+  link_away   | "access is denied"
+}
+
+fn stored(build: BuildName) -> Text { "data/builds/{build.text()}" }
+
+fn spoil(build: BuildName, trouble: Trouble) {
+  path = system.any_path(stored(build))
+  main_host().run_function(() => {
+    if trouble is not :denied { io.remove(path) }
+    match trouble {
+      :missing => {}
+      :damaged => io.save(path, "fail on B")
+      :emptied => io.save(path, "")
+      :folder => io.make_folders(path)
+      :denied => file_details.chmod(path, 0)
+      :link_loop => file_details.make_symlink(system.any_path(build.text()), path)
+      :link_away => file_details.make_symlink("../../known-good.rom", path)
+    }
+  })
+}
+
+fn mend(build: BuildName, program: Str) {
+  main_host().run_function(() => io.remove(system.any_path(stored(build))))
+  write_file(stored(build), program)
+}
+
+// Leaves a stopped rack, with a build that's blamed on A and has yet to run on B.
+fn blame_on_a() -> BuildName {
+  write_file("consoles.json", club.list_of(["a1", "a2"]))
+  build = submit("comet", "hang on A")
+  _ = start_worker("--silence 1s --allowance 3")
+  wait(6s)
+  kill()
+  write_file("consoles.json", club.list_of(["a1", "a2", "b1"]))
+  build
+}
+
+fn runs_on_b1() -> List<Text> { Boards.runs.filter(run => run.0 == "b1").map(run => run.1) }
+
+test "whatever is wrong with a build's file, it only holds that build back, until it's mended" {
+  trouble = each(Trouble.all)
+  with_club(() => {
+    held = blame_on_a()
+    spoil(held, trouble)
+    newer = submit("newer", "newer")
+    worker = start_worker()
+    wait(3m)
+    expect verdicts_of(newer) == "A: passed, B: passed"
+    expect verdicts_of(held) == "A: blamed, B: inconclusive"
+    [complaint] = worker.stderr().lines().filter(line => line.contains(held.text()))
+      else panic("it should be logged once")
+
+    expect complaint.contains(trouble.complaint)
+
+    mend(held, "hang on A")
+    wait(1m)
+    expect verdicts_of(held) == "A: blamed, B: passed"
+    expect report_of(held).contains("Power cycles used: 2 of 3\n")
+    expect runs_on_b1() == [known_good, "newer", "hang on A"]
+  })
+}
+
+test "a build that's mended while the rack is stopped goes before newer ones at the start" {
+  trouble = each(Trouble.all)
+  with_club(() => {
+    held = blame_on_a()
+    spoil(held, trouble)
+    _ = start_worker()
+    wait(3s)
+    kill()
+    mend(held, "hang on A")
+    _ = submit("newer", "newer")
+    _ = start_worker()
+    wait(3s)
+    expect runs_on_b1() == [known_good, "hang on A", "newer"]
+  })
+}
