@@ -4,9 +4,6 @@
 - **May a mistyped revision be corrected?** We fix a console's revision when it's first listed, even
   if it never answers. After a typo it needs a new name, and every report keeps the false revision.
   It could be fixed at the first answer instead, and be left out of the status until then.
-- **Should one stored build that can't be read stop the whole rack?** It does, at each start, until
-  the file is mended or removed. It could be held back as a missing one is, but then a passing fault
-  would make authors submit again.
 - **Is any file a build?** We take any, even an empty one. The worker needs about twice a build's
   size in memory for each console that's loading it.
 
@@ -22,6 +19,7 @@
 5. I'm told that my build passed on a revision only if it did, and no failure there still stands.
 6. A build that was accepted is never lost, and its report comes to say what the rack knows.
 7. A console that a power cycle would cure comes back into service with nobody touching it.
+8. Trouble with one build's file never keeps another build from its verdict.
 
 ## Other rules that a user would notice
 - A build is its author, its title and its bytes. Submitting it again doesn't rerun it or renew its
@@ -58,8 +56,12 @@
 - Taking a console off the list withdraws it. A console can't change its revision, so a new board
   needs a new name.
 - A file in the inbox that `rack submit` didn't write is logged and left there.
-- If a build's stored file is missing or damaged, it isn't run until it's submitted again.
+- A build is held back if its stored file is missing, damaged or unreadable when a run is due. That
+  costs no power cycle and changes no verdict, and the report asks for the build again. The log says
+  why, then and at each start. A file of over half the worker's memory counts as unreadable.
+- A held build's file is looked at again at each start, before any job, and every 30 seconds. Once
+  it reads back whole, or is submitted again, the build goes on with its place, runs and allowance.
 - Reports are rewritten as things change, about a second behind, so no verdict is final. One that's
   deleted comes back at its next change, or at a restart.
-- The worker stops with exit code 1 if it can't write its journal, or a stored build can't be read.
+- The worker stops with exit code 1 if it can't write its journal.
 - Nothing is ever deleted from the journal, the builds or the reports.

@@ -68,6 +68,8 @@ These hold for the code that makes the events:
 - The worker runs a program or cycles the power only after that job's start is written to the
   journal, and just once for it. The program is the known good one for a check, and otherwise
   matches that build's digest. The outcome that it records is the link's answer for that job.
+- An error in reading a build's file for a run doesn't stop the worker. When it looks at that file
+  again, it lets the build go on only if the bytes match the digest.
 - A run passes only if the controller's last line was `PASS`, fails only if that began with `FAIL`,
   and hangs only if it was `PONG`. So a link that breaks or goes quiet can't get a build blamed,
   though it does cost the build a power cycle.
@@ -88,6 +90,8 @@ tested:
 - That a build's digest covers all of its bytes. It's too short to stop a forgery (NOTES.md).
 - The bytes that are sent to a controller, the test of their CRC, the reading of its lines, and
   which slot a task talks to. The simulated consoles count their own power cycles.
+- That a build whose file is no good, or too large for memory, is held back alone and at no cost,
+  and goes on once the file is mended.
 - That builds arrive in the order that they were submitted, and are saved under the right paths.
 - That a restart ends the interrupted jobs and removes the unlisted consoles, and that the journal
   and the builds survive kills, power cuts and a failing disk.

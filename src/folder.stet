@@ -1,5 +1,6 @@
 // The rack's data folder. Each build's files are named after it, as AUTHOR.TITLE.DIGEST.
 import io
+import runtime
 import ./names { BuildName }
 
 pub data Folder { top: Path }
@@ -26,7 +27,14 @@ pub fn Folder.list_inbox(self) -> List<Text> {
 }
 
 pub fn Folder.read_from_inbox(self, name: BuildName) -> List<u8> {
-  io.read("{@top}/inbox/{name.text()}")
+  read_build("{@top}/inbox/{name.text()}")
+}
+
+// A build that was accepted may be of any size that can be run, which takes two copies of it. A
+// larger file mustn't end the worker by using up its memory.
+fn read_build(path: Path) -> List<u8> {
+  memory = runtime.read(:memory_limit) else return io.read(path)
+  io.read(path, max_bytes: memory / 2)
 }
 
 pub fn Folder.remove_from_inbox(self, name: BuildName) { io.remove("{@top}/inbox/{name.text()}") }
@@ -41,13 +49,18 @@ pub fn Folder.store(self, name: BuildName, image: [u8]) {
   io.save("{@top}/builds/{name.text()}", image)
 }
 
-// Returns none if the file is missing, or is no longer what was submitted.
-pub fn Folder.read_stored(self, name: BuildName) -> List<u8>? {
-  image = io.read("{@top}/builds/{name.text()}") catch io.Error { reason: :missing, .. } {
-    return none
+pub data BadFile { reason: Text }
+
+// Fails unless the file reads back as what was submitted.
+pub fn Folder.read_stored(self, name: BuildName) -> List<u8> fails BadFile {
+  lost = BadFile { reason: "the file of {name.text()} is missing or damaged" }
+  image = read_build("{@top}/builds/{name.text()}") catch e {
+    if e.reason is :missing { fail lost }
+    fail BadFile { reason: "the file of {name.text()} can't be read: {e}" }
   }
 
-  if name.matches(image) { image } else { none }
+  if not name.matches(image) { fail lost }
+  image
 }
 
 pub fn Folder.report(self, name: BuildName) -> Path {
@@ -58,7 +71,7 @@ pub fn Folder.report(self, name: BuildName) -> Path {
 // synced, since each worker makes every report again from the journal.
 pub fn Folder.update_report(self, name: BuildName, report: Str) {
   path = @report(name)
-  if io.exists(path) and io.read(path) == report.bytes { return }
+  if io.stat(path)?.size == report.size and io.read(path) == report.bytes { return }
   io.make_folders("{@top}/reports/{name.author}")
   io.save(path, report, durable: false)
 }

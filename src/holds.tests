@@ -1,7 +1,7 @@
 import file_details
 import io
 import system
-import server/scenarios { kill, main_host, read_file, run_command, wait, write_file }
+import server/scenarios { kill, main_host, wait, write_file }
 import ./bench/controller { Boards }
 import ./club { TestBoards, known_good, report_of, start_worker, submit, verdicts_of, with_club }
 import ./names { BuildName }
@@ -90,5 +90,35 @@ test "a build that's mended while the rack is stopped goes before newer ones at 
     _ = start_worker()
     wait(3s)
     expect runs_on_b1() == [known_good, "hang on A", "newer"]
+  })
+}
+
+test "each start says once why a build is still held back" {
+  with_club(() => {
+    held = blame_on_a()
+    spoil(held, :folder)
+    for _ in 0..2 {
+      worker = start_worker()
+      wait(2m)
+      expect worker.stderr().count("it's a folder") == 1
+      kill()
+    }
+  })
+}
+
+test "a build that's submitted again, with a folder in its place, holds up no other" {
+  with_club(() => {
+    held = blame_on_a()
+    spoil(held, :folder)
+    _ = submit("comet", "hang on A")
+    wait(1s)
+    newer = submit("newer", "newer")
+    worker = start_worker()
+    wait(5s)
+    expect verdicts_of(newer) == "A: passed, B: passed" and worker.stderr().count("inbox: ") == 1
+
+    spoil(held, :missing)
+    wait(5s)
+    expect verdicts_of(held) == "A: blamed, B: passed"
   })
 }

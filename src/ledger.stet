@@ -18,6 +18,8 @@ pub const changed = tasks.Notify.new()
 pub shared port Ledger = Keeper {
   accept,
   lose_file,
+  restore_file,
+  held_builds,
   next_job,
   start,
   finish,
@@ -140,11 +142,32 @@ fn Keeper.accept(edit self, name: BuildName, allowance: Allowance) fails error.E
   }
 
   id = @rack.find_build(name) else return @record(:arrived(name, allowance))
+  @restore_file(id)
+}
+
+// Holds the build back. Returns false if it already was, as when another console has just tried it.
+fn Keeper.lose_file(edit self, id: BuildId) -> Bool fails error.Error {
+  // So this costs no build a power cycle, and changes no verdict.
+  claim if succeeds {
+    @rack.events == if result { old @rack.events + [:file_lost(id)] } else { old @rack.events }
+  }
+
+  if not @rack.builds[id].has_file { return false }
+  @record(:file_lost(id))
+  true
+}
+
+fn Keeper.restore_file(edit self, id: BuildId) fails error.Error {
   if not @rack.builds[id].has_file { @record(:file_restored(id)) }
 }
 
-fn Keeper.lose_file(edit self, id: BuildId) fails error.Error {
-  if @rack.builds[id].has_file { @record(:file_lost(id)) }
+fn Keeper.held_builds(self) -> List<BuildId> {
+  var held = List<BuildId>()
+  for id: BuildId, build in @rack.builds {
+    if not build.has_file { held.push(id) }
+  }
+
+  held
 }
 
 fn Keeper.next_job(self, id: ConsoleId) -> Job? { schedule.next_job(@rack, id) }

@@ -1,8 +1,9 @@
-// The worker has a task for each console, one for the inbox and one for the reports. They share
-// only the ledger.
+// The worker has a task for each console, and one each for the inbox, the reports and the builds
+// that are held back. They share only the ledger.
 import system
 import tasks
 import ./folder { Folder }
+import ./holds
 import ./intake
 import ./ledger { Ledger }
 import ./link { Link, Slot, TimeLimits }
@@ -32,6 +33,9 @@ pub fn run(setup: Setup) {
   var keeper = ledger.open(setup.folder)
   ids = keeper.line_up(setup.slots.map(slot => (slot.name, slot.revision)))
   with Ledger = take keeper {
+    // This comes first, so that no newer build takes the place of one that has been mended.
+    holds.look_at_start(setup.folder)
+
     var publisher = Publisher.new(setup.folder)
     _ = tasks.all(
       () => {
@@ -40,6 +44,7 @@ pub fn run(setup: Setup) {
       },
       () => tasks.each_index(ids.size, at => tend(setup, setup.slots[at], ids[at])),
       () => intake.watch(setup.folder, setup.allowance),
+      () => holds.watch(setup.folder),
     )
 
     // The last jobs may have ended after the cancel.
@@ -139,14 +144,16 @@ fn do_job(setup: Setup, slot: Slot, edit connection: Link, id: ConsoleId, job: J
   }
 
   // Only the journal can stop a console's work, and never a build's file.
-  claim if fails { Ledger.start failed _ or Ledger.finish failed _ or Ledger.lose_file failed _ }
+  claim if fails {
+    Ledger.start failed _ or Ledger.finish failed _ or Ledger.lose_file failed _
+  }
 
   program: List<u8>? = match job {
     :power_cycle => none
     :check => copy setup.known_good
-    :run(build) => setup.folder.read_stored(Ledger.build_name(build)) else {
-      log(slot, "the file of {Ledger.describe_job(job)} is missing or damaged")
-      return Ledger.lose_file(build)
+    :run(build) => setup.folder.read_stored(Ledger.build_name(build)) catch e {
+      if Ledger.lose_file(build) { log(slot, e.reason) }
+      return
     }
   }
 

@@ -198,7 +198,7 @@ test "a stored build that can't be read is held back, and a newer one gets its v
   })
 }
 
-test "a build whose file is lost or damaged isn't run until it's submitted again" {
+test "a build whose file is lost or damaged isn't run, and submitting it again mends it" {
   with_club(() => {
     write_file("consoles.json", club.list_of(["a1"]))
     _ = submit("slow", "hang on A")
