@@ -333,6 +333,20 @@ test "a worker that's told of a changed revision says so, and doesn't start" {
   })
 }
 
+test "a mistyped revision leaves the reports once it's corrected, or its console is renamed" {
+  mistaken_name = each("b1", "bl")
+  with_club(() => {
+    list = club.list_of(["a1", "b1"])
+    build = submit("comet", "fine")
+    restart_with(list.replace(`"B"`, `"Bb"`).replace("b1", mistaken_name))
+    expect verdicts_of(build) == "A: passed, Bb: inconclusive"
+
+    restart_with(list)
+    expect verdicts_of(build) == "A: passed, B: passed"
+    expect run_command("status").stdout.contains("POWER CYCLES  A       B\n")
+  })
+}
+
 test "status shows the rack while the worker runs" {
   with_club(() => {
     expect run_command("status")
