@@ -11,6 +11,10 @@ pub spec fn is_passed_check(event: Event, console: ConsoleId) -> Bool {
   event is :finished(id, :check, :passed) and id == console
 }
 
+pub spec fn has_passed_check(events: [Event], console: ConsoleId) -> Bool {
+  any event in events { is_passed_check(event, console) }
+}
+
 pub spec fn is_withdrawal(event: Event, console: ConsoleId) -> Bool {
   match event {
     :removed(id) => id == console

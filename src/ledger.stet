@@ -5,6 +5,7 @@ import error
 import tasks
 import server/wal
 import ./folder { Folder }
+import ./history
 import ./names { BuildName, Name }
 import ./rack { Allowance, BuildId, ConsoleId, Event, Job, Outcome, Rack, Step, Unit }
 import ./reports
@@ -96,6 +97,15 @@ pub fn Keeper.line_up(edit self, consoles: [(Name, Name)]) -> List<ConsoleId> {
   claim if succeeds {
     result.size == consoles.size
       and every at, id in result { @rack.find_console(consoles[at].0) == id }
+  }
+
+  // A list is refused only for a console that has shown its revision by passing a check.
+  claim if fails RevisionChanged(_) {
+    any (name, revision) in consoles {
+      (old @rack).find_console(name) is some(id)
+        and (old @rack).consoles[id].revision != revision
+        and history.has_passed_check(old @rack.events, id)
+    }
   }
 
   for (name, revision) in consoles {

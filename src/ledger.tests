@@ -100,3 +100,49 @@ test "an older journal is read, though its checks that said FAIL had no power cy
     expect schedule.next_job(rack, a1) == if outcome is :passed { none } else { :power_cycle }
   }
 }
+
+type Board = a | b | c
+type LastJob = no_job | failed_check | unfinished_check | passed_check
+data Listing { board: Board, last_job: LastJob }
+
+// Each start lists up to two consoles, each with a revision, and leaves it after some job.
+test "a revision follows the list until its console passes a check, and then it's fixed" (
+  starts: List<(Listing?, Listing?)>,
+) {
+  var fixed = Map<Name, Name>()
+  for (first, second) in starts.first_items(8) {
+    var list = List<(Name, Name)>(), last_jobs = List<LastJob>()
+    for (name, entry) in [(Name("x1"), first), (Name("x2"), second)] {
+      some(listing) = entry else continue
+      list.push((name, listing.board.name))
+      last_jobs.push(listing.last_job)
+    }
+
+    var keeper = restart()
+    if list.any(((name, revision)) => fixed.get(name) is some(was) and was != revision) {
+      step = keeper.step()
+      expect keeper.line_up(list) fails RevisionChanged { .. }
+      expect keeper.step() == step
+      continue
+    }
+
+    for at, id in keeper.line_up(list) {
+      (name, revision) = list[at]
+      expect keeper.console(id).revision == revision
+      if last_jobs[at] is :no_job { continue }
+      if keeper.start(id, :power_cycle) { keeper.finish(id, :power_cycle, :passed) }
+      if not keeper.start(id, :check) { continue }
+      if last_jobs[at] is :failed_check { keeper.finish(id, :check, :failed("bad RAM")) }
+      if last_jobs[at] is :passed_check {
+        keeper.finish(id, :check, :passed)
+        fixed[name] = revision
+      }
+    }
+
+    keeper.accept(BuildName.of_image("ann", "comet", "abc"), 1)
+    shown = Set.of(fixed.values() + list.map(entry => entry.1))
+    for board in Board.all {
+      expect keeper.report(comet).contains("Revision {board.name}:") == shown.has(board.name)
+    }
+  }
+}

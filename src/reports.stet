@@ -1,6 +1,7 @@
 // Puts what the rack knows into words.
 import printf
 import unicode
+import ./history
 import ./rack { BuildId, ConsoleId, Job, Rack, Run }
 import ./schedule
 import ./verdicts
@@ -53,6 +54,14 @@ fn describe_cycles(rack: Rack, build: BuildId) -> Text {
 }
 
 fn revisions(rack: Rack) -> List<Text> {
+  // A revision that was only ever a slip in the list leaves no trace, and no other is left out.
+  claim every revision: Text {
+    result.has(revision) == any id: ConsoleId, console in rack.consoles {
+      console.revision == revision
+        and (not history.is_removed(rack.events, id) or history.has_passed_check(rack.events, id))
+    }
+  }
+
   Set.of(rack.consoles.map(console => console.revision)).keys().sorted()
 }
 
