@@ -1,9 +1,6 @@
 # Notes
 
 ## Open questions about the spec
-- **May a mistyped revision be corrected?** We fix a console's revision when it's first listed, even
-  if it never answers. After a typo it needs a new name, and every report keeps the false revision.
-  It could be fixed at the first answer instead, and be left out of the status until then.
 - **Is any file a build?** We take any, even an empty one. The worker needs about twice a build's
   size in memory for each console that's loading it.
 
@@ -20,6 +17,7 @@
 6. A build that was accepted is never lost, and its report comes to say what the rack knows.
 7. A console that a power cycle would cure comes back into service with nobody touching it.
 8. Trouble with one build's file never keeps another build from its verdict.
+9. A run counts only for the revision that its console had when it ran.
 
 ## Other rules that a user would notice
 - A build is its author, its title and its bytes. Submitting it again doesn't rerun it or renew its
@@ -53,8 +51,12 @@
 - A list of consoles is refused if it's empty, or gives a name or an address twice. Host names are
   looked up for that at the start. If a slot still gets listed twice, as by a name that can't be
   looked up then, the tries at the wrong console cut off the right one's runs.
-- Taking a console off the list withdraws it. A console can't change its revision, so a new board
-  needs a new name.
+- Taking a console off the list withdraws it.
+- A console's revision is fixed when it first passes the known good program, and a new board then
+  needs a new name. Until then, each start takes the list's revision for it.
+- Reports, and the status's columns of verdicts, show a revision only if one of its consoles is on
+  the list or has ever passed the known good program. The status still has a row for each removed
+  console, with the revision that it was last listed with.
 - A file in the inbox that `rack submit` didn't write is logged and left there.
 - A build is held back if its stored file is missing, damaged or unreadable when a run is due. That
   costs no power cycle and changes no verdict, and the report asks for the build again. The log says

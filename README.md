@@ -40,7 +40,8 @@ Each author gets a report with a verdict for each board revision:
 
 `rack work --help` lists the allowance of power cycles and the time limits. Everything is kept in
 ./data, or the folder that `--data` names. Ctrl-C lets the running jobs end, and a second one doesn't
-wait. To add or remove a console, edit the list and restart the worker.
+wait. To add or remove a console, edit the list and restart the worker. A mistyped revision can be
+corrected the same way, until that console first passes the known good program.
 
 ## What's proved
 These hold for every sequence of events that the worker can record:
@@ -48,8 +49,10 @@ These hold for every sequence of events that the worker can record:
   each then passed the known good program, and neither has been withdrawn since that failure.
 - It passes exactly when it passed on that revision, and every console there that it failed on has
   since been withdrawn.
-- A build keeps the allowance that it arrived with, and a console the revision that it was added
-  with. No build arrives twice, and no two consoles share a name.
+- A build keeps the allowance that it arrived with. No build arrives twice, and no two consoles
+  share a name.
+- A console's revision never changes once it has passed the known good program, so a run counts only
+  for the revision that its console had when it ran.
 - The power cycles that come straight after a build's runs never outnumber its allowance. Repeats of
   a cycle, and the first one after a console comes back on the list, aren't counted.
 - A console does one job at a time. It isn't cycled straight after a good boot, a program that
@@ -65,6 +68,8 @@ These hold for every sequence of events that the worker can record:
   A run that says `FAIL` keeps its cycle unless the console passes its very next check.
 
 These hold for the code that makes the events:
+- At a start, each console takes the list's revision, and that's refused only for one that has
+  passed the known good program.
 - The worker runs a program or cycles the power only after that job's start is written to the
   journal, and just once for it. The program is the known good one for a check, and otherwise
   matches that build's digest. The outcome that it records is the link's answer for that job.
@@ -95,8 +100,8 @@ tested:
 - That builds arrive in the order that they were submitted, and are saved under the right paths.
 - That a restart ends the interrupted jobs and removes the unlisted consoles, and that the journal
   and the builds survive kills, power cuts and a failing disk.
-- That the reports and the status show the verdicts and the cycles used, and that the reports keep
-  up.
+- That the reports and the status show the right revisions, the verdicts and the cycles used, and
+  that the reports keep up.
 
 Each event is checked at run time, before it's recorded and again when the journal is read. So are
 the list of consoles, and each stored build's digest before it's run.

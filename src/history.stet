@@ -1,11 +1,23 @@
 // The spec's terms, defined on a plain list of events. Only claims use these, and they share no
 // code with the rack or the verdicts.
+import ./names { Name }
 import ./rack { BuildId, ConsoleId, Event, Job }
 
 // Builds and consoles are numbered in the order of these events.
 pub spec fn arrivals(events: [Event]) -> [Event] { events.filter(event => event is :arrived(_, _)) }
 
 pub spec fn additions(events: [Event]) -> [Event] { events.filter(event => event is :added(_, _)) }
+
+// The revision that the console was added with, or the latest correction of that.
+pub spec fn revision(events: [Event], console: ConsoleId) -> Name? {
+  event = events.last() else return none
+  earlier = events[..events.size - 1]
+  match event {
+    :added(_, given) if additions(earlier).size == Int(console) => given
+    :revised(id, given) if id == console => given
+    else => revision(earlier, console)
+  }
+}
 
 pub spec fn is_passed_check(event: Event, console: ConsoleId) -> Bool {
   event is :finished(id, :check, :passed) and id == console
@@ -73,7 +85,7 @@ pub spec fn check_said_fail(events: [Event], console: ConsoleId) -> Bool {
 }
 
 // A console does one job at a time. It's cycled only if it needs that, and gets a build only if
-// it's trusted.
+// it's trusted. Its first passed check fixes its revision.
 pub spec fn may_follow(events: [Event], event: Event) -> Bool {
   match event {
     :started(id, :power_cycle) => is_idle(events, id) and not is_ready(events, id)
@@ -82,6 +94,7 @@ pub spec fn may_follow(events: [Event], event: Event) -> Bool {
     :finished(id, job, _) => current_job(events, id) == job
     :removed(id) => is_idle(events, id)
     :returned(id) => is_removed(events, id)
+    :revised(id, _) => not has_passed_check(events, id)
     :arrived(_, _) | :added(_, _) | :file_lost(_) | :file_restored(_) => true
   }
 }
@@ -177,7 +190,7 @@ pub spec fn is_in_range(event: Event, consoles: Int, builds: Int) -> Bool {
   match event {
     :arrived(_, _) | :added(_, _) => true
     :file_lost(build) | :file_restored(build) => Int(build) < builds
-    :removed(id) | :returned(id) => Int(id) < consoles
+    :removed(id) | :returned(id) | :revised(id, _) => Int(id) < consoles
     :started(id, job) | :finished(id, job, _) => Int(id) < consoles
       and if job is :run(build) { Int(build) < builds } else { true }
   }

@@ -82,7 +82,8 @@ fn Keeper.record(edit self, event: Event) {
   changed.wake_all()
 }
 
-// A console's failures are evidence about the revision that it had, so that can't change.
+// A console's runs are evidence about the revision that it had, so that can't change once it has
+// passed a check.
 pub data RevisionChanged { console: Name, was: Name }
 
 RevisionChanged is Shown {
@@ -99,6 +100,12 @@ pub fn Keeper.line_up(edit self, consoles: [(Name, Name)]) -> List<ConsoleId> {
       and every at, id in result { @rack.find_console(consoles[at].0) == id }
   }
 
+  // Nor to another revision than the one that the slot's console has to answer with.
+  claim if succeeds
+      and every at, entry in consoles { not consoles[..at].any(other => other.0 == entry.0) } {
+    every at, id in result { @rack.consoles[id].revision == consoles[at].1 }
+  }
+
   // A list is refused only for a console that has shown its revision by passing a check.
   claim if fails RevisionChanged(_) {
     any (name, revision) in consoles {
@@ -110,7 +117,9 @@ pub fn Keeper.line_up(edit self, consoles: [(Name, Name)]) -> List<ConsoleId> {
 
   for (name, revision) in consoles {
     known = @rack.consoles[@rack.find_console(name) else continue]
-    if known.revision != revision { fail RevisionChanged { console: name, was: known.revision } }
+    if known.revision != revision and known.has_passed_check() {
+      fail RevisionChanged { console: name, was: known.revision }
+    }
   }
 
   for at, console in copy @rack.consoles {
@@ -122,21 +131,31 @@ pub fn Keeper.line_up(edit self, consoles: [(Name, Name)]) -> List<ConsoleId> {
     if not is_listed and not was_removed { @record(:removed(id)) }
   }
 
-  consoles.map(((name, revision)) => @find_or_add(name, revision))
+  consoles.map(((name, revision)) => @enlist(name, revision))
 }
 
-fn Keeper.find_or_add(edit self, name: Name, revision: Name) -> ConsoleId {
+fn Keeper.enlist(edit self, name: Name, revision: Name) -> ConsoleId {
   claim if succeeds {
-    Int(result) < @rack.consoles.size and @rack.consoles[result].name == name
+    Int(result) < @rack.consoles.size
+      and @rack.consoles[result].name == name
+      and @rack.consoles[result].revision == revision
   }
 
   claim @rack.consoles.size >= old @rack.consoles.size
-  claim every at, console in old @rack.consoles { @rack.consoles[at].name == console.name }
+  claim every at, console in old @rack.consoles {
+    @rack.consoles[at].name == console.name
+      and (console.name == name or @rack.consoles[at].revision == console.revision)
+  }
+
   claim if succeeds and (old @rack).find_console(name) is none {
     @rack.events == old @rack.events + [:added(name, revision)]
   }
 
-  if @rack.find_console(name) is some(id) { return id }
+  if @rack.find_console(name) is some(id) {
+    if @rack.consoles[id].revision != revision { @record(:revised(id, revision)) }
+    return id
+  }
+
   @record(:added(name, revision))
   ConsoleId(@rack.consoles.size - 1)
 }

@@ -62,7 +62,7 @@ test "a console that's no longer listed is removed, and can return" {
   expect keeper.console(a1).standing == :withdrawn
 }
 
-test "a console can't change its revision" {
+test "a console that has passed a check can't change its revision" {
   start_a_run()
   var keeper = restart()
   expect keeper.line_up([("a1", "B")]) fails RevisionChanged { console: "a1", was: "A" }

@@ -59,6 +59,9 @@ pub data Unit {
   check_said_fail: Bool = false,
 }
 
+// Until it has, a console runs no build, and its revision may just be a slip in the list.
+pub fn Unit.has_passed_check(self) -> Bool { @last_passed_check > 0 }
+
 // A run that has ended.
 pub data Run { console: ConsoleId, outcome: Outcome, ended: Step }
 
@@ -86,6 +89,7 @@ pub type Event =
   | returned(ConsoleId)
   | started(ConsoleId, Job)
   | finished(ConsoleId, Job, Outcome)
+  | revised(ConsoleId, Name)
 
 pub Event is Bytes { is_saved = true }
 pub ConsoleId is Bytes
@@ -107,12 +111,25 @@ pub type Rack {
     if console.just_failed is some(build) { Int(build) < @builds.size }
   }
 
-  // Each build has the name and the allowance that it arrived with, and each console has the name
-  // and the revision that it was added with.
+  // Each build has the name and the allowance that it arrived with. Each console has the name that
+  // it was added with, and the revision that it was last given.
   claim history.arrivals(@events)
     == @builds.map(build => Event.arrived(build.name, build.allowance))
-  claim history.additions(@events)
-    == @consoles.map(console => Event.added(console.name, console.revision))
+  claim history.additions(@events).size == @consoles.size
+  claim every at, event in history.additions(@events) {
+    event is :added(name, _) and name == @consoles[at].name
+  }
+  claim every id: ConsoleId, console in @consoles {
+    history.revision(@events, id) == console.revision
+  }
+
+  // A run counts for its console's revision, which is still the one that it had when it ran.
+  claim every at, event in @events {
+    if event is :started(id, :run(_)) {
+      @consoles[id].has_passed_check()
+        and history.revision(@events[..at], id) == @consoles[id].revision
+    }
+  }
 
   // No build arrives twice, for a second allowance, and no console can pass for two.
   claim every id: BuildId, build in @builds { @build_ids.get(build.name) == id }
@@ -223,6 +240,7 @@ pub fn Rack.allows(self, event: Event) -> Bool {
     :file_lost(id) => @builds.get(Int(id))?.has_file == true
     :file_restored(id) => @builds.get(Int(id))?.has_file == false
     :added(name, _) => @find_console(name) is none
+    :revised(id, _) => @consoles.get(Int(id)) is some(console) and not console.has_passed_check()
     :removed(id) => @is_idle(id)
     :returned(id) => @consoles.get(Int(id))?.standing == :removed
     :started(id, job) => @is_idle(id) and @can_start(@consoles[id], job)
@@ -266,6 +284,7 @@ pub fn Rack.apply(edit self, event: Event) {
     :file_lost(id) => @builds[id].has_file = false
     :file_restored(id) => @builds[id].has_file = true
     :added(name, revision) => @consoles.push(Unit { name, revision })
+    :revised(id, revision) => @consoles[id].revision = revision
     :removed(id) => {
       @consoles[id].withdraw(@step)
       @consoles[id].standing = :removed

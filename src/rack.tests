@@ -39,7 +39,7 @@ test "a removed console does nothing, and returns as a withdrawn one" {
 
 test "events that make no sense aren't allowed" {
   var rack = working_rack()
-  expect not rack.allows(:added("a1", "B"))
+  expect not rack.allows(:added("a1", "B")) and not rack.allows(:revised(a1, "B"))
   expect not rack.allows(:started(ConsoleId(9), :check))
   expect not rack.allows(:finished(a1, :check, :passed))
   expect not rack.allows(:returned(a1))

@@ -53,16 +53,29 @@ fn describe_cycles(rack: Rack, build: BuildId) -> Text {
   "{rack.cycles_used(build)} of {rack.builds[build].allowance}"
 }
 
+spec fn vouches_for(rack: Rack, id: ConsoleId, revision: Str) -> Bool {
+  verdicts.is_of_revision(rack, id, revision)
+    and (not history.is_removed(rack.events, id) or history.has_passed_check(rack.events, id))
+}
+
 fn revisions(rack: Rack) -> List<Text> {
   // A revision that was only ever a slip in the list leaves no trace, and no other is left out.
-  claim every revision: Text {
-    result.has(revision) == any id: ConsoleId, console in rack.consoles {
-      console.revision == revision
-        and (not history.is_removed(rack.events, id) or history.has_passed_check(rack.events, id))
+  claim every revision in result {
+    any id: ConsoleId { vouches_for(rack, id, revision) }
+  }
+
+  claim every id: ConsoleId, console in rack.consoles {
+    if vouches_for(rack, id, console.revision) { result.has(console.revision) }
+  }
+
+  var shown = List<Text>()
+  for id: ConsoleId, console in rack.consoles {
+    if console.standing is not :removed or console.has_passed_check() {
+      shown.push_unique(console.revision)
     }
   }
 
-  Set.of(rack.consoles.map(console => console.revision)).keys().sorted()
+  shown.sorted()
 }
 
 fn describe_verdict(rack: Rack, build: BuildId, revision: Str) -> Text {
