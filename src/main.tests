@@ -1,5 +1,5 @@
 // These tests run the real main on a simulated machine.
-import server/scenarios { CommandResult, read_file, run_command }
+import server/scenarios { CommandResult, main_host, read_file, run_command, write_file }
 
 with scenarios
 
@@ -20,5 +20,53 @@ test "a bad name or a missing file is refused" {
     expect run_command("submit ../ann comet game").exit_code == 2
     expect run_command("submit ann comet nothing")
       == CommandResult { exit_code: 1, stderr: "rack: \"nothing\": no such file or folder\n" }
+  })
+}
+
+const limit = 67_108_864
+
+fn has_written(folder: Str) -> Bool { main_host().edit_disk(disk => disk.is_folder(folder)) }
+
+test "an empty file is refused, and the smallest build isn't" {
+  with_game(() => {
+    write_file("comet.rom", "")
+    expect run_command("submit ann comet comet.rom")
+      == CommandResult { exit_code: 1, stderr: "rack: \"comet.rom\": it's empty\n" }
+    expect not has_written("data")
+
+    write_file("one.rom", "\n")
+    expect run_command("submit ann comet one.rom")
+      == CommandResult { stdout: "The report will be in data/reports/ann/comet.01ba4719c80b.txt\n" }
+  })
+}
+
+test "an empty file leaves nothing in the folder that --data names" {
+  with_game(() => {
+    write_file("out/maze.rom", "")
+    expect run_command("--data club submit bo maze out/maze.rom")
+      == CommandResult { exit_code: 1, stderr: "rack: \"out/maze.rom\": it's empty\n" }
+    expect not has_written("club")
+
+    write_file("maze.rom", "hang on A\n")
+    expect run_command("--data club submit bo maze maze.rom")
+      == CommandResult { stdout: "The report will be in club/reports/bo/maze.44c7023e0bae.txt\n" }
+    expect has_written("club")
+  })
+}
+
+test "a build or a known good program is refused if it's empty or over 64 MiB" {
+  command = each("submit ann comet game", "work --consoles consoles.json --known-good game")
+  (size, complaint) = each(
+    (0, "it's empty"),
+    (limit + 1, "it's too large, as the limit is 64 MiB (67,108,864 bytes)"),
+  )
+  with_game(() => {
+    write_file("consoles.json", `[{"name": "a1", "revision": "A", "address": "127.0.0.1:1"}]`)
+    write_file("game", List.filled(size, u8('x')))
+    expect run_command(command)
+      == CommandResult { exit_code: 1, stderr: "rack: \"game\": {complaint}\n" }
+    expect not has_written("data")
+    expect run_command("status")
+      == CommandResult { exit_code: 1, stderr: "rack: no worker has used this data folder yet\n" }
   })
 }
