@@ -40,6 +40,10 @@ type Wait = Duration where it > 0s, "has to be more than zero"
 Options is cli.Cli { data as "--data FOLDER", command as "COMMAND" }
 Work is cli.Cli
 
+// No program gets into the rack if it's empty, or over 64 MiB.
+claim before Folder.submit(_, _, image) { 1 <= image.size <= 67_108_864 }
+claim before worker.run(setup) { 1 <= setup.known_good.size <= 67_108_864 }
+
 fn read_consoles() -> List<config.Entry> {
   settings.load(() => {
     :work(given) = cli.given<Options>().command else panic("only `work` reads the consoles")
