@@ -1,8 +1,7 @@
 # Notes
 
 ## Open questions about the spec
-- **Is any file a build?** We take any, even an empty one. The worker needs about twice a build's
-  size in memory for each console that's loading it.
+None.
 
 ## Rules that must always hold
 1. My build is blamed on a revision only if it failed on two different consoles of that revision,
@@ -22,6 +21,8 @@
 ## Other rules that a user would notice
 - A build is its author, its title and its bytes. Submitting it again doesn't rerun it or renew its
   allowance, which is the one that the worker had when the build arrived.
+- A file that's refused as empty or too large gives exit code 1, and nothing is written. A build
+  that was accepted before that rule, even one that's still in the inbox, is run whatever its size.
 - Names are 1 to 64 ASCII letters, digits, hyphens and underscores. Nobody signs in: whoever can
   write to the data folder can submit under any name.
 - The rack needn't stand up to an author who cheats. A build's bytes are known by a 48-bit digest,

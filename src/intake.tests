@@ -1,7 +1,7 @@
 import server/scenarios { kill, power_loss, read_file, run_command, wait, write_file }
 import ./bench/controller { Boards }
 import ./club { TestBoards, known_good, start_worker, submit, verdicts_of, with_club }
-import ./names { Name }
+import ./names { BuildName, Name }
 
 with scenarios, Boards = TestBoards {}
 
@@ -76,6 +76,16 @@ test "a file that's still being saved in the inbox, or a folder there, is passed
     wait(3s)
     expect not worker.stderr().contains("inbox")
     expect read_file("data/inbox/.ann.comet.ba7816bf8f01.tmp") == "ab"
+  })
+}
+
+test "an empty build that an older `rack submit` left in the inbox is still run" {
+  with_club(() => {
+    build = BuildName.of_image("ann", "blank", "")
+    write_file("data/inbox/{build.text()}", "")
+    _ = start_worker()
+    wait(5s)
+    expect verdicts_of(build) == "A: passed, B: passed"
   })
 }
 

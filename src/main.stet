@@ -2,9 +2,11 @@
 //
 // Reads the command line, and hands each command to the module that carries it out.
 import cli
+import error
 import io
 import settings
 import sockets
+import system
 import ./config
 import ./folder { Folder }
 import ./ledger
@@ -13,6 +15,9 @@ import ./names { BuildName, Name }
 import ./rack { Allowance }
 import ./reports
 import ./worker
+
+const max_program_mib = 64
+const max_program_bytes = max_program_mib << 20
 
 // Tests game builds on a rack of unreliable consoles.
 data Options {
@@ -44,6 +49,18 @@ Work is cli.Cli
 claim before Folder.submit(_, _, image) { 1 <= image.size <= 67_108_864 }
 claim before worker.run(setup) { 1 <= setup.known_good.size <= 67_108_864 }
 
+// Reads a new build, or the known good program. Builds that were accepted earlier have no limits.
+fn read_program(file: Path) -> List<u8> {
+  image = io.read(file, max_bytes: max_program_bytes) catch e {
+    if e.reason is not :too_large { fail e }
+    limit = "{max_program_mib} MiB ({max_program_bytes.with_commas()} bytes)"
+    fail error.other("{e}, as the limit is {system.unquoted_line(limit)}")
+  }
+
+  if image.is_empty() { fail error.other("{file}: it's empty") }
+  image
+}
+
 fn read_consoles() -> List<config.Entry> {
   settings.load(() => {
     :work(given) = cli.given<Options>().command else panic("only `work` reads the consoles")
@@ -55,7 +72,7 @@ fn work(folder: Folder, options: Work) {
   setup = worker.Setup {
     folder,
     slots: config.to_slots(read_consoles()),
-    known_good: io.read(options.known_good.path()),
+    known_good: read_program(options.known_good.path()),
     limits: TimeLimits {
       answer: options.answer_limit,
       silence: options.silence,
@@ -70,7 +87,7 @@ fn work(folder: Folder, options: Work) {
 }
 
 fn submit(folder: Folder, author: Name, title: Name, file: Path) {
-  image = io.read(file)
+  image = read_program(file)
   name = BuildName.of_image(author, title, image)
   folder.submit(name, image)
   Console.print("The report will be in {folder.report(name).display()}")

@@ -25,14 +25,20 @@ test "a bad name or a missing file is refused" {
 
 const limit = 67_108_864
 
-fn has_written(folder: Str) -> Bool { main_host().edit_disk(disk => disk.is_folder(folder)) }
+fn list_disk() -> List<Text> {
+  main_host().edit_disk(disk => disk.files.keys() + disk.folders.keys())
+}
+
+fn expect_refusal(command: Str, complaint: Str) {
+  before = list_disk()
+  expect run_command(command) == CommandResult { exit_code: 1, stderr: "rack: {complaint}\n" }
+  expect list_disk() == before
+}
 
 test "an empty file is refused, and the smallest build isn't" {
   with_game(() => {
     write_file("comet.rom", "")
-    expect run_command("submit ann comet comet.rom")
-      == CommandResult { exit_code: 1, stderr: "rack: \"comet.rom\": it's empty\n" }
-    expect not has_written("data")
+    expect_refusal("submit ann comet comet.rom", `"comet.rom": it's empty`)
 
     write_file("one.rom", "\n")
     expect run_command("submit ann comet one.rom")
@@ -43,14 +49,12 @@ test "an empty file is refused, and the smallest build isn't" {
 test "an empty file leaves nothing in the folder that --data names" {
   with_game(() => {
     write_file("out/maze.rom", "")
-    expect run_command("--data club submit bo maze out/maze.rom")
-      == CommandResult { exit_code: 1, stderr: "rack: \"out/maze.rom\": it's empty\n" }
-    expect not has_written("club")
+    expect_refusal("--data club submit bo maze out/maze.rom", `"out/maze.rom": it's empty`)
 
     write_file("maze.rom", "hang on A\n")
     expect run_command("--data club submit bo maze maze.rom")
       == CommandResult { stdout: "The report will be in club/reports/bo/maze.44c7023e0bae.txt\n" }
-    expect has_written("club")
+    expect list_disk().has("club/inbox/bo.maze.44c7023e0bae")
   })
 }
 
@@ -63,10 +67,7 @@ test "a build or a known good program is refused if it's empty or over 64 MiB" {
   with_game(() => {
     write_file("consoles.json", `[{"name": "a1", "revision": "A", "address": "127.0.0.1:1"}]`)
     write_file("game", List.filled(size, u8('x')))
-    expect run_command(command)
-      == CommandResult { exit_code: 1, stderr: "rack: \"game\": {complaint}\n" }
-    expect not has_written("data")
-    expect run_command("status")
-      == CommandResult { exit_code: 1, stderr: "rack: no worker has used this data folder yet\n" }
+    expect_refusal(command, "\"game\": {complaint}")
+    expect_refusal("status", "no worker has used this data folder yet")
   })
 }

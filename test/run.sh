@@ -42,7 +42,18 @@ cat > consoles.json <<END
 END
 echo "known good" > good.rom
 echo "hang on A" > stuck.rom
-head -c 64000000 /dev/urandom > large.rom
+head -c 67108864 /dev/urandom > large.rom
+
+# A far larger file is refused without being read, and so is one that never ends.
+truncate -s 1T huge.rom
+for file in huge.rom /dev/zero; do
+  code=0
+  "$PROGRAM" submit bo huge $file 2> refusal || code=$?
+  [ $code = 1 ]
+  grep -q 'too large.*67,108,864' refusal
+  [ ! -e data ]
+done
+rm huge.rom
 
 start_console a1 A "$PORT"
 start_console b1 B $((PORT + 2))
@@ -52,6 +63,11 @@ start_worker
 "$PROGRAM" submit bo large large.rom
 wait_for '^ann\.stuck\..* 2 of 10 +blamed +passed'
 wait_for '^bo\.large\..* 0 of 10 +passed +passed'
+
+# A build that an older `rack submit` accepted is run, though it's over the limit.
+echo >> large.rom
+mv large.rom "data/inbox/bo.older.$(sha256sum large.rom | cut -c 1-12)"
+wait_for '^bo\.older\..* 0 of 10 +passed +passed'
 
 # The verdicts outlast a kill.
 kill -KILL $worker
