@@ -38,8 +38,8 @@ Each author gets a report with a verdict for each board revision:
     cat data/reports/ann/comet.*.txt
     kill $(jobs -p)
 
-A build can't be empty, or larger than 64 MiB (67,108,864 bytes), and nor can the known good program.
-The worker needs about twice a build's size in memory for each console that's loading it.
+A build can't be empty, or larger than 64 MiB (67,108,864 bytes), and nor can the known good
+program. The worker needs about twice a build's size in memory for each console that's loading it.
 
 `rack work --help` lists the allowance of power cycles and the time limits. Everything is kept in
 ./data, or the folder that `--data` names. Ctrl-C lets the running jobs end, and a second one doesn't
@@ -71,8 +71,8 @@ These hold for every sequence of events that the worker can record:
   A run that says `FAIL` keeps its cycle unless the console passes its very next check.
 
 These hold for the code that makes the events:
-- `submit` hands in no build, and the worker starts with no known good program, that's empty or over
-  64 MiB.
+- `submit` never hands in a build that's empty or over 64 MiB, and the worker never starts with such
+  a known good program.
 - At a start, each console takes the list's revision, and that's refused only for one that has
   passed the known good program.
 - The worker runs a program or cycles the power only after that job's start is written to the
@@ -102,7 +102,7 @@ tested:
   which slot a task talks to. The simulated consoles count their own power cycles.
 - That a build whose file is no good, or too large for memory, is held back alone and at no cost,
   and goes on once the file is mended.
-- That every other size is accepted, and that a refusal writes nothing.
+- That a file of 1 byte to 64 MiB is accepted, and that refusing one writes nothing.
 - That builds arrive in the order that they were submitted, and are saved under the right paths.
 - That a restart ends the interrupted jobs and removes the unlisted consoles, and that the journal
   and the builds survive kills, power cuts and a failing disk.

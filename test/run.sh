@@ -98,7 +98,9 @@ grep -q 'a2 was later withdrawn' data/reports/ann/stuck.*.txt
 # A stored build, its report and a file in the inbox are each too large for the worker's memory,
 # though they take no room on the disk. A console of a new revision still gets to the other builds.
 truncate -s 1T data/builds/ann.stuck.* data/reports/ann/stuck.* data/inbox/bo.huge.0123456789ab
-echo "[{\"name\": \"c1\", \"revision\": \"C\", \"address\": \"127.0.0.1:$((PORT + 3))\"}]" > consoles.json
+cat > consoles.json <<END
+[{"name": "c1", "revision": "C", "address": "127.0.0.1:$((PORT + 3))"}]
+END
 start_console c1 C $((PORT + 3))
 start_worker
 wait_for '^ann\.wrong\..* passed +passed'
