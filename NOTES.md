@@ -10,28 +10,41 @@ None.
 2. Once a console is withdrawn, nothing that failed on it until then counts against any build, even
    after it returns. Its passes stand.
 3. My build never costs more power cycles than its allowance, even if the worker is killed. Nor
-   do more of its runs than that take a console out of service.
+   do more of its runs than that take a console out of service. Only a retest can raise the
+   allowance, and never past the worker's `--max-allowance`.
 4. A suspect or withdrawn console gets nobody's build until it passes the known good program.
-5. I'm told that my build passed on a revision only if it did, and no failure there still stands.
+5. I'm told that my build passed on a revision only if no failure there still stands, and it has as
+   many passes there as were asked at its submission, and by each later request that the worker has
+   taken.
 6. A build that was accepted is never lost, and its report comes to say what the rack knows.
 7. A console that a power cycle would cure comes back into service with nobody touching it.
 8. Trouble with one build's file never keeps another build from its verdict.
 9. A run counts only for the revision that its console had when it ran.
+10. A request that was accepted is never lost, even if the worker is killed, and never erases a
+    pass, a failure or a spent cycle.
 
 ## Other rules that a user would notice
-- A build is its author, its title and its bytes. Submitting it again doesn't rerun it or renew its
-  allowance, which is the one that the worker had when the build arrived.
+- A build is its author, its title and its bytes. It arrives with the allowance that the worker has
+  then, even if that's over `--max-allowance`. Submitting it again can raise its passes, but never
+  lowers them, adds cycles or forgives lost runs. If it's submitted several times before the worker
+  takes it, it arrives with the most passes that were asked.
+- A retest waits in the data folder until the worker takes it, which is after its build has arrived.
+  Until then, the status and the report don't show it. Each one is taken once, so a restart doesn't
+  forgive more runs, or apply another `--max-allowance` to it.
+- A retest forgives lost runs even if it raises neither number. They stay in the report, and their
+  cycles stay spent. A run that's still going when the worker takes the retest isn't forgiven.
+- A retest doesn't release a build that's held back, which still needs its file.
 - A file that's refused as empty or too large gives exit code 1, and nothing is written. A build
   that was accepted before that rule, even one that's still in the inbox, is run whatever its size.
 - Names are 1 to 64 ASCII letters, digits, hyphens and underscores. Nobody signs in: whoever can
   write to the data folder can submit under any name.
 - The rack needn't stand up to an author who cheats. A build's bytes are known by a 48-bit digest,
   so two files can be made to pass for one build, and the second then has the first one's verdict.
-- The oldest build goes first, on one console of each revision at a time. A console of a new
-  revision is given all the old builds too. A build that's still in the inbox is as old as its
-  latest submission.
-- A build that fails on a console that then proves good, and passes on another of that revision, is
-  inconclusive there, and isn't tried again.
+- The build with the fewest passes on a console's revision goes first, and the oldest on a tie. It
+  runs on one console of each revision at a time. A console of a new revision is given all the old
+  builds too. A build that's still in the inbox is as old as its latest submission.
+- A build that fails on a console that then proves good, and gets the rest of its passes on others
+  of that revision, is inconclusive there. It isn't tried again unless more passes are asked.
 - Each run costs its build a power cycle, unless the game passes, or says that it failed and the
   console then passes its very next check. That's so even if the console or the worker was at fault,
   and it's never refunded. The allowance is for all revisions together. Any further cycles before
@@ -39,7 +52,7 @@ None.
 - A build starts only if it has a power cycle to spare. So one that has used them all stays
   inconclusive when a failure is reopened. A run that says FAIL holds its cycle until the check.
 - A console that has lost a build's run twice, as by a bad load, isn't given that build again, even
-  after a withdrawal. So the build may stay inconclusive with cycles to spare.
+  after a withdrawal, until a retest. So the build may stay inconclusive with cycles to spare.
 - Any run but a pass makes its console a suspect. So is a new console, which begins with a power
   cycle and a check.
 - A check or a power cycle that goes wrong in any way withdraws the console, unless it's the worker
@@ -58,13 +71,15 @@ None.
 - Reports, and the status's columns of verdicts, show a revision only if one of its consoles is on
   the list or has ever passed the known good program. The status still has a row for each removed
   console, with the revision that it was last listed with.
-- A file in the inbox that `rack submit` didn't write is logged and left there.
+- A file in the inbox that `rack submit` didn't write is logged and left there, and `retest` doesn't
+  count it as a build. A stray file among the waiting retests is logged and left too.
 - A build is held back if its stored file is missing, damaged or unreadable when a run is due. That
   costs no power cycle and changes no verdict, and the report asks for the build again. The log says
   why, then and at each start. A file of over half the worker's memory counts as unreadable.
 - A held build's file is looked at again at each start, before any job, and every 30 seconds. Once
   it reads back whole, or is submitted again, the build goes on with its place, runs and allowance.
-- Reports are rewritten as things change, about a second behind, so no verdict is final. One that's
-  deleted comes back at its next change, or at a restart.
+- Reports are rewritten as things change, about a second behind, so no verdict is final. That goes
+  for a request for more passes too, which the status shows as soon as the worker has taken it. A
+  report that's deleted comes back at its next change, or at a restart.
 - The worker stops with exit code 1 if it can't write its journal.
 - Nothing is ever deleted from the journal, the builds or the reports.
