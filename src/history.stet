@@ -4,9 +4,35 @@ import ./names { Name }
 import ./rack { BuildId, ConsoleId, Event, Job }
 
 // Builds and consoles are numbered in the order of these events.
-pub spec fn arrivals(events: [Event]) -> [Event] { events.filter(event => event is :arrived(_, _)) }
+pub spec fn arrivals(events: [Event]) -> [Event] {
+  events.filter(event => event is :arrived(_, _) | :arrived_asking(_, _, _))
+}
 
 pub spec fn additions(events: [Event]) -> [Event] { events.filter(event => event is :added(_, _)) }
+
+// The allowance that the build arrived with.
+pub spec fn allowance(events: [Event], build: BuildId) -> Int {
+  event = events.last() else return 0
+  earlier = events[..events.size - 1]
+  match event {
+    :arrived(_, given) | :arrived_asking(_, given, _) if arrivals(earlier).size == Int(build) =>
+      given
+    else => allowance(earlier, build)
+  }
+}
+
+// The most passes that were asked at the build's arrival, or since.
+pub spec fn passes_asked(events: [Event], build: BuildId) -> Int {
+  event = events.last() else return 0
+  earlier = events[..events.size - 1]
+  is_next = arrivals(earlier).size == Int(build)
+  match event {
+    :arrived(_, _) if is_next => 1
+    :arrived_asking(_, _, asked) if is_next => asked
+    :resubmitted(id, asked) if id == build => max(passes_asked(earlier, build), asked)
+    else => passes_asked(earlier, build)
+  }
+}
 
 // The revision that the console was added with, or the latest correction of that.
 pub spec fn revision(events: [Event], console: ConsoleId) -> Name? {
@@ -95,7 +121,8 @@ pub spec fn may_follow(events: [Event], event: Event) -> Bool {
     :removed(id) => is_idle(events, id)
     :returned(id) => is_removed(events, id)
     :revised(id, _) => not has_passed_check(events, id)
-    :arrived(_, _) | :added(_, _) | :file_lost(_) | :file_restored(_) => true
+    :arrived(_, _) | :arrived_asking(_, _, _) | :resubmitted(_, _) => true
+    :added(_, _) | :file_lost(_) | :file_restored(_) => true
   }
 }
 
@@ -105,8 +132,11 @@ pub spec fn is_orderly(events: [Event]) -> Bool {
   may_follow(earlier, event) and is_orderly(earlier)
 }
 
-pub spec fn is_pass(event: Event, build: BuildId, console: ConsoleId) -> Bool {
-  event is :finished(on, :run(id), :passed) and on == console and id == build
+// The console of each of the build's passes.
+pub spec fn passes(events: [Event], build: BuildId) -> [ConsoleId] {
+  event = events.last() else return []
+  earlier = passes(events[..events.size - 1], build)
+  if event is :finished(on, :run(id), :passed) and id == build { earlier + [on] } else { earlier }
 }
 
 // The build failed on the console at this position, and the console hasn't been withdrawn since.
@@ -188,8 +218,8 @@ pub spec fn cycles_held(events: [Event], build: BuildId) -> Int {
 // The event names only consoles and builds that exist.
 pub spec fn is_in_range(event: Event, consoles: Int, builds: Int) -> Bool {
   match event {
-    :arrived(_, _) | :added(_, _) => true
-    :file_lost(build) | :file_restored(build) => Int(build) < builds
+    :arrived(_, _) | :arrived_asking(_, _, _) | :added(_, _) => true
+    :file_lost(build) | :file_restored(build) | :resubmitted(build, _) => Int(build) < builds
     :removed(id) | :returned(id) | :revised(id, _) => Int(id) < consoles
     :started(id, job) | :finished(id, job, _) => Int(id) < consoles
       and if job is :run(build) { Int(build) < builds } else { true }

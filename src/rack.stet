@@ -9,6 +9,9 @@ pub type BuildId = index of Rack.builds
 // How many power cycles a build may cost. With none it could never run, since any run may hang.
 pub type Allowance = Int where it >= 1, "has to be at least 1"
 
+// How many passes a build needs on each revision.
+pub type Passes = Int where 1 <= it <= 100, "has to be from 1 to 100"
+
 // An event's place in the rack's history, counting from 1, with 0 for "never". The rules ask only
 // what came after what, so they don't depend on a clock.
 pub type Step = Size
@@ -68,6 +71,7 @@ pub data Run { console: ConsoleId, outcome: Outcome, ended: Step }
 pub data Build {
   name: BuildName,
   allowance: Allowance,
+  passes_asked: Passes,
   // A run takes a cycle from the allowance before it starts, and gives it back if it ends cleanly.
   // So a console that hangs can always be cycled, however many are running the build at once.
   cycles_taken: Int = 0,
@@ -81,7 +85,7 @@ pub data Build {
 pub fn Build.has_cycle_to_spare(self) -> Bool { @cycles_taken + @cycles_held < @allowance }
 
 pub type Event =
-  | arrived(BuildName, Allowance)
+  | arrived(BuildName, Allowance)  // It asks for one pass.
   | file_lost(BuildId)
   | file_restored(BuildId)
   | added(name: Name, revision: Name)
@@ -90,6 +94,13 @@ pub type Event =
   | started(ConsoleId, Job)
   | finished(ConsoleId, Job, Outcome)
   | revised(ConsoleId, Name)
+  | arrived_asking(BuildName, Allowance, Passes)
+  | resubmitted(BuildId, Passes)
+
+// A build and its passes are one event, so no crash can leave it in the rack with too few.
+pub fn Event.arrival(name: BuildName, allowance: Allowance, passes: Passes) -> Event {
+  if passes == 1 { :arrived(name, allowance) } else { :arrived_asking(name, allowance, passes) }
+}
 
 pub Event is Bytes { is_saved = true }
 pub ConsoleId is Bytes
@@ -111,10 +122,18 @@ pub type Rack {
     if console.just_failed is some(build) { Int(build) < @builds.size }
   }
 
-  // Each build has the name and the allowance that it arrived with. Each console has the name that
-  // it was added with, and the revision that it was last given.
-  claim history.arrivals(@events)
-    == @builds.map(build => Event.arrived(build.name, build.allowance))
+  // Each build has the name and the allowance that it arrived with, and the most passes that have
+  // been asked for it.
+  claim history.arrivals(@events).size == @builds.size
+  claim every at, event in history.arrivals(@events) {
+    event is :arrived(name, _) | :arrived_asking(name, _, _) and name == @builds[at].name
+  }
+  claim every id: BuildId, build in @builds {
+    build.allowance == history.allowance(@events, id)
+      and build.passes_asked == history.passes_asked(@events, id)
+  }
+
+  // Each console has the name that it was added with, and the revision that it was last given.
   claim history.additions(@events).size == @consoles.size
   claim every at, event in history.additions(@events) {
     event is :added(name, _) and name == @consoles[at].name
@@ -162,6 +181,10 @@ pub type Rack {
     if event is :finished(_, :run(id), _) {
       any run in @builds[id].runs { run.ended == at + 1 }
     }
+  }
+  claim every id: BuildId, build in @builds {
+    history.passes(@events, id)
+      == build.runs.filter(run => run.outcome is :passed).map(run => run.console)
   }
   claim every id: BuildId, build in @builds { build.has_file != history.is_file_lost(@events, id) }
   claim every id: BuildId, build in @builds {
@@ -236,7 +259,8 @@ pub fn Rack.allows(self, event: Event) -> Bool {
   claim if event is :finished(_, _, _) and history.may_follow(@events, event) { result }
 
   match event {
-    :arrived(name, _) => @find_build(name) is none
+    :arrived(name, _) | :arrived_asking(name, _, _) => @find_build(name) is none
+    :resubmitted(id, passes) => @builds.get(Int(id)) is some(build) and passes > build.passes_asked
     :file_lost(id) => @builds.get(Int(id))?.has_file == true
     :file_restored(id) => @builds.get(Int(id))?.has_file == false
     :added(name, _) => @find_console(name) is none
@@ -279,8 +303,13 @@ pub fn Rack.apply(edit self, event: Event) {
   match event {
     :arrived(name, allowance) => {
       @build_ids[name] = BuildId(@builds.size)
-      @builds.push(Build { name, allowance })
+      @builds.push(Build { name, allowance, passes_asked: 1 })
     }
+    :arrived_asking(name, allowance, passes_asked) => {
+      @build_ids[name] = BuildId(@builds.size)
+      @builds.push(Build { name, allowance, passes_asked })
+    }
+    :resubmitted(id, passes) => @builds[id].passes_asked = passes
     :file_lost(id) => @builds[id].has_file = false
     :file_restored(id) => @builds[id].has_file = true
     :added(name, revision) => @consoles.push(Unit { name, revision })

@@ -75,4 +75,5 @@ test "a build can't arrive again for a fresh allowance" {
   var rack = working_rack()
   build = add_build(edit rack)
   expect not rack.allows(:arrived(rack.builds[build].name, 10))
+  expect not rack.allows(:arrived_asking(rack.builds[build].name, 10, 5))
 }

@@ -3,7 +3,7 @@ part schedule_proofs
 
 import ./history
 import ./rack { BuildId, ConsoleId, Job, Rack }
-import ./verdicts { has_pass, is_of_revision }
+import ./verdicts { has_its_passes, is_of_revision }
 
 // A console may pass its checks and still be unable to load some build, such as a large one. It
 // mustn't use up that build's whole allowance.
@@ -51,11 +51,13 @@ pub fn needs_run(rack: Rack, build: BuildId, revision: Str) -> Bool {
     and not is_running(rack, build, revision)
 }
 
-// One pass ends the testing on a revision, and so do failures on two consoles, until one is
-// reopened.
+// The passes that were asked end the testing on a revision, and so do failures on two consoles,
+// until one is reopened.
 pub fn lacks_evidence(rack: Rack, build: BuildId, revision: Str) -> Bool {
-  claim result == not (has_pass(rack, build, revision) or has_failed_on_two(rack, build, revision))
+  claim result
+    == not (has_its_passes(rack, build, revision) or has_failed_on_two(rack, build, revision))
 
+  if not verdicts.is_short_of_passes(rack, build, revision) { return false }
   runs = rack.builds[build].runs
   proof failures_match_runs(rack, build)
 
@@ -67,16 +69,12 @@ pub fn lacks_evidence(rack: Rack, build: BuildId, revision: Str) -> Bool {
 
     invariant every earlier in runs[..at] {
       if is_of_revision(rack, earlier.console, revision) {
-        earlier.outcome is not :passed
-          and (failed_on == earlier.console
-            or not verdicts.weigh(rack, earlier).is_standing_failure())
+        failed_on == earlier.console or not verdicts.weigh(rack, earlier).is_standing_failure()
       }
     }
 
     if rack.consoles[run.console].revision != revision { continue }
-    evidence = verdicts.weigh(rack, run)
-    if evidence is :pass { return false }
-    if not evidence.is_standing_failure() { continue }
+    if not verdicts.weigh(rack, run).is_standing_failure() { continue }
     if failed_on is some(other) and other != run.console { return false }
     failed_on = run.console
   }

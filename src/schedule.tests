@@ -1,3 +1,4 @@
+import ./names { BuildName }
 import ./rack { Event, Outcome }
 import ./reports
 import ./stories { a1, a2, a3, add_build, b1, check, do_job, fail_on_good_console, working_rack }
@@ -85,12 +86,42 @@ test "a console that has lost a build twice leaves it to the others" {
   expect next_job(rack, a1) is none and next_job(rack, a2) == :run(build)
 }
 
+test "a build is run until it has its passes, on one console at a time" {
+  var rack = working_rack()
+  build = add_build(edit rack, allowance: 1, passes: 3)
+  for console in [a1, a1, a2] {
+    expect next_job(rack, console) == :run(build)
+    rack.apply(:started(console, :run(build)))
+    expect next_job(rack, a3) is none
+    rack.apply(:finished(console, :run(build), :passed))
+  }
+
+  expect next_job(rack, each(a1, a2, a3)) is none and next_job(rack, b1) == :run(build)
+}
+
+test "a long test goes on after one failure, on the other consoles, and ends at the second" {
+  var rack = working_rack()
+  build = add_build(edit rack, passes: 5)
+  do_job(edit rack, a1, :run(build), :passed)
+  fail_on_good_console(edit rack, build, a1)
+  expect next_job(rack, a1) is none and next_job(rack, a2) == :run(build)
+  do_job(edit rack, a2, :run(build), :passed)
+  fail_on_good_console(edit rack, build, a2)
+  expect verdicts.judge(rack, build, "A") == :blamed(a1, a2) and next_job(rack, a3) is none
+}
+
 // The rest lets the schedule run a rack whose jobs end in generated ways and orders, and compares
 // it with a model that reads the spec's rules straight off the list of events.
 
 type Slot = Int where 0 <= it <= 3
 type SmallAllowance = Int where 1 <= it <= 4
-type Move = submit(SmallAllowance) | advance(Slot, Ending) | remove_or_return(Slot)
+type FewPasses = Int where 1 <= it <= 4
+
+type Move =
+  | submit(SmallAllowance, FewPasses)
+  | advance(Slot, Ending)
+  | remove_or_return(Slot)
+  | resubmit(build: Slot, FewPasses)
 
 // Passes are listed several times, or few consoles would stay in service for long.
 table Ending    | of_run: Outcome  | of_other: Outcome {
@@ -119,12 +150,25 @@ fn withdraws(event: Event, console: ConsoleId) -> Bool {
   }
 }
 
+fn model_asked(events: [Event], build: BuildId) -> Int {
+  arrivals = events.filter(event => event is :arrived(_, _) | :arrived_asking(_, _, _))
+  var asked = if arrivals[Int(build)] is :arrived_asking(_, _, passes) { Int(passes) } else { 1 }
+  for event in events {
+    if event is :resubmitted(id, passes) and id == build { asked = max(asked, passes) }
+  }
+
+  asked
+}
+
+fn model_passes(events: [Event], build: BuildId, consoles: [ConsoleId]) -> Int {
+  consoles.sum(console => events.count(event => event == :finished(console, :run(build), :passed)))
+}
+
 fn model_verdict(events: [Event], build: BuildId, consoles: [ConsoleId]) -> Str {
-  var witnesses = Set<ConsoleId>(), has_passed = false, has_failed = false
+  var witnesses = Set<ConsoleId>(), has_failed = false
   for at, event in events {
     :finished(console, job, outcome) = event else continue
     if job != :run(build) or not consoles.has(console) { continue }
-    if outcome is :passed { has_passed = true }
     later = events[at..]
     if outcome is :failed(_) | :hung(_) and not later.any(next => withdraws(next, console)) {
       has_failed = true
@@ -133,6 +177,7 @@ fn model_verdict(events: [Event], build: BuildId, consoles: [ConsoleId]) -> Str 
   }
 
   if witnesses.size >= 2 { return "blamed" }
+  has_passed = model_passes(events, build, consoles) >= model_asked(events, build)
   if has_passed and not has_failed { "passed" } else { "inconclusive" }
 }
 
@@ -198,29 +243,35 @@ fn expect_reports_to_match(rack: Rack, events: [Event]) {
   }
 }
 
+fn event_of(rack: Rack, move: Move) -> Event? {
+  match move {
+    :submit(allowance, passes) => {
+      if rack.builds.size == 4 { return none }
+      name = BuildName.of_image("ann", "comet", "version {rack.builds.size}")
+      Event.arrival(name, allowance, passes)
+    }
+    :advance(slot, ending) => next_event(rack, ConsoleId(slot), ending)
+    :remove_or_return(slot) => [
+      Event.removed(ConsoleId(slot)),
+      :returned(ConsoleId(slot)),
+    ].first_where(event => rack.allows(event))
+    :resubmit(build, passes) => {
+      event = Event.resubmitted(BuildId(build), passes)
+      if rack.allows(event) { event } else { none }
+    }
+  }
+}
+
 test "verdicts and power cycles match the model, whatever happens" (moves: List<Move>, rounds: u8) {
   var rack = working_rack(), events = List<Event>()
-  _ = add_build(edit rack, allowance: 3)
 
   // Repeating the moves makes a story that's long enough to blame a build and reopen it.
-  for _ in 0..=Int(rounds) % 12 {
-    for move in moves.first_items(24) {
-      match move {
-        :submit(allowance) => if rack.builds.size < 4 { _ = add_build(edit rack, allowance) }
-        :advance(slot, ending) => if next_event(rack, ConsoleId(slot), ending) is some(event) {
-          rack.apply(event)
-          events.push(event)
-        }
-        :remove_or_return(slot) => for event in [
-          Event.removed(ConsoleId(slot)),
-          :returned(ConsoleId(slot)),
-        ] {
-          if not rack.allows(event) { continue }
-          rack.apply(event)
-          events.push(event)
-          break
-        }
-      }
+  for round in 0..=Int(rounds) % 12 {
+    opening: List<Move> = if round == 0 { [:submit(3, 1)] } else { [] }
+    for move in opening + moves.first_items(24) {
+      event = event_of(rack, move) else continue
+      rack.apply(event)
+      events.push(event)
     }
 
     for id: BuildId, build in rack.builds {

@@ -34,7 +34,7 @@ spec fn can_take(rack: Rack, console: ConsoleId, build: BuildId) -> Bool {
 
 spec fn is_due(rack: Rack, console: ConsoleId, build: BuildId) -> Bool {
   can_take(rack, console, build)
-    and not has_pass(rack, build, rack.consoles[console].revision)
+    and not has_its_passes(rack, build, rack.consoles[console].revision)
     and not has_failed_on_two(rack, build, rack.consoles[console].revision)
 }
 
@@ -64,7 +64,8 @@ pub proof fn open_verdict_gets_a_run(rack: Rack, console: ConsoleId, build: Buil
   require is_free(rack, console), can_take(rack, console, build)
   require verdicts.judge(rack, build, rack.consoles[console].revision) is :inconclusive
 
-  // It isn't waiting for a check. Nor has it both passed and failed, where the testing stops.
+  // It isn't waiting for a check. Nor has it both failed and got its passes, where the testing
+  // stops.
   require every other: ConsoleId {
     if is_of_revision(rack, other, rack.consoles[console].revision)
         and has_failed_on(rack, build, other) {
@@ -72,7 +73,7 @@ pub proof fn open_verdict_gets_a_run(rack: Rack, console: ConsoleId, build: Buil
     }
   }
 
-  require not has_pass(rack, build, rack.consoles[console].revision)
+  require not has_its_passes(rack, build, rack.consoles[console].revision)
 
   claim if next_job(rack, console) returns job { job is some(:run(oldest)) and oldest <= build }
 }

@@ -1,6 +1,6 @@
 // Short ways for tests to tell what happened on a rack.
 import ./names { BuildName, Name }
-import ./rack { Allowance, BuildId, ConsoleId, Job, Outcome, Rack }
+import ./rack { Allowance, BuildId, ConsoleId, Event, Job, Outcome, Passes, Rack }
 
 pub const a1 = ConsoleId(0)
 pub const a2 = ConsoleId(1)
@@ -19,9 +19,9 @@ pub fn working_rack() -> Rack {
   rack
 }
 
-pub fn add_build(edit rack: Rack, allowance: Allowance = 10) -> BuildId {
+pub fn add_build(edit rack: Rack, allowance: Allowance = 10, passes: Passes = 1) -> BuildId {
   id = rack.builds.size
-  rack.apply(:arrived(BuildName.of_image("ann", "comet", "version {id}"), allowance))
+  rack.apply(Event.arrival(BuildName.of_image("ann", "comet", "version {id}"), allowance, passes))
   BuildId(id)
 }
 

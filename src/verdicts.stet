@@ -62,11 +62,26 @@ spec fn can_blame(
     and history.is_witness(rack.events, build, other)
 }
 
-pub spec fn has_pass(rack: Rack, build: BuildId, revision: Str) -> Bool {
-  any console: ConsoleId {
-    is_of_revision(rack, console, revision)
-      and any event in rack.events { history.is_pass(event, build, console) }
-  }
+pub spec fn passes_on(rack: Rack, build: BuildId, revision: Str) -> Int {
+  history.passes(rack.events, build).count(console => is_of_revision(rack, console, revision))
+}
+
+pub spec fn has_its_passes(rack: Rack, build: BuildId, revision: Str) -> Bool {
+  passes_on(rack, build, revision) >= history.passes_asked(rack.events, build)
+}
+
+pub fn count_passes(rack: Rack, build: BuildId, revision: Str) -> Int {
+  claim result == passes_on(rack, build, revision)
+
+  rack.builds[build].runs.count(run => {
+    run.outcome is :passed and rack.consoles[run.console].revision == revision
+  })
+}
+
+pub fn is_short_of_passes(rack: Rack, build: BuildId, revision: Str) -> Bool {
+  claim result == not has_its_passes(rack, build, revision)
+
+  count_passes(rack, build, revision) < rack.builds[build].passes_asked
 }
 
 spec fn has_standing_failure(rack: Rack, build: BuildId, revision: Str) -> Bool {
@@ -102,7 +117,7 @@ pub fn judge(rack: Rack, build: BuildId, revision: Str) -> Verdict {
   }
 
   claim (result is :passed)
-    == (has_pass(rack, build, revision) and not has_standing_failure(rack, build, revision))
+    == (has_its_passes(rack, build, revision) and not has_standing_failure(rack, build, revision))
 
   runs = runs_on(rack, build, revision)
   proof witnesses_are_confirmed(rack, build)
@@ -126,7 +141,6 @@ pub fn judge(rack: Rack, build: BuildId, revision: Str) -> Verdict {
     }
   }
 
-  has_passed = runs.any(run => weigh(rack, run) is :pass)
   is_in_doubt = runs.any(run => weigh(rack, run).is_standing_failure())
-  if has_passed and not is_in_doubt { :passed } else { :inconclusive }
+  if is_in_doubt or is_short_of_passes(rack, build, revision) { :inconclusive } else { :passed }
 }

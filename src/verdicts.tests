@@ -64,3 +64,18 @@ test "a pass outweighs a failure only once that's put down to its console" {
   check(edit rack, a1, :hung("stuck"))
   expect judge(rack, build, "A") == :passed
 }
+
+test "a build passes once it has the passes that were asked, on any consoles of the revision" {
+  var rack = working_rack()
+  build = add_build(edit rack, passes: 3)
+  for console in [a1, b1, a1] { do_job(edit rack, console, :run(build), :passed) }
+  expect judge(rack, build, "A") == :inconclusive
+  do_job(edit rack, a2, :run(build), :passed)
+  expect judge(rack, build, "A") == :passed and judge(rack, build, "B") == :inconclusive
+
+  // A withdrawal takes no pass away, but a request for more reopens the verdict.
+  check(edit rack, a1, :failed("bad RAM"))
+  expect judge(rack, build, "A") == :passed
+  rack.apply(:resubmitted(build, 4))
+  expect judge(rack, build, "A") == :inconclusive
+}
