@@ -22,11 +22,12 @@ pub fn next_job(rack: Rack, id: ConsoleId) -> Job? {
     result == :power_cycle or history.is_removed(rack.events, id)
   }
 
-  // A free console gets the oldest build that's due, and is left idle only if none is.
+  // A free console gets the first in line of the builds that are due, and is left idle only if
+  // none is.
   claim if result is some(:run(build)) { is_free(rack, id) and is_due(rack, id, build) }
   claim every build: BuildId {
     if is_free(rack, id) and is_due(rack, id, build) {
-      result is some(:run(oldest)) and oldest <= build
+      result is some(:run(first)) and goes_no_later(rack, id, first, build)
     }
   }
 
@@ -35,12 +36,24 @@ pub fn next_job(rack: Rack, id: ConsoleId) -> Job? {
   if console.needs_power_cycle { return :power_cycle }
   if console.standing is not :in_service { return :check }
 
-  // The oldest build goes first, so a crosscheck or a reopened failure comes before new work.
+  :run(try first_in_line(rack, id))
+}
+
+// The fewest passes go first, so a long test can't hold up a newcomer. The oldest wins a tie.
+fn first_in_line(rack: Rack, id: ConsoleId) -> BuildId? {
+  revision = rack.consoles[id].revision
+  var first: BuildId? = none, fewest = 0
   for build: BuildId, _ in rack.builds {
-    if needs_run(rack, build, console.revision) and suits(rack, build, id) { return :run(build) }
+    if not (needs_run(rack, build, revision) and suits(rack, build, id)) { continue }
+    passes = verdicts.count_passes(rack, build, revision)
+    if passes == 0 { return build }
+    if first is none or passes < fewest {
+      first = build
+      fewest = passes
+    }
   }
 
-  none
+  first
 }
 
 // Whether another run on this revision could change the verdict, and may start now.

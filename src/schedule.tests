@@ -110,6 +110,17 @@ test "a long test goes on after one failure, on the other consoles, and ends at 
   expect verdicts.judge(rack, build, "A") == :blamed(a1, a2) and next_job(rack, a3) is none
 }
 
+test "the build with the fewest passes on the revision goes first, and the oldest on a tie" {
+  var rack = working_rack()
+  long = add_build(edit rack, passes: 100)
+  for _ in 0..2 { do_job(edit rack, a1, :run(long), :passed) }
+  newcomer = add_build(edit rack, passes: 4)
+  for build in [newcomer, newcomer, long, newcomer, long, newcomer, long, long] {
+    expect next_job(rack, a2) == :run(build) and next_job(rack, b1) == :run(long)
+    do_job(edit rack, a2, :run(build), :passed)
+  }
+}
+
 // The rest lets the schedule run a rack whose jobs end in generated ways and orders, and compares
 // it with a model that reads the spec's rules straight off the list of events.
 
@@ -229,6 +240,36 @@ fn model_charges(events: [Event], build: BuildId) -> Int {
   charges
 }
 
+// The build that a free console should take next.
+fn model_choice(rack: Rack, events: [Event], console: ConsoleId) -> BuildId? {
+  peers: List<ConsoleId> = if console == b1 { [b1] } else { [a1, a2, a3] }
+  var due = List<BuildId>()
+  for id: BuildId, build in rack.builds {
+    failed_on = peers.filter(peer => model_failure_stands(events, id, peer))
+    if model_passes(events, id, peers) < model_asked(events, id)
+        and failed_on.size < 2
+        and not failed_on.has(console)
+        and model_losses(events, id, console) < 2
+        and build.has_cycle_to_spare()
+        and not peers.any(peer => rack.consoles[peer].job == :run(id)) {
+      due.push(id)
+    }
+  }
+
+  due.min_by(id => (model_passes(events, id, peers), Int(id)))
+}
+
+fn model_failure_stands(events: [Event], build: BuildId, console: ConsoleId) -> Bool {
+  since = events.find_last_where(event => withdraws(event, console)) else 0
+  events[since..].any(event => {
+    event is :finished(on, :run(id), :failed(_) | :hung(_)) and on == console and id == build
+  })
+}
+
+fn model_losses(events: [Event], build: BuildId, console: ConsoleId) -> Int {
+  events.count(event => event == :finished(console, :run(build), :lost("no link")))
+}
+
 // The authors and the operator have to be told what the model says.
 fn expect_reports_to_match(rack: Rack, events: [Event]) {
   status = reports.overview(rack).lines().map(line => line.words().list().join(" "))
@@ -262,7 +303,10 @@ fn event_of(rack: Rack, move: Move) -> Event? {
   }
 }
 
-test "verdicts and power cycles match the model, whatever happens" (moves: List<Move>, rounds: u8) {
+test "verdicts, turns and power cycles match the model, whatever happens" (
+  moves: List<Move>,
+  rounds: u8,
+) {
   var rack = working_rack(), events = List<Event>()
 
   // Repeating the moves makes a story that's long enough to blame a build and reopen it.
@@ -279,6 +323,12 @@ test "verdicts and power cycles match the model, whatever happens" (moves: List<
       expect verdicts.judge(rack, id, "B").word() == model_verdict(events, id, [b1])
       expect model_cycles(events, id) <= build.allowance
       expect model_upsets(events, id) <= build.allowance
+    }
+
+    for id: ConsoleId, console in rack.consoles {
+      if console.standing is :in_service and console.job is none {
+        expect next_job(rack, id) == model_choice(rack, events, id).map(build => Job.run(build))
+      }
     }
 
     expect_reports_to_match(rack, events)

@@ -38,6 +38,13 @@ spec fn is_due(rack: Rack, console: ConsoleId, build: BuildId) -> Bool {
     and not has_failed_on_two(rack, build, rack.consoles[console].revision)
 }
 
+// The first build has fewer passes on the console's revision, or as many and is no younger.
+spec fn goes_no_later(rack: Rack, console: ConsoleId, first: BuildId, other: BuildId) -> Bool {
+  revision = rack.consoles[console].revision
+  lead = verdicts.passes_on(rack, other, revision) - verdicts.passes_on(rack, first, revision)
+  lead > 0 or (lead == 0 and first <= other)
+}
+
 spec fn is_free(rack: Rack, console: ConsoleId) -> Bool {
   history.is_ready(rack.events, console) and history.is_trusted(rack.events, console)
 }
@@ -75,5 +82,7 @@ pub proof fn open_verdict_gets_a_run(rack: Rack, console: ConsoleId, build: Buil
 
   require not has_its_passes(rack, build, rack.consoles[console].revision)
 
-  claim if next_job(rack, console) returns job { job is some(:run(oldest)) and oldest <= build }
+  claim if next_job(rack, console) returns job {
+    job is some(:run(first)) and goes_no_later(rack, console, first, build)
+  }
 }
