@@ -13,9 +13,11 @@ pub fn for_author(rack: Rack, id: BuildId) -> Text {
   report.add("Power cycles used: {describe_cycles(rack, id)}\n")
   for revision in revisions(rack) {
     report.add("\nRevision {revision}: {describe_verdict(rack, id, revision)}\n")
-    for run in verdicts.runs_on(rack, id, revision) {
-      report.add("  - {describe_run(rack, run)}\n")
+    if build.passes_asked > 1 {
+      report.add("  Passes: {verdicts.count_passes(rack, id, revision)} of {build.passes_asked}\n")
     }
+
+    report.add(list_runs(rack, verdicts.runs_on(rack, id, revision)))
   }
 
   report
@@ -34,7 +36,7 @@ pub fn overview(rack: Rack) -> Text {
   builds[0].extend(columns)
   for id: BuildId, build in rack.builds {
     var row: List<Text> = [build.name.text(), describe_cycles(rack, id)]
-    for revision in columns { row.push(verdicts.judge(rack, id, revision).word()) }
+    for revision in columns { row.push(brief_verdict(rack, id, revision)) }
     builds.push(row)
   }
 
@@ -78,6 +80,13 @@ fn revisions(rack: Rack) -> List<Text> {
   shown.sorted()
 }
 
+fn brief_verdict(rack: Rack, build: BuildId, revision: Str) -> Text {
+  word = verdicts.judge(rack, build, revision).word()
+  asked = rack.builds[build].passes_asked
+  if asked == 1 { return word }
+  "{word} ({verdicts.count_passes(rack, build, revision)}/{asked})"
+}
+
 fn describe_verdict(rack: Rack, build: BuildId, revision: Str) -> Text {
   verdict = verdicts.judge(rack, build, revision)
   grounds = match verdict {
@@ -95,7 +104,7 @@ fn why_inconclusive(rack: Rack, build: BuildId, revision: Str) -> Str {
 
   evidence = verdicts.runs_on(rack, build, revision).map(run => verdicts.weigh(rack, run))
   if evidence.has(:unchecked_failure) { return "A console that it failed on is being checked." }
-  if evidence.has(:pass) {
+  if not verdicts.is_short_of_passes(rack, build, revision) {
     return "It passed on one console, but failed on another that seems healthy."
   }
 
@@ -122,6 +131,24 @@ fn why_inconclusive(rack: Rack, build: BuildId, revision: Str) -> Str {
   } else {
     "No console of this revision is left to try."
   }
+}
+
+// A console's passes share one line, where its first was.
+fn list_runs(rack: Rack, runs: [Run]) -> Text {
+  var lines = "", has_passed = Set<ConsoleId>()
+  for run in runs {
+    var times = 1
+    if run.outcome is :passed {
+      if has_passed.has(run.console) { continue }
+      has_passed.add(run.console)
+      times = runs.count(other => other.console == run.console and other.outcome is :passed)
+    }
+
+    repeats = if times > 1 { " {times} times" } else { "" }
+    lines.add("  - {describe_run(rack, run)}{repeats}\n")
+  }
+
+  lines
 }
 
 fn describe_run(rack: Rack, run: Run) -> Text {

@@ -68,3 +68,50 @@ test "a game can't put control characters in its report" {
   do_job(edit rack, a1, :run(build), :failed("x\rRevision A: passed"))
   expect not for_author(rack, build).contains("\r")
 }
+
+test "a build that asks for several passes is shown their count, and a line for each console" {
+  var rack = working_rack()
+  build = add_build(edit rack, passes: 5)
+  do_job(edit rack, a1, :run(build), :passed)
+  do_job(edit rack, a2, :run(build), :lost("bad load"))
+  for console in [a1, a3, a1] { do_job(edit rack, console, :run(build), :passed) }
+  fail_on_good_console(edit rack, build, a1)
+  for _ in 0..5 { do_job(edit rack, b1, :run(build), :passed) }
+  expect for_author(rack, build) == """
+    comet, by ann (build {rack.builds[build].name.digest})
+    Power cycles used: 1 of 10
+
+    Revision A: inconclusive. It's waiting for its turn.
+      Passes: 4 of 5
+      - On a1 it passed 3 times
+      - On a2 it was lost: bad load (doesn't count)
+      - On a3 it passed
+      - On a1 it failed: oops (a1 then passed the known good program)
+
+    Revision B: passed
+      Passes: 5 of 5
+      - On b1 it passed 5 times
+
+    """
+
+  expect overview(rack).ends_with("1 of 10       inconclusive (4/5)  passed (5/5)\n")
+  fail_on_good_console(edit rack, build, a3)
+  expect overview(rack).ends_with("1 of 10       blamed (4/5)  passed (5/5)\n")
+}
+
+test "a build that's short of passes is told the real reason" {
+  var rack = working_rack()
+  build = add_build(edit rack, allowance: 1, passes: 2)
+  for console in [a1, b1] { do_job(edit rack, console, :run(build), :passed) }
+  expect why_inconclusive(rack, build, "A") == "It's waiting for its turn."
+  check(edit rack, b1, :hung("stuck"))
+  expect why_inconclusive(rack, build, "B") == "It's waiting for a withdrawn console to return."
+  check(edit rack, b1, :passed)
+  fail_on_good_console(edit rack, build, b1)
+  expect why_inconclusive(rack, build, "B") == "No console of this revision is left to try."
+  rack.apply(:file_lost(build))
+  expect why_inconclusive(rack, build, "A").starts_with("The rack has lost its file")
+  rack.apply(:file_restored(build))
+  do_job(edit rack, a1, :run(build), :lost("bad load"))
+  expect why_inconclusive(rack, build, "A") == "It has used up its power cycles."
+}

@@ -280,7 +280,17 @@ fn expect_reports_to_match(rack: Rack, events: [Event]) {
     report = reports.for_author(rack, id)
     expect report.contains("Revision A: {on_a}") and report.contains("Revision B: {on_b}")
     expect report.contains("Power cycles used: {charged} of {build.allowance}\n")
-    expect status.has("{build.name.text()} {charged} of {build.allowance} {on_a} {on_b}")
+
+    asked = model_asked(events, id)
+    passes = [model_passes(events, id, [a1, a2, a3]), model_passes(events, id, [b1])]
+    counts = report.lines().filter(line => line.starts_with("  Passes: "))
+    row = "{build.name.text()} {charged} of {build.allowance}"
+    if asked == 1 {
+      expect counts.is_empty() and status.has("{row} {on_a} {on_b}")
+    } else {
+      expect counts.join("\n") == passes.map(count => "  Passes: {count} of {asked}").join("\n")
+      expect status.has("{row} {on_a} ({passes[0]}/{asked}) {on_b} ({passes[1]}/{asked})")
+    }
   }
 }
 
