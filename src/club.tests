@@ -86,9 +86,9 @@ pub fn with_club(switched_on_after: Duration = 0s, scene: fn()) {
 pub fn start_worker(options: Str = "") -> HostProcess { start_command("{work} {options}") }
 
 // Submits one of Ann's games.
-pub fn submit(title: Name, program: Str) -> BuildName {
+pub fn submit(title: Name, program: Str, options: Str = "") -> BuildName {
   write_file(title, program)
-  expect run_command("submit ann {title} {title}").exit_code == 0
+  expect run_command("submit {options} ann {title} {title}").exit_code == 0
   BuildName.of_image("ann", title, program)
 }
 
@@ -96,6 +96,14 @@ pub fn report_path(name: BuildName) -> Text { "data/reports/ann/{name.title}.{na
 
 pub fn report_of(name: BuildName) -> Text {
   read_file(report_path(name)) else panic("{name.text()} has no report")
+}
+
+// Returns a build's row of the status, as in "0 of 10 passed (2/2) inconclusive (1/2)".
+pub fn status_of(name: BuildName) -> Text {
+  status = run_command("status").stdout
+  rows = status.lines().filter_map(line => line.strip_prefix(name.text()))
+  row = rows.first() else return "no row"
+  row.words().list().join(" ")
 }
 
 // Returns the verdicts in a build's report, as in "A: blamed, B: passed".

@@ -2,19 +2,20 @@
 import io
 import runtime
 import ./names { BuildName }
+import ./requests { Submission }
 
 pub data Folder { top: Path }
 
 pub fn Folder.journal(self) -> Path { "{@top}/journal" }
 
 // Builds wait in the inbox, so they can be submitted whether or not the worker is running.
-pub fn Folder.submit(self, name: BuildName, image: [u8]) {
+pub fn Folder.submit(self, submission: Submission, image: [u8]) {
   claim if succeeds {
     any io.save(_, contents, durable) returned _ { contents == image and durable }
   }
 
   io.make_folders("{@top}/inbox")
-  io.save("{@top}/inbox/{name.text()}", image)
+  io.save("{@top}/inbox/{submission.file_name()}", image)
 }
 
 // Returns the oldest file first, and leaves out hidden ones, which are still being saved.
@@ -26,8 +27,8 @@ pub fn Folder.list_inbox(self) -> List<Text> {
     .map(entry => entry.name)
 }
 
-pub fn Folder.read_from_inbox(self, name: BuildName) -> List<u8> {
-  read_build("{@top}/inbox/{name.text()}")
+pub fn Folder.read_from_inbox(self, submission: Submission) -> List<u8> {
+  read_build("{@top}/inbox/{submission.file_name()}")
 }
 
 // A build that was accepted may be of any size that can be run, which takes two copies of it. A
@@ -37,7 +38,9 @@ fn read_build(path: Path) -> List<u8> {
   io.read(path, max_bytes: memory / 2)
 }
 
-pub fn Folder.remove_from_inbox(self, name: BuildName) { io.remove("{@top}/inbox/{name.text()}") }
+pub fn Folder.remove_from_inbox(self, submission: Submission) {
+  io.remove("{@top}/inbox/{submission.file_name()}")
+}
 
 // A build is kept for good, since a withdrawal may reopen it at any time.
 pub fn Folder.store(self, name: BuildName, image: [u8]) {

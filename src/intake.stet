@@ -5,8 +5,8 @@ import system
 import tasks
 import ./folder { Folder }
 import ./ledger { Ledger }
-import ./names { BuildName }
-import ./rack { Allowance }
+import ./rack { Allowance, Passes }
+import ./requests { Submission }
 
 const poll_interval = 1s
 
@@ -31,37 +31,56 @@ pub fn watch(folder: Folder, allowance: Allowance) {
 fn take_all(folder: Folder, allowance: Allowance, complain: fn(Text)) {
   files = folder.list_inbox() catch e { return complain("{e}") }
   for file in files {
-    if not tasks.yield_now() { return }
-    take_one(folder, file, allowance) catch failure {
-      match failure {
-        io.Error(e) => complain("{e}")
-        NotSubmitted(_) => complain("{file} is ignored, as `rack submit` didn't write it")
-        error.Error(e) => fail e  // The journal can't be written.
+    if Submission.parse(file) is none { complain(not_submitted(file)) }
+  }
+
+  for submissions in group_by_build(files.filter_map(Submission.parse)) {
+    // Whichever of its files is taken first, the build mustn't arrive with too few passes.
+    passes =
+      submissions.map(submission => submission.passes).max() else panic("a group isn't empty")
+    for submission in submissions {
+      if not tasks.yield_now() { return }
+      take_one(folder, submission, passes, allowance) catch failure {
+        match failure {
+          io.Error(e) => complain("{e}")
+          NotSubmitted(_) => complain(not_submitted(submission.file_name()))
+          error.Error(e) => fail e  // The journal can't be written.
+        }
       }
     }
   }
 }
 
+// A build has a file for each number of passes that was asked, and is as old as the latest.
+fn group_by_build(oldest_first: [Submission]) -> List<List<Submission>> {
+  oldest_first.reversed().group_by(submission => submission.build).values().reversed()
+}
+
 data NotSubmitted {}
 
+fn not_submitted(file: Str) -> Text { "{file} is ignored, as `rack submit` didn't write it" }
+
 // Each step is safe to repeat, and the inbox's copy goes last, so a crash can't lose the build.
-fn take_one(folder: Folder, file: Str, allowance: Allowance) {
+fn take_one(folder: Folder, submission: Submission, passes: Passes, allowance: Allowance) {
+  require passes >= submission.passes
   claim before Folder.remove_from_inbox(_, removed) {
-    Folder.store(name: removed) returned _ and Ledger.accept(name: removed) returned _
+    removed == submission
+      and Folder.store(name: removed.build) returned _
+      and Ledger.accept(name: removed.build, passes: passes) returned _
   }
 
   claim before Folder.store(_, stored, image) { stored.matches(image) }
-  claim before Ledger.accept(accepted, given) {
-    Folder.store(name: accepted) returned _ and given == allowance
+  claim before Ledger.accept(accepted, given, asked) {
+    Folder.store(name: accepted) returned _ and given == allowance and asked == passes
   }
 
-  name = BuildName.parse(file) else fail NotSubmitted {}
-  image = folder.read_from_inbox(name)
+  name = submission.build
+  image = folder.read_from_inbox(submission)
 
   // A file that was copied in by hand may be incomplete, and mustn't be blamed for that.
   if not name.matches(image) { fail NotSubmitted {} }
   folder.store(name, image)
-  Ledger.accept(name, allowance)
-  folder.remove_from_inbox(name)
+  Ledger.accept(name, allowance, passes)
+  folder.remove_from_inbox(submission)
   Log.line(system.unquoted_line("{name.text()} arrived"))
 }

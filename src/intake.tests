@@ -1,6 +1,6 @@
 import server/scenarios { kill, power_loss, read_file, run_command, wait, write_file }
 import ./bench/controller { Boards }
-import ./club { TestBoards, known_good, start_worker, submit, verdicts_of, with_club }
+import ./club { TestBoards, known_good, start_worker, status_of, submit, verdicts_of, with_club }
 import ./names { BuildName, Name }
 
 with scenarios, Boards = TestBoards {}
@@ -111,5 +111,52 @@ test "every command keeps to the folder that --data names" {
     expect read_file("club/reports/ann/comet.ba7816bf8f01.txt") is not none
     expect run_command("--data club status").stdout.contains("ann.comet.ba7816bf8f01")
     expect run_command("status").exit_code == 1
+  })
+}
+
+test "submitting a build again can raise its passes, but not lower them or add cycles" {
+  with_club(() => {
+    build = submit("comet", "hang on B", "--passes 2")
+    _ = start_worker("--silence 1s --allowance 2")
+    wait(5s)
+    expect status_of(build) == "1 of 2 passed (2/2) inconclusive (0/2)"
+    kill()
+    _ = start_worker()
+    for passes in [4, 3, 1] {
+      _ = submit("comet", "hang on B", "--passes {passes}")
+      wait(3s)
+      expect status_of(build) == "1 of 2 passed (4/4) inconclusive (0/4)"
+    }
+
+    expect Boards.runs.count(run => run.1 == "hang on B") == 5
+  })
+}
+
+test "a build that's submitted twice has the most passes, and the age of its latest submission" {
+  (first, second) = each((1, 2), (2, 1), (2, 2))
+  with_club(() => {
+    write_file("consoles.json", club.list_of(["a1"]))
+    submissions: List<(Name, Int)> = [("comet", first), ("maze", 1), ("comet", second)]
+    for (title, passes) in submissions {
+      _ = submit(title, title, "--passes {passes}")
+      wait(1s)
+    }
+
+    _ = start_worker()
+    wait(5s)
+    expect Boards.runs.map(run => run.1) == [known_good, "maze", "comet", "comet"]
+    expect scenarios.main_host()
+      .edit_disk(disk => not disk.files.any((path, _) => path.contains("inbox")))
+  })
+}
+
+test "a build needs the passes of a submission whose file is damaged, if another brings it in" {
+  with_club(() => {
+    build = submit("comet", "fine", "--passes 3")
+    write_file("data/inbox/{build.text()}.3", "fi")
+    _ = submit("comet", "fine")
+    _ = start_worker()
+    wait(5s)
+    expect status_of(build) == "0 of 10 passed (3/3) passed (3/3)"
   })
 }

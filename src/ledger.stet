@@ -7,7 +7,7 @@ import server/wal
 import ./folder { Folder }
 import ./history
 import ./names { BuildName, Name }
-import ./rack { Allowance, BuildId, ConsoleId, Event, Job, Outcome, Rack, Step, Unit }
+import ./rack { Allowance, BuildId, ConsoleId, Event, Job, Outcome, Passes, Rack, Step, Unit }
 import ./reports
 import ./schedule
 
@@ -160,17 +160,21 @@ fn Keeper.enlist(edit self, name: Name, revision: Name) -> ConsoleId {
   ConsoleId(@rack.consoles.size - 1)
 }
 
-// A build that's already known keeps its runs and its allowance.
-fn Keeper.accept(edit self, name: BuildName, allowance: Allowance) fails error.Error {
+// A build that's already known keeps its runs and its allowance, but may now need more passes.
+fn Keeper.accept(edit self, name: BuildName, allowance: Allowance, passes: Passes)
+    fails error.Error {
   claim if succeeds {
-    @rack.find_build(name) is some(id) and @rack.builds[id].has_file
+    @rack.find_build(name) is some(id)
+      and @rack.builds[id].has_file
+      and @rack.builds[id].passes_asked >= passes
   }
 
   claim if succeeds and (old @rack).find_build(name) is none {
-    @rack.events == old @rack.events + [:arrived(name, allowance)]
+    @rack.events == old @rack.events + [Event.arrival(name, allowance, passes)]
   }
 
-  id = @rack.find_build(name) else return @record(:arrived(name, allowance))
+  id = @rack.find_build(name) else return @record(Event.arrival(name, allowance, passes))
+  if passes > @rack.builds[id].passes_asked { @record(:resubmitted(id, passes)) }
   @restore_file(id)
 }
 

@@ -21,7 +21,7 @@ fn start_a_run() {
     }
   }
 
-  keeper.accept(BuildName.of_image("ann", "comet", "abc"), 1)
+  keeper.accept(BuildName.of_image("ann", "comet", "abc"), 1, passes: 1)
   expect keeper.start(a1, :run(comet))
   expect not keeper.start(a2, :run(comet))
 }
@@ -30,7 +30,7 @@ test "a run that a restart interrupts keeps the cycle that it took" {
   start_a_run()
   var keeper = restart()
   expect keeper.line_up([("a2", "A"), ("a1", "A")]) == [a2, a1]
-  keeper.accept(keeper.build_name(comet), 10)
+  keeper.accept(keeper.build_name(comet), 10, passes: 1)
   expect keeper.next_job(a1) == :power_cycle and keeper.next_job(a2) is none
 }
 
@@ -139,7 +139,7 @@ test "a revision follows the list until its console passes a check, and then it'
       }
     }
 
-    keeper.accept(BuildName.of_image("ann", "comet", "abc"), 1)
+    keeper.accept(BuildName.of_image("ann", "comet", "abc"), 1, passes: 1)
     shown = Set.of(fixed.values() + list.map(entry => entry.1))
     for board in Board.all {
       expect keeper.report(comet).contains("Revision {board.name}:") == shown.has(board.name)

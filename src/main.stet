@@ -12,8 +12,9 @@ import ./folder { Folder }
 import ./ledger
 import ./link { TimeLimits }
 import ./names { BuildName, Name }
-import ./rack { Allowance }
+import ./rack { Allowance, Passes }
 import ./reports
+import ./requests { Submission }
 import ./worker
 
 const max_program_mib = 64
@@ -26,9 +27,9 @@ data Options {
 }
 
 type Command =
-  | work(Work)                                         // run the rack, until Ctrl-C or SIGTERM
-  | submit(author: Name, title: Name, file: cli.File)  // hand in a build
-  | status                                             // list the consoles and the verdicts
+  | work(Work)  // run the rack, until Ctrl-C or SIGTERM
+  | submit(author: Name, title: Name, file: cli.File, Submit)  // hand in a build
+  | status  // list the consoles and the verdicts
 
 data Work {
   consoles: cli.File,         // a JSON list of each console's name, revision and address
@@ -40,10 +41,15 @@ data Work {
   rest: Wait = 10m,           // how long a withdrawn console waits for each new check
 }
 
+data Submit {
+  passes: Passes = 1,  // how many passes it needs on each revision
+}
+
 type Wait = Duration where it > 0s, "has to be more than zero"
 
 Options is cli.Cli { data as "--data FOLDER", command as "COMMAND" }
 Work is cli.Cli
+Submit is cli.Cli
 
 // No program gets into the rack if it's empty, or over 64 MiB.
 claim before Folder.submit(_, _, image) { 1 <= image.size <= 67_108_864 }
@@ -86,10 +92,10 @@ fn work(folder: Folder, options: Work) {
   _ = sockets.until_signal([:int, :term, :hup], forever, () => worker.run(setup))
 }
 
-fn submit(folder: Folder, author: Name, title: Name, file: Path) {
+fn submit(folder: Folder, author: Name, title: Name, file: Path, passes: Passes) {
   image = read_program(file)
   name = BuildName.of_image(author, title, image)
-  folder.submit(name, image)
+  folder.submit(Submission { build: name, passes }, image)
   Console.print("The report will be in {folder.report(name).display()}")
 }
 
@@ -97,7 +103,7 @@ fn run(options: Options) {
   folder = Folder { top: options.data?.path() else "data" }
   match options.command {
     :work(given) => work(folder, given)
-    :submit(author, title, file) => submit(folder, author, title, file.path())
+    :submit(author, title, file, given) => submit(folder, author, title, file.path(), given.passes)
     :status => io.write_stdout(reports.overview(ledger.read(folder)))
   }
 }

@@ -71,3 +71,19 @@ test "a build or a known good program is refused if it's empty or over 64 MiB" {
     expect_refusal("status", "no worker has used this data folder yet")
   })
 }
+
+fn expect_misuse(command: Str, options: [Str]) {
+  before = list_disk()
+  result = run_command(command)
+  expect result.exit_code == 2 and result.stdout == "" and list_disk() == before
+  expect options.all(option => result.stderr.contains(option))
+}
+
+test "a submission may ask for 1 to 100 passes" {
+  with_game(() => {
+    write_file("comet.rom", "hang on A\n")
+    expect_misuse("submit --passes {each(0, -1, 101)} ann comet comet.rom", ["--passes"])
+    expect run_command("submit --passes {each(1, 5, 100)} ann comet comet.rom")
+      == CommandResult { stdout: "The report will be in data/reports/ann/comet.44c7023e0bae.txt\n" }
+  })
+}

@@ -7,7 +7,7 @@ import server/scenarios {
 }
 import ./names { Name }
 import ./bench/controller { Boards }
-import ./club { TestBoards, known_good, start_worker, submit, verdicts_of, with_club }
+import ./club { TestBoards, known_good, start_worker, status_of, submit, verdicts_of, with_club }
 
 with scenarios, Boards = TestBoards {}
 
@@ -56,6 +56,21 @@ test "authors who submit at once each get a verdict for each revision" {
       "A: blamed, B: passed",
       "A: passed, B: inconclusive",
     ]
+  })
+}
+
+test "a long test doesn't hold up a newcomer" {
+  with_club(() => {
+    long = submit("long", "long", "--passes 100")
+    _ = start_worker()
+    wait(3s)
+    newcomer = submit("newcomer", "fine")
+    wait(3s)
+    expect status_of(newcomer) == "0 of 10 passed passed"
+    expect verdicts_of(long) == "A: inconclusive, B: inconclusive"
+    wait(20s)
+    expect status_of(long) == "0 of 10 passed (100/100) passed (100/100)"
+    expect count_runs("long") == 200
   })
 }
 
