@@ -10,13 +10,14 @@ pub spec fn arrivals(events: [Event]) -> [Event] {
 
 pub spec fn additions(events: [Event]) -> [Event] { events.filter(event => event is :added(_, _)) }
 
-// The allowance that the build arrived with.
+// The allowance that the build arrived with, or the highest that a retest has given it.
 pub spec fn allowance(events: [Event], build: BuildId) -> Int {
   event = events.last() else return 0
   earlier = events[..events.size - 1]
   match event {
     :arrived(_, given) | :arrived_asking(_, given, _) if arrivals(earlier).size == Int(build) =>
       given
+    :retested(id, retest) if id == build => max(allowance(earlier, build), retest.allowance)
     else => allowance(earlier, build)
   }
 }
@@ -30,7 +31,14 @@ pub spec fn passes_asked(events: [Event], build: BuildId) -> Int {
     :arrived(_, _) if is_next => 1
     :arrived_asking(_, _, asked) if is_next => asked
     :resubmitted(id, asked) if id == build => max(passes_asked(earlier, build), asked)
+    :retested(id, retest) if id == build => max(passes_asked(earlier, build), retest.passes)
     else => passes_asked(earlier, build)
+  }
+}
+
+pub spec fn has_retest(events: [Event], build: BuildId, retest: Name) -> Bool {
+  any event in events {
+    event is :retested(id, taken) and id == build and taken.id == retest
   }
 }
 
@@ -111,7 +119,7 @@ pub spec fn check_said_fail(events: [Event], console: ConsoleId) -> Bool {
 }
 
 // A console does one job at a time. It's cycled only if it needs that, and gets a build only if
-// it's trusted. Its first passed check fixes its revision.
+// it's trusted. Its first passed check fixes its revision. No retest is taken twice.
 pub spec fn may_follow(events: [Event], event: Event) -> Bool {
   match event {
     :started(id, :power_cycle) => is_idle(events, id) and not is_ready(events, id)
@@ -121,6 +129,7 @@ pub spec fn may_follow(events: [Event], event: Event) -> Bool {
     :removed(id) => is_idle(events, id)
     :returned(id) => is_removed(events, id)
     :revised(id, _) => not has_passed_check(events, id)
+    :retested(id, retest) => not has_retest(events, id, retest.id)
     :arrived(_, _) | :arrived_asking(_, _, _) | :resubmitted(_, _) => true
     :added(_, _) | :file_lost(_) | :file_restored(_) => true
   }
@@ -157,11 +166,12 @@ pub spec fn is_witness(events: [Event], build: BuildId, console: ConsoleId) -> B
   }
 }
 
-// How many of the build's runs the console has lost, as by a bad load.
+// How many of the build's runs the console has lost, as by a bad load, since its latest retest.
 pub spec fn losses(events: [Event], build: BuildId, console: ConsoleId) -> Int {
-  events.count(
-    event => event is :finished(on, :run(id), :lost(_)) and on == console and id == build
-  )
+  event = events.last() else return 0
+  if event is :retested(id, _) and id == build { return 0 }
+  is_loss = event is :finished(on, :run(id), :lost(_)) and on == console and id == build
+  losses(events[..events.size - 1], build, console) + Int(is_loss)
 }
 
 pub spec fn is_file_lost(events: [Event], build: BuildId) -> Bool {
@@ -219,7 +229,8 @@ pub spec fn cycles_held(events: [Event], build: BuildId) -> Int {
 pub spec fn is_in_range(event: Event, consoles: Int, builds: Int) -> Bool {
   match event {
     :arrived(_, _) | :arrived_asking(_, _, _) | :added(_, _) => true
-    :file_lost(build) | :file_restored(build) | :resubmitted(build, _) => Int(build) < builds
+    :file_lost(build) | :file_restored(build) => Int(build) < builds
+    :resubmitted(build, _) | :retested(build, _) => Int(build) < builds
     :removed(id) | :returned(id) | :revised(id, _) => Int(id) < consoles
     :started(id, job) | :finished(id, job, _) => Int(id) < consoles
       and if job is :run(build) { Int(build) < builds } else { true }

@@ -7,7 +7,9 @@ import server/wal
 import ./folder { Folder }
 import ./history
 import ./names { BuildName, Name }
-import ./rack { Allowance, BuildId, ConsoleId, Event, Job, Outcome, Passes, Rack, Step, Unit }
+import ./rack {
+  Allowance, BuildId, ConsoleId, Event, Job, Outcome, Passes, Rack, Retest, Step, Unit,
+}
 import ./reports
 import ./schedule
 
@@ -18,6 +20,7 @@ pub const changed = tasks.Notify.new()
 
 pub shared port Ledger = Keeper {
   accept,
+  retest,
   lose_file,
   restore_file,
   held_builds,
@@ -176,6 +179,33 @@ fn Keeper.accept(edit self, name: BuildName, allowance: Allowance, passes: Passe
   id = @rack.find_build(name) else return @record(Event.arrival(name, allowance, passes))
   if passes > @rack.builds[id].passes_asked { @record(:resubmitted(id, passes)) }
   @restore_file(id)
+}
+
+pub type Receipt = taken | taken_before | no_such_build
+
+fn Keeper.retest(edit self, name: BuildName, retest: Retest, max_allowance: Allowance) -> Receipt
+    fails error.Error {
+  claim if succeeds {
+    match (old @rack).find_build(name) {
+      none => result is :no_such_build and @rack.events == old @rack.events
+      some(id) => if history.has_retest(old @rack.events, id, retest.id) {
+        result is :taken_before and @rack.events == old @rack.events
+      } else {
+        granted = Retest { ..retest, allowance: min(retest.allowance, max_allowance) }
+        result is :taken and @rack.events == old @rack.events + [:retested(id, granted)]
+      }
+    }
+  }
+
+  // Whatever is asked, no allowance is lowered, or raised past the worker's maximum.
+  claim every id, build in old @rack.builds {
+    build.allowance <= @rack.builds[id].allowance <= max(build.allowance, max_allowance)
+  }
+
+  id = @rack.find_build(name) else return :no_such_build
+  if @rack.builds[id].retests.has(retest.id) { return :taken_before }
+  @record(:retested(id, Retest { ..retest, allowance: min(retest.allowance, max_allowance) }))
+  :taken
 }
 
 // Holds the build back. Returns false if it already was, as when another console has just tried it.

@@ -1,3 +1,4 @@
+import codec
 import system { Disks, FakeDisk, FakeLog }
 import ./stories { a1, a2, add_build, working_rack }
 
@@ -32,6 +33,33 @@ test "a run that a restart interrupts keeps the cycle that it took" {
   expect keeper.line_up([("a2", "A"), ("a1", "A")]) == [a2, a1]
   keeper.accept(keeper.build_name(comet), 10, passes: 1)
   expect keeper.next_job(a1) == :power_cycle and keeper.next_job(a2) is none
+}
+
+test "a retest is taken once, under the maximum of the worker that takes it" {
+  start_a_run()
+  var keeper = restart()
+  name = keeper.build_name(comet)
+  retest = Retest { id: "first", passes: 3, allowance: 50 }
+  expect keeper.retest(BuildName.of_image("ann", "maze", "abc"), retest, 5) == :no_such_build
+  expect keeper.retest(name, retest, 5) == :taken
+  _ = take keeper
+  keeper = restart()
+  expect keeper.retest(name, retest, 30) == :taken_before
+
+  // Neither lower numbers nor a lower maximum take anything away.
+  lower = Retest { id: "second", passes: 2, allowance: each(1, 50) }
+  expect keeper.retest(name, lower, 2) == :taken
+  expect keeper.rack.builds[comet].allowance == 5 and keeper.rack.builds[comet].passes_asked == 3
+}
+
+test "a build that an older worker recorded asks for one pass, and can be retested" {
+  var rack = working_rack()
+  arrival = codec.from_hex("c220fd836c2df9ac2cf545636f6d65744c62613738313662663866303143616e6e03")
+  expect arrival is some(record) and replay(edit rack, record)
+  stories.do_job(edit rack, a1, :run(comet), :passed)
+  expect reports.overview(rack).contains("ann.comet.ba7816bf8f01  0 of 3        passed  ")
+  stories.retest(edit rack, comet, passes: 2)
+  expect reports.overview(rack).contains("0 of 3        inconclusive (1/2)  ")
 }
 
 test "a check that says FAIL is followed by one power cycle, wherever the restarts come" {

@@ -68,6 +68,10 @@ pub fn Unit.has_passed_check(self) -> Bool { @last_passed_check > 0 }
 // A run that has ended.
 pub data Run { console: ConsoleId, outcome: Outcome, ended: Step }
 
+// Asks for new totals, of which one that's no higher than the build's changes nothing. The id tells
+// a retest that's met again after a crash from another with the same numbers.
+pub data Retest { id: Name, passes: Passes, allowance: Allowance }
+
 pub data Build {
   name: BuildName,
   allowance: Allowance,
@@ -80,9 +84,18 @@ pub data Build {
   cycles_held: Int = 0,
   runs: List<Run> = [],
   has_file: Bool = true,
+  retests: Set<Name> = Set(),
+  last_retest: Step = 0,
 }
 
 pub fn Build.has_cycle_to_spare(self) -> Bool { @cycles_taken + @cycles_held < @allowance }
+
+// The runs that the console has lost, but for those that a retest has forgiven.
+pub fn Build.losses_on(self, console: ConsoleId) -> Int {
+  @runs.count(
+    run => run.console == console and run.outcome is :lost(_) and run.ended > @last_retest
+  )
+}
 
 pub type Event =
   | arrived(BuildName, Allowance)  // It asks for one pass.
@@ -96,6 +109,7 @@ pub type Event =
   | revised(ConsoleId, Name)
   | arrived_asking(BuildName, Allowance, Passes)
   | resubmitted(BuildId, Passes)
+  | retested(BuildId, Retest)
 
 // A build and its passes are one event, so no crash can leave it in the rack with too few.
 pub fn Event.arrival(name: BuildName, allowance: Allowance, passes: Passes) -> Event {
@@ -122,8 +136,8 @@ pub type Rack {
     if console.just_failed is some(build) { Int(build) < @builds.size }
   }
 
-  // Each build has the name and the allowance that it arrived with, and the most passes that have
-  // been asked for it.
+  // Each build has the name that it arrived with, and the highest allowance and the most passes
+  // that it has been given.
   claim history.arrivals(@events).size == @builds.size
   claim every at, event in history.arrivals(@events) {
     event is :arrived(name, _) | :arrived_asking(name, _, _) and name == @builds[at].name
@@ -188,9 +202,13 @@ pub type Rack {
   }
   claim every id: BuildId, build in @builds { build.has_file != history.is_file_lost(@events, id) }
   claim every id: BuildId, build in @builds {
-    every console: ConsoleId {
-      history.losses(@events, id, console)
-        == build.runs.count(run => run.console == console and run.outcome is :lost(_))
+    build.last_retest <= @step and every console: ConsoleId {
+      history.losses(@events, id, console) == build.losses_on(console)
+    }
+  }
+  claim every id: BuildId, build in @builds {
+    every retest: Name {
+      build.retests.has(retest) == history.has_retest(@events, id, retest)
     }
   }
 
@@ -261,6 +279,8 @@ pub fn Rack.allows(self, event: Event) -> Bool {
   match event {
     :arrived(name, _) | :arrived_asking(name, _, _) => @find_build(name) is none
     :resubmitted(id, passes) => @builds.get(Int(id)) is some(build) and passes > build.passes_asked
+    :retested(id, retest) =>
+      @builds.get(Int(id)) is some(build) and not build.retests.has(retest.id)
     :file_lost(id) => @builds.get(Int(id))?.has_file == true
     :file_restored(id) => @builds.get(Int(id))?.has_file == false
     :added(name, _) => @find_console(name) is none
@@ -295,8 +315,26 @@ pub fn Rack.apply(edit self, event: Event) {
   require @allows(event)
   claim @events == old @events + [event]
 
-  // An allowance never changes.
-  claim every id, build in old @builds { @builds[id].allowance == build.allowance }
+  // Only a build's own retest changes its allowance. Nothing lowers that, or the passes it needs.
+  claim every id: BuildId, build in old @builds {
+    @builds[id].passes_asked >= build.passes_asked
+      and @builds[id].allowance
+        == if event is :retested(retested, retest) and retested == id {
+          max(build.allowance, retest.allowance)
+        } else {
+          build.allowance
+        }
+  }
+
+  // A request erases no pass, failure or spent cycle, and changes no build's age.
+  claim if event is :resubmitted(_, _) | :retested(_, _) {
+    @consoles == old @consoles and every id, build in old @builds {
+      @builds[id].name == build.name
+        and @builds[id].runs == build.runs
+        and @builds[id].cycles_taken == build.cycles_taken
+        and @builds[id].cycles_held == build.cycles_held
+    }
+  }
 
   @step += 1
   @events = proof_only(@events + [event])
@@ -310,6 +348,7 @@ pub fn Rack.apply(edit self, event: Event) {
       @builds.push(Build { name, allowance, passes_asked })
     }
     :resubmitted(id, passes) => @builds[id].passes_asked = passes
+    :retested(id, retest) => @builds[id].retest(retest, @step)
     :file_lost(id) => @builds[id].has_file = false
     :file_restored(id) => @builds[id].has_file = true
     :added(name, revision) => @consoles.push(Unit { name, revision })
@@ -340,6 +379,13 @@ pub fn Rack.apply(edit self, event: Event) {
       }
     }
   }
+}
+
+fn Build.retest(edit self, retest: Retest, step: Step) {
+  @passes_asked = max(@passes_asked, retest.passes)
+  @allowance = max(@allowance, retest.allowance)
+  @retests.add(retest.id)
+  @last_retest = step
 }
 
 fn Build.finish(edit self, take run: Run) {

@@ -109,6 +109,5 @@ pub fn suits(rack: Rack, build: BuildId, console: ConsoleId) -> Bool {
   runs = rack.builds[build].runs
   proof failures_match_runs(rack, build)
   not runs.any(run => run.console == console and verdicts.weigh(rack, run).is_standing_failure())
-    and runs.count(run => run.console == console and run.outcome is :lost(_))
-      < max_losses_on_one_console
+    and rack.builds[build].losses_on(console) < max_losses_on_one_console
 }

@@ -1,7 +1,9 @@
 import ./names { BuildName }
 import ./rack { Event, Outcome }
 import ./reports
-import ./stories { a1, a2, a3, add_build, b1, check, do_job, fail_on_good_console, working_rack }
+import ./stories {
+  a1, a2, a3, add_build, b1, check, do_job, fail_on_good_console, retest, working_rack,
+}
 import ./verdicts
 
 test "a build runs on each revision at once, but on one console of each" {
@@ -121,6 +123,36 @@ test "the build with the fewest passes on the revision goes first, and the oldes
   }
 }
 
+test "a retest forgives the runs that were lost before it, until the console loses two more" {
+  var rack = working_rack()
+  build = add_build(edit rack)
+  do_job(edit rack, b1, :run(build), :lost("bad load"))
+  check(edit rack, b1, :passed)
+  for _ in 0..2 {
+    retest(edit rack, build)
+    for _ in 0..2 {
+      expect next_job(rack, b1) == :run(build)
+      do_job(edit rack, b1, :run(build), :lost("bad load"))
+      check(edit rack, b1, :passed)
+    }
+
+    rack.apply(:resubmitted(build, rack.builds[build].passes_asked + 1))
+    expect next_job(rack, b1) is none
+  }
+
+  expect rack.cycles_used(build) == 5
+}
+
+test "a retest reopens a pass, but not blame" {
+  var rack = working_rack()
+  build = add_build(edit rack)
+  for console in [a1, a2] { fail_on_good_console(edit rack, build, console) }
+  do_job(edit rack, b1, :run(build), :passed)
+  retest(edit rack, build, passes: 2, allowance: 20)
+  expect verdicts.judge(rack, build, "A") == :blamed(a1, a2) and next_job(rack, a3) is none
+  expect verdicts.judge(rack, build, "B") == :inconclusive and next_job(rack, b1) == :run(build)
+}
+
 // The rest lets the schedule run a rack whose jobs end in generated ways and orders, and compares
 // it with a model that reads the spec's rules straight off the list of events.
 
@@ -133,6 +165,7 @@ type Move =
   | advance(Slot, Ending)
   | remove_or_return(Slot)
   | resubmit(build: Slot, FewPasses)
+  | retest(build: Slot, FewPasses, SmallAllowance)
 
 // Passes are listed several times, or few consoles would stay in service for long.
 table Ending    | of_run: Outcome  | of_other: Outcome {
@@ -166,9 +199,22 @@ fn model_asked(events: [Event], build: BuildId) -> Int {
   var asked = if arrivals[Int(build)] is :arrived_asking(_, _, passes) { Int(passes) } else { 1 }
   for event in events {
     if event is :resubmitted(id, passes) and id == build { asked = max(asked, passes) }
+    if event is :retested(id, taken) and id == build { asked = max(asked, taken.passes) }
   }
 
   asked
+}
+
+fn model_allowance(events: [Event], build: BuildId) -> Int {
+  var allowances = List<Int>()
+  for event in events {
+    if event is :arrived(_, given) | :arrived_asking(_, given, _) { allowances.push(given) }
+    if event is :retested(id, taken) {
+      allowances[Int(id)] = max(allowances[Int(id)], taken.allowance)
+    }
+  }
+
+  allowances[Int(build)]
 }
 
 fn model_passes(events: [Event], build: BuildId, consoles: [ConsoleId]) -> Int {
@@ -267,7 +313,8 @@ fn model_failure_stands(events: [Event], build: BuildId, console: ConsoleId) -> 
 }
 
 fn model_losses(events: [Event], build: BuildId, console: ConsoleId) -> Int {
-  events.count(event => event == :finished(console, :run(build), :lost("no link")))
+  since = events.find_last_where(event => event is :retested(id, _) and id == build) else 0
+  events[since..].count(event => event == :finished(console, :run(build), :lost("no link")))
 }
 
 // The authors and the operator have to be told what the model says.
@@ -310,6 +357,10 @@ fn event_of(rack: Rack, move: Move) -> Event? {
       event = Event.resubmitted(BuildId(build), passes)
       if rack.allows(event) { event } else { none }
     }
+    :retest(build, passes, allowance) => {
+      if build >= rack.builds.size { return none }
+      stories.retest_event(rack, BuildId(build), passes, allowance)
+    }
   }
 }
 
@@ -322,7 +373,7 @@ test "verdicts, turns and power cycles match the model, whatever happens" (
   // Repeating the moves makes a story that's long enough to blame a build and reopen it.
   for round in 0..=Int(rounds) % 12 {
     opening: List<Move> = if round == 0 { [:submit(3, 1)] } else { [] }
-    for move in opening + moves.first_items(24) {
+    for move in opening + moves.first_items(40) {
       event = event_of(rack, move) else continue
       rack.apply(event)
       events.push(event)
@@ -331,6 +382,7 @@ test "verdicts, turns and power cycles match the model, whatever happens" (
     for id: BuildId, build in rack.builds {
       expect verdicts.judge(rack, id, "A").word() == model_verdict(events, id, [a1, a2, a3])
       expect verdicts.judge(rack, id, "B").word() == model_verdict(events, id, [b1])
+      expect build.allowance == model_allowance(events, id)
       expect model_cycles(events, id) <= build.allowance
       expect model_upsets(events, id) <= build.allowance
     }

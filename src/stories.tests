@@ -1,6 +1,6 @@
 // Short ways for tests to tell what happened on a rack.
 import ./names { BuildName, Name }
-import ./rack { Allowance, BuildId, ConsoleId, Event, Job, Outcome, Passes, Rack }
+import ./rack { Allowance, BuildId, ConsoleId, Event, Job, Outcome, Passes, Rack, Retest }
 
 pub const a1 = ConsoleId(0)
 pub const a2 = ConsoleId(1)
@@ -23,6 +23,15 @@ pub fn add_build(edit rack: Rack, allowance: Allowance = 10, passes: Passes = 1)
   id = rack.builds.size
   rack.apply(Event.arrival(BuildName.of_image("ann", "comet", "version {id}"), allowance, passes))
   BuildId(id)
+}
+
+pub fn retest_event(rack: Rack, build: BuildId, passes: Passes, allowance: Allowance) -> Event {
+  id = Name.of("retest-{rack.step}") else panic("that's a name")
+  :retested(build, Retest { id, passes, allowance })
+}
+
+pub fn retest(edit rack: Rack, build: BuildId, passes: Passes = 1, allowance: Allowance = 1) {
+  rack.apply(retest_event(rack, build, passes, allowance))
 }
 
 pub fn do_job(edit rack: Rack, console: ConsoleId, job: Job, outcome: Outcome) {
