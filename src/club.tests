@@ -3,7 +3,9 @@
 import json
 import net
 import tasks
-import server/scenarios { HostProcess, read_file, run_command, start_command, write_file }
+import server/scenarios {
+  CommandResult, HostProcess, read_file, run_command, start_command, write_file,
+}
 import ./bench/controller { Boards, Play }
 import ./main
 import ./names { BuildName, Name }
@@ -90,6 +92,11 @@ pub fn submit(title: Name, program: Str, options: Str = "") -> BuildName {
   write_file(title, program)
   expect run_command("submit {options} ann {title} {title}").exit_code == 0
   BuildName.of_image("ann", title, program)
+}
+
+pub fn retest(name: BuildName, options: Str) {
+  expect run_command("retest {name.text()} {options}")
+    == CommandResult { stdout: "The report will be in {report_path(name)}\n" }
 }
 
 pub fn report_path(name: BuildName) -> Text { "data/reports/ann/{name.title}.{name.digest}.txt" }

@@ -1,8 +1,12 @@
 // The rack's data folder. Each build's files are named after it, as AUTHOR.TITLE.DIGEST.
+import bytes
 import io
 import runtime
 import ./names { BuildName }
-import ./requests { Submission }
+import ./requests { RetestRequest, Submission }
+
+// A request is four names and two numbers. A stray file mustn't use up the worker's memory.
+const max_retest_bytes = 4096
 
 pub data Folder { top: Path }
 
@@ -18,9 +22,11 @@ pub fn Folder.submit(self, submission: Submission, image: [u8]) {
   io.save("{@top}/inbox/{submission.file_name()}", image)
 }
 
+pub fn Folder.list_inbox(self) -> List<Text> { list_waiting("{@top}/inbox") }
+
 // Returns the oldest file first, and leaves out hidden ones, which are still being saved.
-pub fn Folder.list_inbox(self) -> List<Text> {
-  entries = io.list("{@top}/inbox") catch io.Error { reason: :missing, .. } { return [] }
+fn list_waiting(folder: Path) -> List<Text> {
+  entries = io.list(folder) catch io.Error { reason: :missing, .. } { return [] }
   entries
     .filter(entry => entry.stat.kind is :file and not entry.name.starts_with("."))
     .sorted_by(entry => entry.stat.modified)
@@ -29,6 +35,21 @@ pub fn Folder.list_inbox(self) -> List<Text> {
 
 pub fn Folder.read_from_inbox(self, submission: Submission) -> List<u8> {
   read_build("{@top}/inbox/{submission.file_name()}")
+}
+
+// A file that only has the build's name doesn't count. One that can't be read now may be the build.
+pub fn Folder.has_in_inbox(self, name: BuildName) -> Bool {
+  for submission in @list_inbox().filter_map(Submission.parse) {
+    if submission.build != name { continue }
+    image = @read_from_inbox(submission) catch e {
+      if e.reason is :missing { continue }
+      return true
+    }
+
+    if name.matches(image) { return true }
+  }
+
+  false
 }
 
 // A build that was accepted may be of any size that can be run, which takes two copies of it. A
@@ -40,6 +61,35 @@ fn read_build(path: Path) -> List<u8> {
 
 pub fn Folder.remove_from_inbox(self, submission: Submission) {
   io.remove("{@top}/inbox/{submission.file_name()}")
+}
+
+// Retests wait for the worker too.
+pub fn Folder.ask_for_retest(self, request: RetestRequest) {
+  claim if succeeds {
+    any io.save(_, contents, durable) returned _ { contents == bytes.encode(request) and durable }
+  }
+
+  io.make_folders("{@top}/retests")
+  io.save("{@top}/retests/{request.file_name()}", bytes.encode(request))
+}
+
+pub fn Folder.list_retests(self) -> List<Text> { list_waiting("{@top}/retests") }
+
+// Returns none if `rack retest` didn't write the file.
+pub fn Folder.read_retest(self, file: Str) -> RetestRequest? {
+  contents = io.read(
+    "{@top}/retests/{file}",
+    max_bytes: max_retest_bytes,
+  ) catch io.Error { reason: :too_large, .. } {
+    return none
+  }
+
+  request = try bytes.try_decode<RetestRequest>(contents)
+  if request.file_name() == file { request } else { none }
+}
+
+pub fn Folder.remove_retest(self, request: RetestRequest) {
+  io.remove("{@top}/retests/{request.file_name()}")
 }
 
 // A build is kept for good, since a withdrawal may reopen it at any time.

@@ -1,4 +1,4 @@
-// Takes builds from the inbox.
+// Takes builds from the inbox, and the retests that have been asked for.
 import error
 import io
 import system
@@ -11,17 +11,17 @@ import ./requests { Submission }
 const poll_interval = 1s
 
 // Runs until it's canceled. A file that can't be taken stays where it is, and is tried again.
-pub fn watch(folder: Folder, allowance: Allowance) {
+pub fn watch(folder: Folder, allowance: Allowance, max_allowance: Allowance) {
   claim never uses Folder.remove_from_inbox except [take_one]
+  claim never uses Folder.remove_retest except [take_retest]
 
   var complaints = Set<Text>()
   loop {
     var new_complaints = Set<Text>()
-    take_all(folder, allowance, complaint => new_complaints.add(complaint))
+    take_all(folder, allowance, complaint => new_complaints.add("inbox: {complaint}"))
+    take_retests(folder, max_allowance, complaint => new_complaints.add("retests: {complaint}"))
     if tasks.is_canceled() { return }
-    for complaint in new_complaints.difference(complaints) {
-      Log.line(system.unquoted_line("inbox: {complaint}"))
-    }
+    for complaint in new_complaints.difference(complaints) { log(complaint) }
 
     complaints = new_complaints
     if tasks.sleep(poll_interval) is not :woke { return }
@@ -82,5 +82,50 @@ fn take_one(folder: Folder, submission: Submission, passes: Passes, allowance: A
   folder.store(name, image)
   Ledger.accept(name, allowance, passes)
   folder.remove_from_inbox(submission)
-  Log.line(system.unquoted_line("{name.text()} arrived"))
+  log("{name.text()} arrived")
 }
+
+fn take_retests(folder: Folder, max_allowance: Allowance, complain: fn(Text)) {
+  files = folder.list_retests() catch e { return complain("{e}") }
+  for file in files {
+    if not tasks.yield_now() { return }
+    take_retest(folder, file, max_allowance) catch failure {
+      match failure {
+        io.Error(e) => complain("{e}")
+        NotSubmitted(_) => complain("{file} is ignored, as `rack retest` didn't write it")
+        NotArrived(_) => complain("{file} is waiting for its build to arrive")
+        error.Error(e) => fail e  // The journal can't be written.
+      }
+    }
+  }
+}
+
+data NotArrived {}
+
+// The file goes last, so a crash can't lose the retest. The ledger knows it if it's met again.
+fn take_retest(folder: Folder, file: Str, max_allowance: Allowance) {
+  claim before Folder.remove_retest(_, removed) {
+    last Ledger.retest(removed.build, removed.retest, _) returned receipt
+      and receipt is :taken | :taken_before
+  }
+
+  claim before Ledger.retest(_, _, most) { most == max_allowance }
+
+  request = folder.read_retest(file) else fail NotSubmitted {}
+  name = request.build.text()
+  match Ledger.retest(request.build, request.retest, max_allowance) {
+    :no_such_build => fail NotArrived {}
+    :taken_before => {}
+    :taken => {
+      log("the retest of {name} was taken")
+      if request.retest.allowance > max_allowance {
+        asked = "{name} asked for an allowance of {request.retest.allowance}"
+        log("{asked}, which counts as the maximum of {max_allowance} (--max-allowance)")
+      }
+    }
+  }
+
+  folder.remove_retest(request)
+}
+
+fn log(news: Str) { Log.line(system.unquoted_line(news)) }

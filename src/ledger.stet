@@ -47,9 +47,17 @@ pub fn open(folder: Folder) -> Keeper {
 
 // Returns the rack as the journal has it now, whether or not a worker is running.
 pub fn read(folder: Folder) -> Rack {
+  read_if_used(folder) else fail error.other("no worker has used this data folder yet")
+}
+
+pub fn has_build(folder: Folder, name: BuildName) -> Bool {
+  read_if_used(folder) is some(rack) and rack.find_build(name) is not none
+}
+
+fn read_if_used(folder: Folder) -> Rack? {
   var rack = Rack.new()
   wal.read(folder.journal(), journal_name, record => replay(edit rack, record)) catch e {
-    if e.cause is :missing { fail error.other("no worker has used this data folder yet") }
+    if e.cause is :missing { return none }
     fail e
   }
 

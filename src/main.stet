@@ -14,7 +14,7 @@ import ./link { TimeLimits }
 import ./names { BuildName, Name }
 import ./rack { Allowance, Passes }
 import ./reports
-import ./requests { Submission }
+import ./requests { RetestRequest, Submission }
 import ./worker
 
 const max_program_mib = 64
@@ -29,27 +29,35 @@ data Options {
 type Command =
   | work(Work)  // run the rack, until Ctrl-C or SIGTERM
   | submit(author: Name, title: Name, file: cli.File, Submit)  // hand in a build
+  | retest(build: Text, Retest)  // ask for more passes or power cycles
   | status  // list the consoles and the verdicts
 
 data Work {
-  consoles: cli.File,         // a JSON list of each console's name, revision and address
-  known_good: cli.File,       // the program that every healthy console passes
-  allowance: Allowance = 10,  // how many power cycles each new build may cost
-  silence: Wait = 30s,        // how long a program may go without progress
-  run_limit: Wait = 10m,      // how long a program may run
-  answer_limit: Wait = 1m,    // how long a controller may take to load, boot or answer
-  rest: Wait = 10m,           // how long a withdrawn console waits for each new check
+  consoles: cli.File,             // a JSON list of each console's name, revision and address
+  known_good: cli.File,           // the program that every healthy console passes
+  allowance: Allowance = 10,      // how many power cycles each new build may cost
+  max_allowance: Allowance = 30,  // the highest allowance that a retest can give
+  silence: Wait = 30s,            // how long a program may go without progress
+  run_limit: Wait = 10m,          // how long a program may run
+  answer_limit: Wait = 1m,        // how long a controller may take to load, boot or answer
+  rest: Wait = 10m,               // how long a withdrawn console waits for each new check
 }
 
 data Submit {
   passes: Passes = 1,  // how many passes it needs on each revision
 }
 
+data Retest {
+  passes: Passes?,        // how many passes it needs on each revision, in all
+  allowance: Allowance?,  // how many power cycles it may cost, in all
+} where passes is not none or allowance is not none, "give --passes, --allowance or both"
+
 type Wait = Duration where it > 0s, "has to be more than zero"
 
 Options is cli.Cli { data as "--data FOLDER", command as "COMMAND" }
 Work is cli.Cli
 Submit is cli.Cli
+Retest is cli.Cli
 
 // No program gets into the rack if it's empty, or over 64 MiB.
 claim before Folder.submit(_, _, image) { 1 <= image.size <= 67_108_864 }
@@ -85,6 +93,7 @@ fn work(folder: Folder, options: Work) {
       run: options.run_limit,
     },
     allowance: options.allowance,
+    max_allowance: options.max_allowance,
     rest: options.rest,
   }
 
@@ -96,6 +105,24 @@ fn submit(folder: Folder, author: Name, title: Name, file: Path, passes: Passes)
   image = read_program(file)
   name = BuildName.of_image(author, title, image)
   folder.submit(Submission { build: name, passes }, image)
+  announce_report(folder, name)
+}
+
+fn retest(folder: Folder, build: Str, options: Retest) {
+  claim if succeeds { Folder.ask_for_retest returned _ }
+
+  // A build is in the journal before it leaves the inbox, so this order can't miss one on its way.
+  name = BuildName.parse(build) else fail no_such_build(build)
+  if not (folder.has_in_inbox(name) or ledger.has_build(folder, name)) { fail no_such_build(build) }
+
+  // Every build has at least 1 of each, so asking for that changes nothing.
+  folder.ask_for_retest(RetestRequest.new(name, options.passes else 1, options.allowance else 1))
+  announce_report(folder, name)
+}
+
+fn no_such_build(build: Str) -> error.Error { error.other("{build}: no such build") }
+
+fn announce_report(folder: Folder, name: BuildName) {
   Console.print("The report will be in {folder.report(name).display()}")
 }
 
@@ -104,6 +131,7 @@ fn run(options: Options) {
   match options.command {
     :work(given) => work(folder, given)
     :submit(author, title, file, given) => submit(folder, author, title, file.path(), given.passes)
+    :retest(build, given) => retest(folder, build, given)
     :status => io.write_stdout(reports.overview(ledger.read(folder)))
   }
 }

@@ -87,3 +87,44 @@ test "a submission may ask for 1 to 100 passes" {
       == CommandResult { stdout: "The report will be in data/reports/ann/comet.44c7023e0bae.txt\n" }
   })
 }
+
+test "a build in the inbox can be retested, and no other" {
+  with_game(() => {
+    write_file("comet.rom", "hang on A\n")
+    submitted = run_command("submit --passes 5 ann comet comet.rom")
+    expect run_command("retest ann.comet.44c7023e0bae --passes 100 --allowance 50") == submitted
+
+    write_file("data/inbox/ann.stray.44c7023e0bae", "hang on")
+    unknown = each("ann.comet.000000000000", "ann.stray.44c7023e0bae", "ann.comet", "../game")
+    expect_refusal("retest {unknown} --passes 2", "\"{unknown}\": no such build")
+  })
+}
+
+test "a retest needs a number that's in range" {
+  with_game(() => {
+    expect run_command("submit ann comet game").exit_code == 0
+    retest = "retest ann.comet.{each("ba7816bf8f01", "000000000000")}"
+    expect_misuse(retest, ["--passes", "--allowance"])
+    for passes in [0, 101] { expect_misuse("{retest} --passes {passes}", ["--passes"]) }
+    expect_misuse("{retest} --passes 2 --allowance 0", ["--allowance"])
+    expect_misuse("work --consoles c --known-good game --max-allowance 0", ["--max-allowance"])
+  })
+}
+
+test "a retest keeps to the folder that --data names" {
+  with_game(() => {
+    expect_refusal(
+      "retest ann.comet.44c7023e0bae --allowance 12",
+      `"ann.comet.44c7023e0bae": no such build`,
+    )
+
+    write_file("maze.rom", "level 2\n")
+    line = CommandResult { stdout: "The report will be in club/reports/bo/maze.04d0ef58d049.txt\n" }
+    expect run_command("--data club submit bo maze maze.rom") == line
+    expect run_command("--data club retest bo.maze.04d0ef58d049 --passes 1") == line
+    expect_refusal(
+      "retest bo.maze.04d0ef58d049 --passes 1",
+      `"bo.maze.04d0ef58d049": no such build`,
+    )
+  })
+}

@@ -1,6 +1,8 @@
 // What an author has asked for, as it waits in the data folder for the worker.
-import ./names { BuildName }
-import ./rack { Passes }
+import bytes { Bytes }
+import codec
+import ./names { BuildName, Name }
+import ./rack { Allowance, Passes, Retest }
 
 pub data Submission { build: BuildName, passes: Passes }
 
@@ -18,6 +20,22 @@ pub fn Submission.parse(file: Str) -> Submission? {
   submission = Submission { build, passes: try Passes.of(try digits.to_int()) }
   if submission.file_name() == file { submission } else { none }
 }
+
+pub data RetestRequest { build: BuildName, retest: Retest }
+
+pub RetestRequest is Bytes { is_saved = true }
+
+claim every request: RetestRequest {
+  bytes.try_decode<RetestRequest>(bytes.encode(request)) == request
+}
+
+pub fn RetestRequest.new(build: BuildName, passes: Passes, allowance: Allowance) -> RetestRequest {
+  id = Name.of(codec.hex(Random.bytes(16))) else panic("hex digits make a name")
+  RetestRequest { build, retest: Retest { id, passes, allowance } }
+}
+
+// Each request has a file of its own, so none can overwrite another.
+pub fn RetestRequest.file_name(self) -> Text { "{@build.text()}.{@retest.id}" }
 
 test "a submission's file is named after its build and its passes" {
   submission = Submission {

@@ -18,6 +18,7 @@ pub data Setup {
   known_good: List<u8>,
   limits: TimeLimits,
   allowance: Allowance,
+  max_allowance: Allowance,
   rest: Duration,  // how long a withdrawn console waits for its next chance
 }
 
@@ -43,7 +44,7 @@ pub fn run(setup: Setup) {
         Log.line("stopping, once the running jobs have ended")
       },
       () => tasks.each_index(ids.size, at => tend(setup, setup.slots[at], ids[at])),
-      () => intake.watch(setup.folder, setup.allowance),
+      () => intake.watch(setup.folder, setup.allowance, setup.max_allowance),
       () => holds.watch(setup.folder),
     )
 

@@ -1,0 +1,117 @@
+import tasks
+import server/scenarios { kill, read_file, remove_file, wait, write_file }
+import ./bench/controller { Boards }
+import ./club { TestBoards, report_of, retest, start_worker, status_of, submit, with_club }
+
+with scenarios, Boards = TestBoards {}
+
+test "a passed build is inconclusive after a retest, until it has the further passes" {
+  with_club(() => {
+    build = submit("comet", "fail on A")
+    _ = start_worker()
+    wait(5s)
+    expect status_of(build) == "0 of 10 blamed passed"
+    retest(build, "--passes 50")
+    wait(3s)
+    expect report_of(build).contains("Revision B: inconclusive")
+    wait(10s)
+    expect status_of(build) == "0 of 10 blamed (0/50) passed (50/50)"
+    expect report_of(build).ends_with("passed\n  Passes: 50 of 50\n  - On b1 it passed 50 times\n")
+    expect Boards.runs.count(run => run.1 == "fail on A") == 52
+  })
+}
+
+test "a retest gives a build that has run out of cycles more, up to the worker's maximum" {
+  (asked, status) = each(
+    (1, "1 of 1 inconclusive"),
+    (2, "2 of 2 blamed"),
+    (4, "2 of 4 blamed"),
+    (5, "2 of 4 blamed"),
+  )
+  with_club(() => {
+    write_file("consoles.json", club.list_of(["a1", "a2"]))
+    build = submit("comet", "hang on A")
+    _ = start_worker("--silence 1s --allowance 1")
+    wait(5s)
+    kill()
+    retest(build, "--allowance {asked}")
+    worker = start_worker("--silence 1s --max-allowance 4")
+    wait(5s)
+    expect status_of(build) == status
+    expect worker.stderr().count("counts as the maximum of 4") == Int(asked > 4)
+  })
+}
+
+test "the maximum is 30 by default, and doesn't limit the worker's own allowance" {
+  (own, granted) = each((10, 30), (40, 40))
+  with_club(() => {
+    build = submit("comet", "fine")
+    retest(build, "--allowance 50")
+    worker = start_worker("--allowance {own}")
+    wait(5s)
+    expect status_of(build) == "0 of {granted} passed passed"
+    expect worker.stderr().contains("an allowance of 50, which counts as the maximum of 30")
+  })
+}
+
+test "a retest waits for a build that can't be stored yet" {
+  with_club(() => {
+    write_file("data/builds", "a file in the folder's place")
+    build = submit("comet", "fine")
+    retest(build, "--passes 3")
+    worker = start_worker()
+    wait(5s)
+    expect worker.stderr().count("is waiting for its build") == 1
+    remove_file("data/builds")
+    wait(5s)
+    expect status_of(build) == "0 of 10 passed (3/3) passed (3/3)"
+  })
+}
+
+test "a build that's held back can be retested, and goes on once it's submitted again" {
+  with_club(() => {
+    build = submit("comet", "fine")
+    _ = start_worker()
+    wait(5s)
+    remove_file("data/builds/{build.text()}")
+    for passes in [2, 3] {
+      retest(build, "--passes {passes}")
+      wait(3s)
+      expect report_of(build).count("submit it again.\n  Passes: 1 of {passes}\n") == 2
+    }
+
+    _ = submit("comet", "fine")
+    wait(5s)
+    expect status_of(build) == "0 of 10 passed (3/3) passed (3/3)"
+  })
+}
+
+test "requests that are made at once all count" {
+  with_club(() => {
+    _ = start_worker()
+    build = submit("comet", "fine")
+    wait(each(0s, 1s, 3s))
+    _ = tasks.all(
+      () => retest(build, "--passes 2 --allowance 12"),
+      () => retest(build, "--allowance 15"),
+      () => retest(build, "--passes 4"),
+      () => submit("comet", "fine", "--passes 3"),
+    )
+    wait(5s)
+    expect status_of(build) == "0 of 15 passed (4/4) passed (4/4)"
+  })
+}
+
+test "a stray file among the retests is reported once, and holds up none" {
+  contents = each("hello", "x".repeat(5000))
+  with_club(() => {
+    write_file("data/retests/notes.txt", contents)
+    build = submit("comet", "fine")
+    retest(build, "--passes 2")
+    worker = start_worker()
+    wait(5s)
+    expect worker.stderr().count("is ignored") == 1
+    expect read_file("data/retests/notes.txt") == contents
+    expect status_of(build) == "0 of 10 passed (2/2) passed (2/2)"
+  })
+}
