@@ -3,7 +3,7 @@ import server/scenarios {
   kill, main_host, power_loss, read_file, run_command, set_disk_fault, wait, write_file,
 }
 import ./bench/controller { Boards }
-import ./club { TestBoards, start_worker, submit, verdicts_of, with_club }
+import ./club { TestBoards, retest, start_worker, status_of, submit, verdicts_of, with_club }
 
 with scenarios, Boards = TestBoards {}
 
@@ -116,5 +116,64 @@ test "whichever sync fails as a build arrives, the build isn't lost" {
     _ = start_worker()
     wait(5s)
     expect verdicts_of(good) == "A: passed"
+  })
+}
+
+test "whatever fails, no request is lost, and no build passes with fewer passes than it came with" {
+  set_time_limit(120s)
+  with_club(() => {
+    write_file("consoles.json", club.list_of(["a1"]))
+    build = submit("good", "fine", "--passes 2")
+    retest(build, "--passes 3 --allowance 20")
+    simulate(() => {
+      _ = start_worker("{quick} --max-allowance 15")
+      wait(2s)
+    })
+
+    power_loss()
+    status = status_of(build)
+    expect not status.contains("passed")
+      or status.ends_with("of 10 passed (2/2)")
+      or status.ends_with("of 15 passed (3/3)")
+
+    _ = start_worker("{quick} --max-allowance 15")
+    wait(8s)
+    expect status_of(build).ends_with("of 15 passed (3/3)")
+  })
+}
+
+test "a power cut at any stage after a retest doesn't lose it" {
+  time_before_cut = each(0s, 500ms, 1s, 5s)
+  with_club(() => {
+    build = submit("comet", "fine")
+    _ = start_worker()
+    wait(2.2s)
+    retest(build, "--passes 2 --allowance 11")
+    wait(time_before_cut)
+    power_loss()
+    _ = start_worker()
+    wait(5s)
+    expect status_of(build).ends_with("of 11 passed (2/2) passed (2/2)")
+  })
+}
+
+test "a retest whose file outlives the worker that took it isn't taken again" {
+  with_club(() => {
+    build = submit("comet", "fine")
+    retest(build, "--allowance 25")
+    [path] = main_host()
+        .edit_disk(disk => disk.files.keys())
+        .filter(file => file.contains("retests"))
+      else panic("there should be one retest")
+    request = scenarios.read_file_bytes(path) else panic("it was just listed")
+    _ = start_worker("--max-allowance 12")
+    wait(3s)
+    kill()
+
+    write_file(path, request)
+    worker = start_worker()
+    wait(3s)
+    expect status_of(build) == "0 of 12 passed passed" and not worker.stderr().contains("retest")
+    expect scenarios.read_file_bytes(path) is none
   })
 }
