@@ -143,6 +143,8 @@ pub spec fn is_orderly(events: [Event]) -> Bool {
 
 // The console of each of the build's passes.
 pub spec fn passes(events: [Event], build: BuildId) -> [ConsoleId] {
+  claim result.is_empty() or has_run(events, build)
+
   event = events.last() else return []
   earlier = passes(events[..events.size - 1], build)
   if event is :finished(on, :run(id), :passed) and id == build { earlier + [on] } else { earlier }
@@ -168,6 +170,8 @@ pub spec fn is_witness(events: [Event], build: BuildId, console: ConsoleId) -> B
 
 // How many of the build's runs the console has lost, as by a bad load, since its latest retest.
 pub spec fn losses(events: [Event], build: BuildId, console: ConsoleId) -> Int {
+  claim result == 0 or has_run(events, build)
+
   event = events.last() else return 0
   if event is :retested(id, _) and id == build { return 0 }
   is_loss = event is :finished(on, :run(id), :lost(_)) and on == console and id == build

@@ -184,6 +184,11 @@ fn Keeper.accept(edit self, name: BuildName, allowance: Allowance, passes: Passe
     @rack.events == old @rack.events + [Event.arrival(name, allowance, passes)]
   }
 
+  // Submitting a build again is no retest, so it adds no cycles and forgives no lost runs.
+  claim every at in (old @rack.events.size)..@rack.events.size {
+    @rack.events[at] is not :retested(_, _)
+  }
+
   id = @rack.find_build(name) else return @record(Event.arrival(name, allowance, passes))
   if passes > @rack.builds[id].passes_asked { @record(:resubmitted(id, passes)) }
   @restore_file(id)

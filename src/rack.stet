@@ -147,6 +147,18 @@ pub type Rack {
       and build.passes_asked == history.passes_asked(@events, id)
   }
 
+  // No request for passes is ever undone by a later one.
+  claim every at, event in history.arrivals(@events) {
+    if event is :arrived_asking(_, _, asked) { asked <= @builds[at].passes_asked }
+  }
+  claim every event in @events {
+    match event {
+      :resubmitted(id, asked) => asked <= @builds[id].passes_asked
+      :retested(id, retest) => retest.passes <= @builds[id].passes_asked
+      else => true
+    }
+  }
+
   // Each console has the name that it was added with, and the revision that it was last given.
   claim history.additions(@events).size == @consoles.size
   claim every at, event in history.additions(@events) {

@@ -41,9 +41,29 @@ pub fn next_job(rack: Rack, id: ConsoleId) -> Job? {
 
 // The fewest passes go first, so a long test can't hold up a newcomer. The oldest wins a tie.
 fn first_in_line(rack: Rack, id: ConsoleId) -> BuildId? {
+  claim if result is some(first) { is_due(rack, id, first) }
+  claim every build: BuildId {
+    if is_due(rack, id, build) {
+      result is some(first) and goes_no_later(rack, id, first, build)
+    }
+  }
+
   revision = rack.consoles[id].revision
   var first: BuildId? = none, fewest = 0
   for build: BuildId, _ in rack.builds {
+    invariant if first is some(leader) {
+      Int(leader) < Int(build)
+        and is_due(rack, id, leader)
+        and fewest == verdicts.passes_on(rack, leader, revision)
+        and fewest > 0
+    }
+
+    invariant every earlier: BuildId {
+      if Int(earlier) < Int(build) and is_due(rack, id, earlier) {
+        first is some(leader) and goes_no_later(rack, id, leader, earlier)
+      }
+    }
+
     if not (needs_run(rack, build, revision) and suits(rack, build, id)) { continue }
     passes = verdicts.count_passes(rack, build, revision)
     if passes == 0 { return build }

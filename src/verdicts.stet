@@ -1,7 +1,7 @@
 // Decides whether a failure belongs to the build or to the machine. A verdict is never stored, but
 // worked out from the runs, so a withdrawal reopens failures without having to visit them.
 import ./history
-import ./rack { BuildId, ConsoleId, Rack, Run }
+import ./rack { BuildId, ConsoleId, Event, Rack, Run }
 
 // What a run says about its build, as things stand.
 pub type Evidence =
@@ -142,5 +142,28 @@ pub fn judge(rack: Rack, build: BuildId, revision: Str) -> Verdict {
   }
 
   is_in_doubt = runs.any(run => weigh(rack, run).is_standing_failure())
+  prove is_in_doubt == has_standing_failure(rack, build, revision)
   if is_in_doubt or is_short_of_passes(rack, build, revision) { :inconclusive } else { :passed }
+}
+
+// The event asks for more passes of the build than this, after its arrival.
+spec fn asks_for_more(event: Event, build: BuildId, passes: Int) -> Bool {
+  match event {
+    :resubmitted(id, asked) => id == build and asked > passes
+    :retested(id, retest) => id == build and retest.passes > passes
+    else => false
+  }
+}
+
+// No author is told that a build passed while anything that was asked of it is still owed.
+pub proof fn no_request_is_cut_short(rack: Rack, build: BuildId, revision: Str) {
+  require Int(build) < rack.builds.size, judge(rack, build, revision) is :passed
+
+  spec passes = passes_on(rack, build, revision)
+  claim passes >= 1
+  claim if history.arrivals(rack.events)[Int(build)] is :arrived_asking(_, _, asked) {
+    passes >= asked
+  }
+
+  claim every event in rack.events { not asks_for_more(event, build, passes) }
 }
