@@ -51,7 +51,15 @@ pub fn read(folder: Folder) -> Rack {
 }
 
 pub fn has_build(folder: Folder, name: BuildName) -> Bool {
-  read_if_used(folder) is some(rack) and rack.find_build(name) is not none
+  loop {
+    journal = read_if_used(folder) catch e {
+      // A worker that's starting moves the journal to its other file, which can spoil one read.
+      if e.cause is :busy { continue }
+      fail e
+    }
+
+    return journal is some(rack) and rack.find_build(name) is not none
+  }
 }
 
 fn read_if_used(folder: Folder) -> Rack? {
