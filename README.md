@@ -9,7 +9,7 @@ Each author gets a report with a verdict for each board revision:
 
 | Verdict | Meaning |
 |-|-|
-| passed | It passed on a console, and any failure was put down to a console that was withdrawn. |
+| passed | It has the passes that were asked, one by default, and any failure was put down to a console that was withdrawn. |
 | blamed | It failed on two consoles, and both then passed the known good program. |
 | inconclusive | Neither, so far. The report says why. |
 
@@ -46,14 +46,37 @@ program. The worker needs about twice a build's size in memory for each console 
 wait. To add or remove a console, edit the list and restart the worker. A mistyped revision can be
 corrected the same way, until that console first passes the known good program.
 
+## Ask for a harder test
+A build that only fails some of the time can get one lucky pass. So ask for more, up to 100:
+
+    ./rack submit --passes 5 ann comet comet.rom
+    ./rack retest ann.comet.44c7023e0bae --passes 20 --allowance 15
+
+The passes are for each revision, on any of its consoles. Testing there goes on until the build has
+them all, or has failed on two consoles. The status and the report show the count, as in
+`inconclusive (3/5)`. Each console takes the build with the fewest passes on its revision, so a long
+test doesn't hold up a newcomer.
+
+**More passes also give a flaky console more chances to fail a good build.** One such failure leaves
+the verdict inconclusive, and one on each of two consoles gets the build blamed, unless they're
+withdrawn.
+
+`retest` takes the name that `status` shows, and `--passes`, `--allowance` or both. It works on any
+submitted build, whether or not the worker is running. Both numbers are new totals, and one that's
+no higher than the build's changes nothing. The build keeps its age, its runs and its spent cycles,
+and isn't rerun where it's blamed. Each retest also lets a console that has lost the build twice try
+it again. A request for more power cycles than `rack work --max-allowance` (30 by default) counts as
+one for that many, and the worker's log says so.
+
 ## What's proved
 These hold for every sequence of events that the worker can record:
 - A build is blamed on a revision exactly when it failed on two different consoles of that revision,
   each then passed the known good program, and neither has been withdrawn since that failure.
-- It passes exactly when it passed on that revision, and every console there that it failed on has
-  since been withdrawn.
-- A build keeps the allowance that it arrived with. No build arrives twice, and no two consoles
-  share a name.
+- It passes exactly when it has as many passes on that revision as the most that were asked, at its
+  arrival or since, and every console there that it failed on has since been withdrawn.
+- A build keeps the allowance that it arrived with, until a retest of its own raises it. No build
+  arrives twice, no retest is taken twice, and no two consoles share a name.
+- A request for more passes or power cycles changes no run, spent cycle, console or build's age.
 - A console's revision never changes once it has passed the known good program, so a run counts only
   for the revision that its console had when it ran.
 - The power cycles that come straight after a build's runs never outnumber its allowance. Repeats of
@@ -63,12 +86,14 @@ These hold for every sequence of events that the worker can record:
 - A build starts on a console only if that has passed the known good program, and has passed every
   build and not been withdrawn since.
 - An idle console's next job is a power cycle if it needs one, then a check if it's in doubt, and
-  otherwise the earliest build to have arrived that's due there. It has none only if none is due.
-  It needs a power cycle after any check that it doesn't pass, even one that says `FAIL`.
+  otherwise the build that's due there with the fewest passes on its revision, or the earliest of
+  those to have arrived. It has none only if none is due. It needs a power cycle after any check
+  that it doesn't pass, even one that says `FAIL`.
 - A build is due on a console exactly when it has its file and a power cycle to spare, isn't running
-  on that revision, and has neither passed there nor failed on two of its consoles, and this console
-  has neither failed it nor lost it twice. Reopened failures don't count, so they're run again.
-  A run that says `FAIL` keeps its cycle unless the console passes its very next check.
+  on that revision, is short of passes there and hasn't failed on two of its consoles, and this
+  console has neither failed it nor lost it twice since its latest retest. Reopened failures don't
+  count, so they're run again. A run that says `FAIL` keeps its cycle unless the console passes its
+  very next check.
 
 These hold for the code that makes the events:
 - `submit` never hands in a build that's empty or over 64 MiB, and the worker never starts with such
@@ -85,7 +110,9 @@ These hold for the code that makes the events:
   though it does cost the build a power cycle.
 - Every event is written to the journal before it takes effect, and its bytes read back as itself.
 - A build leaves the inbox only after bytes that match its digest have been saved durably, and the
-  ledger has it.
+  ledger has it, with at least the passes in its file's name. Submitting it again is never a retest.
+- `retest` succeeds only once its request is saved durably. That file is removed only after the
+  ledger has taken the request, which raises no allowance past the worker's maximum.
 
 ## Where the proofs stop
 A proof of what a function answers covers the calls that return, so it doesn't rule out a panic or a
@@ -104,10 +131,13 @@ tested:
   and goes on once the file is mended.
 - That a file of 1 byte to 64 MiB is accepted, and that refusing one writes nothing.
 - That builds arrive in the order that they were submitted, and are saved under the right paths.
+- That the numbers on the command line reach the ledger, that a build which is submitted twice
+  arrives with the higher number of passes, and that `retest` finds just the submitted builds.
 - That a restart ends the interrupted jobs and removes the unlisted consoles, and that the journal
-  and the builds survive kills, power cuts and a failing disk.
-- That the reports and the status show the right revisions, the verdicts and the cycles used, and
-  that the reports keep up.
+  and the builds and requests survive kills, power cuts and a failing disk.
+- That the reports and the status show the right revisions, the verdicts, the passes and the cycles
+  used, and that the reports keep up. They're about a second behind, so a report may still say
+  "passed" for that long after a request is taken, or until the restart if the worker dies then.
 
 Each event is checked at run time, before it's recorded and again when the journal is read. So are
 the list of consoles, and each stored build's digest before it's run.

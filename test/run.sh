@@ -72,7 +72,18 @@ wait_for '^bo\.older\..* 0 of 10 +passed +passed'
 # The verdicts outlast a kill.
 kill -KILL $worker
 wait $worker || true
+
+# With no worker, the largest builds are retested, one in the journal and one in the inbox.
+"$PROGRAM" submit --passes 100 cy long good.rom
+"$PROGRAM" retest "$(basename data/builds/bo.large.*)" --passes 2 --allowance 50
+head -c 67108864 /dev/urandom > large.rom
+"$PROGRAM" submit --passes 2 cy large large.rom
+"$PROGRAM" retest "$(basename data/inbox/cy.large.* .2)" --allowance 12
 start_worker
+wait_for '^bo\.large\..* 0 of 30 +passed \(2/2\) +passed \(2/2\)'
+wait_for '^cy\.large\..* 0 of 12 +passed \(2/2\) +passed \(2/2\)'
+wait_for '^cy\.long\..* 0 of 10 +passed \(100/100\) +passed \(100/100\)'
+grep -q 'counts as the maximum of 30' log
 
 # a2 dies, and the next build to reach it gives it away.
 kill $console
