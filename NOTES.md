@@ -27,7 +27,7 @@ None.
 - A build is its author, its title and its bytes. It arrives with the allowance that the worker has
   then, even if that's over `--max-allowance`. Submitting it again can raise its passes, but never
   lowers them, adds cycles or forgives lost runs. If it's submitted several times before the worker
-  takes it, it arrives with the most passes that were asked.
+  takes it, it arrives with the most passes that were asked, even by a file that's damaged.
 - A retest waits in the data folder until the worker takes it, which is after its build has arrived.
   Until then, the status and the report don't show it. Each one is taken once, so a restart doesn't
   forgive more runs, or apply another `--max-allowance` to it.

@@ -9,7 +9,7 @@ Each author gets a report with a verdict for each board revision:
 
 | Verdict | Meaning |
 |-|-|
-| passed | It has the passes that were asked, one by default, and any failure was put down to a console that was withdrawn. |
+| passed | It has the passes that were asked, and any failure was put down to a withdrawn console. |
 | blamed | It failed on two consoles, and both then passed the known good program. |
 | inconclusive | Neither, so far. The report says why. |
 
