@@ -1,7 +1,15 @@
 # Notes
 
 ## Open questions about the spec
-None.
+**Should a shelved build's verdicts be frozen?** It's meant to keep the verdicts that it has, with
+its report as the record of them. But rules 2, 5 and 6 below have no exception for it, so they win
+in the two cases where they clash with that:
+- A console that it failed on is withdrawn. That failure stops counting, so "blamed" can become
+  "inconclusive. It was shelved.", and "inconclusive" can become "passed". Otherwise the record would
+  blame a build on the word of a bad console.
+- It's submitted again with more passes. It then needs them, so "passed" can become "inconclusive".
+
+Either way it stays on the shelf, and only a retest gets it run again.
 
 ## Rules that must always hold
 1. My build is blamed on a revision only if it failed on two different consoles of that revision,
@@ -20,17 +28,25 @@ None.
 7. A console that a power cycle would cure comes back into service with nobody touching it.
 8. Trouble with one build's file never keeps another build from its verdict.
 9. A run counts only for the revision that its console had when it ran.
-10. A request that was accepted is never lost, even if the worker is killed, and never erases a
-    pass, a failure or a spent cycle.
+10. A request that was accepted, such as a retest or a shelving, is never lost, even if the worker is
+    killed, and never erases a pass, a failure or a spent cycle.
+11. Once the worker has taken my shelving, no run of that build starts until it's retested, even
+    after a restart.
+12. A build's shelvings and retests take effect in the order that they were made.
 
 ## Other rules that a user would notice
 - A build is its author, its title and its bytes. It arrives with the allowance that the worker has
   then, even if that's over `--max-allowance`. Submitting it again can raise its passes, but never
   lowers them, adds cycles or forgives lost runs. If it's submitted several times before the worker
   takes it, it arrives with the most passes that were asked, even by a file that's damaged.
-- A retest waits in the data folder until the worker takes it, which is after its build has arrived.
-  Until then, the status and the report don't show it. Each one is taken once, so a restart doesn't
-  forgive more runs, or apply another `--max-allowance` to it.
+- A retest or a shelving waits in the data folder until the worker takes it, which is after its build
+  has arrived. Until then, the status and the report don't show it. Each one is taken once, so a
+  restart doesn't forgive more runs, apply another `--max-allowance`, or undo a later request.
+- The order of a build's requests doesn't depend on a clock. Two that are made at once may go in
+  either order. One whose file can't be read holds up that build's later ones, and no other's.
+- Requests that were made while the worker was stopped are taken before it starts any job.
+- A shelved build's report still gains each new revision, as inconclusive. It says "It was shelved."
+  only in place of waiting or asking for its file, so any other reason stands.
 - A retest forgives lost runs even if it raises neither number. They stay in the report, and their
   cycles stay spent. A run that's still going when the worker takes the retest isn't forgiven.
 - A retest doesn't release a build that's held back, which still needs its file.
@@ -71,8 +87,9 @@ None.
 - Reports, and the status's columns of verdicts, show a revision only if one of its consoles is on
   the list or has ever passed the known good program. The status still has a row for each removed
   console, with the revision that it was last listed with.
-- A file in the inbox that `rack submit` didn't write is logged and left there, and `retest` doesn't
-  count it as a build. A stray file among the waiting retests is logged and left too.
+- A file in the inbox that `rack submit` didn't write is logged and left there, and `retest` and
+  `shelve` don't count it as a build. A stray or damaged file among the waiting requests is logged
+  and left too, and holds up none.
 - A build is held back if its stored file is missing, damaged or unreadable when a run is due. That
   costs no power cycle and changes no verdict, and the report asks for the build again. The log says
   why, then and at each start. A file of over half the worker's memory counts as unreadable.
