@@ -42,6 +42,20 @@ pub spec fn has_retest(events: [Event], build: BuildId, retest: Name) -> Bool {
   }
 }
 
+// The build has been shelved, and hasn't been retested since.
+pub spec fn is_shelved(events: [Event], build: BuildId) -> Bool {
+  claim if result {
+    any earlier in events { earlier is :shelved(id, _) and id == build }
+  }
+
+  event = events.last() else return false
+  match event {
+    :shelved(id, _) if id == build => true
+    :retested(id, _) if id == build => false
+    else => is_shelved(events[..events.size - 1], build)
+  }
+}
+
 // The revision that the console was added with, or the latest correction of that.
 pub spec fn revision(events: [Event], console: ConsoleId) -> Name? {
   event = events.last() else return none
@@ -119,17 +133,20 @@ pub spec fn check_said_fail(events: [Event], console: ConsoleId) -> Bool {
 }
 
 // A console does one job at a time. It's cycled only if it needs that, and gets a build only if
-// it's trusted. Its first passed check fixes its revision. No retest is taken twice.
+// it's trusted. Its first passed check fixes its revision. No request is taken twice, and no
+// shelved build is started.
 pub spec fn may_follow(events: [Event], event: Event) -> Bool {
   match event {
     :started(id, :power_cycle) => is_idle(events, id) and not is_ready(events, id)
     :started(id, :check) => is_ready(events, id) or check_said_fail(events, id)
-    :started(id, :run(_)) => is_ready(events, id) and is_trusted(events, id)
+    :started(id, :run(build)) =>
+      is_ready(events, id) and is_trusted(events, id) and not is_shelved(events, build)
     :finished(id, job, _) => current_job(events, id) == job
     :removed(id) => is_idle(events, id)
     :returned(id) => is_removed(events, id)
     :revised(id, _) => not has_passed_check(events, id)
     :retested(id, retest) => not has_retest(events, id, retest.id)
+    :shelved(_, _) => not events.has(event)
     :arrived(_, _) | :arrived_asking(_, _, _) | :resubmitted(_, _) => true
     :added(_, _) | :file_lost(_) | :file_restored(_) => true
   }
@@ -234,7 +251,7 @@ pub spec fn is_in_range(event: Event, consoles: Int, builds: Int) -> Bool {
   match event {
     :arrived(_, _) | :arrived_asking(_, _, _) | :added(_, _) => true
     :file_lost(build) | :file_restored(build) => Int(build) < builds
-    :resubmitted(build, _) | :retested(build, _) => Int(build) < builds
+    :resubmitted(build, _) | :retested(build, _) | :shelved(build, _) => Int(build) < builds
     :removed(id) | :returned(id) | :revised(id, _) => Int(id) < consoles
     :started(id, job) | :finished(id, job, _) => Int(id) < consoles
       and if job is :run(build) { Int(build) < builds } else { true }

@@ -21,6 +21,7 @@ pub const changed = tasks.Notify.new()
 pub shared port Ledger = Keeper {
   accept,
   retest,
+  shelve,
   lose_file,
   restore_file,
   held_builds,
@@ -192,7 +193,8 @@ fn Keeper.accept(edit self, name: BuildName, allowance: Allowance, passes: Passe
     @rack.events == old @rack.events + [Event.arrival(name, allowance, passes)]
   }
 
-  // Submitting a build again is no retest, so it adds no cycles and forgives no lost runs.
+  // Submitting a build again is no retest, so it adds no cycles, forgives no lost runs and leaves
+  // it on the shelf.
   claim every at in (old @rack.events.size)..@rack.events.size {
     @rack.events[at] is not :retested(_, _)
   }
@@ -226,6 +228,26 @@ fn Keeper.retest(edit self, name: BuildName, retest: Retest, max_allowance: Allo
   id = @rack.find_build(name) else return :no_such_build
   if @rack.builds[id].retests.has(retest.id) { return :taken_before }
   @record(:retested(id, Retest { ..retest, allowance: min(retest.allowance, max_allowance) }))
+  :taken
+}
+
+// This is recorded even if the build is already shelved, so that it can't be met again after a
+// crash and undo a later retest.
+fn Keeper.shelve(edit self, name: BuildName, shelving: Name) -> Receipt fails error.Error {
+  claim if succeeds {
+    match (old @rack).find_build(name) {
+      none => result is :no_such_build and @rack.events == old @rack.events
+      some(id) => if (old @rack.events).has(:shelved(id, shelving)) {
+        result is :taken_before and @rack.events == old @rack.events
+      } else {
+        result is :taken and @rack.events == old @rack.events + [:shelved(id, shelving)]
+      }
+    }
+  }
+
+  id = @rack.find_build(name) else return :no_such_build
+  if @rack.builds[id].shelvings.has(shelving) { return :taken_before }
+  @record(:shelved(id, shelving))
   :taken
 }
 

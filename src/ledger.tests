@@ -52,6 +52,27 @@ test "a retest is taken once, under the maximum of the worker that takes it" {
   expect keeper.rack.builds[comet].allowance == 5 and keeper.rack.builds[comet].passes_asked == 3
 }
 
+test "a shelving outlasts a restart, and is taken once, even if it changed nothing" {
+  start_a_run()
+  var keeper = restart()
+  name = keeper.build_name(comet)
+  keeper.finish(a1, :run(comet), :passed)
+  expect keeper.shelve(BuildName.of_image("ann", "maze", "abc"), "first") == :no_such_build
+  expect keeper.shelve(name, "first") == :taken and keeper.shelve(name, "second") == :taken
+  _ = take keeper
+  keeper = restart()
+  keeper.accept(name, 10, passes: 2)
+  expect not keeper.start(a1, :run(comet))
+
+  retest = Retest { id: "third", passes: 1, allowance: 1 }
+  expect keeper.retest(name, retest, 30) == :taken
+  expect keeper.shelve(name, each("first", "second")) == :taken_before
+  expect keeper.next_job(a1) == :run(comet)
+
+  expect keeper.shelve(name, "fourth") == :taken
+  expect keeper.retest(name, retest, 30) == :taken_before and keeper.next_job(a1) is none
+}
+
 test "a build that an older worker recorded asks for one pass, and can be retested" {
   var rack = working_rack()
   arrival = codec.from_hex("c220fd836c2df9ac2cf545636f6d65744c62613738313662663866303143616e6e03")

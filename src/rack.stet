@@ -86,6 +86,8 @@ pub data Build {
   has_file: Bool = true,
   retests: Set<Name> = Set(),
   last_retest: Step = 0,
+  shelvings: Set<Name> = Set(),
+  is_shelved: Bool = false,
 }
 
 pub fn Build.has_cycle_to_spare(self) -> Bool { @cycles_taken + @cycles_held < @allowance }
@@ -110,6 +112,7 @@ pub type Event =
   | arrived_asking(BuildName, Allowance, Passes)
   | resubmitted(BuildId, Passes)
   | retested(BuildId, Retest)
+  | shelved(BuildId, shelving: Name)  // Like a retest, it has an id.
 
 // A build and its passes are one event, so no crash can leave it in the rack with too few.
 pub fn Event.arrival(name: BuildName, allowance: Allowance, passes: Passes) -> Event {
@@ -223,6 +226,11 @@ pub type Rack {
       build.retests.has(retest) == history.has_retest(@events, id, retest)
     }
   }
+  claim every id: BuildId, build in @builds {
+    build.is_shelved == history.is_shelved(@events, id) and every shelving: Name {
+      build.shelvings.has(shelving) == @events.has(:shelved(id, shelving))
+    }
+  }
 
 spec fn matches_events(console: Unit, id: ConsoleId, events: [Event]) -> Bool {
   checked = console.last_passed_check
@@ -293,6 +301,8 @@ pub fn Rack.allows(self, event: Event) -> Bool {
     :resubmitted(id, passes) => @builds.get(Int(id)) is some(build) and passes > build.passes_asked
     :retested(id, retest) =>
       @builds.get(Int(id)) is some(build) and not build.retests.has(retest.id)
+    :shelved(id, shelving) =>
+      @builds.get(Int(id)) is some(build) and not build.shelvings.has(shelving)
     :file_lost(id) => @builds.get(Int(id))?.has_file == true
     :file_restored(id) => @builds.get(Int(id))?.has_file == false
     :added(name, _) => @find_console(name) is none
@@ -320,6 +330,7 @@ fn Rack.can_start(self, console: Unit, job: Job) -> Bool {
       and not console.needs_power_cycle
       and @builds.get(Int(id)) is some(build)
       and build.cycles_taken < build.allowance
+      and not build.is_shelved
   }
 }
 
@@ -339,7 +350,7 @@ pub fn Rack.apply(edit self, event: Event) {
   }
 
   // A request erases no pass, failure or spent cycle, and changes no build's age.
-  claim if event is :resubmitted(_, _) | :retested(_, _) {
+  claim if event is :resubmitted(_, _) | :retested(_, _) | :shelved(_, _) {
     @consoles == old @consoles and every id, build in old @builds {
       @builds[id].name == build.name
         and @builds[id].runs == build.runs
@@ -361,6 +372,7 @@ pub fn Rack.apply(edit self, event: Event) {
     }
     :resubmitted(id, passes) => @builds[id].passes_asked = passes
     :retested(id, retest) => @builds[id].retest(retest, @step)
+    :shelved(id, shelving) => @builds[id].shelve(shelving)
     :file_lost(id) => @builds[id].has_file = false
     :file_restored(id) => @builds[id].has_file = true
     :added(name, revision) => @consoles.push(Unit { name, revision })
@@ -398,6 +410,12 @@ fn Build.retest(edit self, retest: Retest, step: Step) {
   @allowance = max(@allowance, retest.allowance)
   @retests.add(retest.id)
   @last_retest = step
+  @is_shelved = false
+}
+
+fn Build.shelve(edit self, shelving: Name) {
+  @shelvings.add(shelving)
+  @is_shelved = true
 }
 
 fn Build.finish(edit self, take run: Run) {

@@ -79,6 +79,7 @@ fn first_in_line(rack: Rack, id: ConsoleId) -> BuildId? {
 // Whether another run on this revision could change the verdict, and may start now.
 pub fn needs_run(rack: Rack, build: BuildId, revision: Str) -> Bool {
   rack.builds[build].has_file
+    and not rack.builds[build].is_shelved
     and rack.builds[build].has_cycle_to_spare()
     and lacks_evidence(rack, build, revision)
     and not is_running(rack, build, revision)

@@ -2,7 +2,7 @@ import ./names { BuildName }
 import ./rack { Event, Outcome }
 import ./reports
 import ./stories {
-  a1, a2, a3, add_build, b1, check, do_job, fail_on_good_console, retest, working_rack,
+  a1, a2, a3, add_build, b1, check, do_job, fail_on_good_console, retest, shelve, working_rack,
 }
 import ./verdicts
 
@@ -153,6 +153,48 @@ test "a retest reopens a pass, but not blame" {
   expect verdicts.judge(rack, build, "B") == :inconclusive and next_job(rack, b1) == :run(build)
 }
 
+test "a shelved build gets no run, even on a new revision, until a retest gives it its place back" {
+  var rack = working_rack()
+  build = add_build(edit rack)
+  do_job(edit rack, a1, :run(build), :hung("stuck"))
+  for _ in 0..each(1, 2) { shelve(edit rack, build) }
+  rack.apply(:resubmitted(build, 2))
+  c1 = ConsoleId(rack.consoles.size)
+  rack.apply(:added("c1", "C"))
+  check(edit rack, c1, :passed)
+  console = each(a2, b1, c1)
+  expect next_job(rack, console) is none and not rack.allows(:started(console, :run(build)))
+
+  newer = add_build(edit rack)
+  expect next_job(rack, console) == :run(newer)
+  retest(edit rack, build)
+  expect next_job(rack, console) == :run(build)
+  expect rack.cycles_used(build) == 1 and rack.builds[build].runs.size == 1
+}
+
+test "runs that are under way when their build is shelved count as usual" {
+  var rack = working_rack()
+  build = add_build(edit rack)
+  fail_on_good_console(edit rack, build, a1)
+  for console in [a2, b1] { rack.apply(:started(console, :run(build))) }
+  shelve(edit rack, build)
+  rack.apply(:finished(a2, :run(build), :hung("stuck")))
+  rack.apply(:finished(b1, :run(build), :passed))
+  check(edit rack, a2, :passed)
+  expect verdicts.judge(rack, build, "A") == :blamed(a1, a2) and rack.cycles_used(build) == 1
+  expect verdicts.judge(rack, build, "B") == :passed
+}
+
+test "a withdrawal takes the blame off a shelved build, but doesn't get it run" {
+  var rack = working_rack()
+  build = add_build(edit rack)
+  for console in [a1, a2] { fail_on_good_console(edit rack, build, console) }
+  shelve(edit rack, build)
+  expect verdicts.judge(rack, build, "A") == :blamed(a1, a2)
+  check(edit rack, a1, :failed("bad RAM"))
+  expect verdicts.judge(rack, build, "A") == :inconclusive and next_job(rack, a3) is none
+}
+
 // The rest lets the schedule run a rack whose jobs end in generated ways and orders, and compares
 // it with a model that reads the spec's rules straight off the list of events.
 
@@ -166,6 +208,7 @@ type Move =
   | remove_or_return(Slot)
   | resubmit(build: Slot, FewPasses)
   | retest(build: Slot, FewPasses, SmallAllowance)
+  | shelve(build: Slot)
 
 // Passes are listed several times, or few consoles would stay in service for long.
 table Ending    | of_run: Outcome  | of_other: Outcome {
@@ -215,6 +258,11 @@ fn model_allowance(events: [Event], build: BuildId) -> Int {
   }
 
   allowances[Int(build)]
+}
+
+fn model_is_shelved(events: [Event], build: BuildId) -> Bool {
+  since = events.find_last_where(event => event is :retested(id, _) and id == build) else 0
+  events[since..].any(event => event is :shelved(id, _) and id == build)
 }
 
 fn model_passes(events: [Event], build: BuildId, consoles: [ConsoleId]) -> Int {
@@ -293,6 +341,7 @@ fn model_choice(rack: Rack, events: [Event], console: ConsoleId) -> BuildId? {
   for id: BuildId, build in rack.builds {
     failed_on = peers.filter(peer => model_failure_stands(events, id, peer))
     if model_passes(events, id, peers) < model_asked(events, id)
+        and not model_is_shelved(events, id)
         and failed_on.size < 2
         and not failed_on.has(console)
         and model_losses(events, id, console) < 2
@@ -361,6 +410,10 @@ fn event_of(rack: Rack, move: Move) -> Event? {
       if build >= rack.builds.size { return none }
       stories.retest_event(rack, BuildId(build), passes, allowance)
     }
+    :shelve(build) => {
+      if build >= rack.builds.size { return none }
+      stories.shelve_event(rack, BuildId(build))
+    }
   }
 }
 
@@ -375,6 +428,7 @@ test "verdicts, turns and power cycles match the model, whatever happens" (
     opening: List<Move> = if round == 0 { [:submit(3, 1)] } else { [] }
     for move in opening + moves.first_items(40) {
       event = event_of(rack, move) else continue
+      if event is :started(_, :run(build)) { expect not model_is_shelved(events, build) }
       rack.apply(event)
       events.push(event)
     }

@@ -34,6 +34,12 @@ pub fn retest(edit rack: Rack, build: BuildId, passes: Passes = 1, allowance: Al
   rack.apply(retest_event(rack, build, passes, allowance))
 }
 
+pub fn shelve_event(rack: Rack, build: BuildId) -> Event {
+  :shelved(build, Name.of("shelving-{rack.step}") else panic("that's a name"))
+}
+
+pub fn shelve(edit rack: Rack, build: BuildId) { rack.apply(shelve_event(rack, build)) }
+
 pub fn do_job(edit rack: Rack, console: ConsoleId, job: Job, outcome: Outcome) {
   rack.apply(:started(console, job))
   rack.apply(:finished(console, job, outcome))
