@@ -11,6 +11,7 @@ pub fn for_author(rack: Rack, id: BuildId) -> Text {
   build = rack.builds[id]
   var report = "{build.name.title}, by {build.name.author} (build {build.name.digest})\n"
   report.add("Power cycles used: {describe_cycles(rack, id)}\n")
+  if build.is_shelved { report.add("Shelved. A retest starts it again.\n") }
   for revision in revisions(rack) {
     report.add("\nRevision {revision}: {describe_verdict(rack, id, revision)}\n")
     if build.passes_asked > 1 {
@@ -35,7 +36,8 @@ pub fn overview(rack: Rack) -> Text {
   var builds: List<List<Text>> = [["BUILD", "POWER CYCLES"]]
   builds[0].extend(columns)
   for id: BuildId, build in rack.builds {
-    var row: List<Text> = [build.name.text(), describe_cycles(rack, id)]
+    remark = if build.is_shelved { ", shelved" } else { "" }
+    var row: List<Text> = [build.name.text(), "{describe_cycles(rack, id)}{remark}"]
     for revision in columns { row.push(brief_verdict(rack, id, revision)) }
     builds.push(row)
   }
@@ -109,7 +111,7 @@ fn why_inconclusive(rack: Rack, build: BuildId, revision: Str) -> Str {
   }
 
   if not rack.builds[build].has_file {
-    return "The rack has lost its file, so please submit it again."
+    return unless_shelved(rack, build, "The rack has lost its file, so please submit it again.")
   }
 
   if rack.cycles_used(build) >= rack.builds[build].allowance {
@@ -120,17 +122,22 @@ fn why_inconclusive(rack: Rack, build: BuildId, revision: Str) -> Str {
   for id: ConsoleId, console in rack.consoles {
     if console.revision != revision or not schedule.suits(rack, build, id) { continue }
     match console.standing {
-      :in_service | :suspect => return "It's waiting for its turn."
+      :in_service | :suspect => return unless_shelved(rack, build, "It's waiting for its turn.")
       :withdrawn => could_return = true
       :removed => {}
     }
   }
 
   if could_return {
-    "It's waiting for a withdrawn console to return."
+    unless_shelved(rack, build, "It's waiting for a withdrawn console to return.")
   } else {
     "No console of this revision is left to try."
   }
+}
+
+// A shelved build isn't waiting for anything.
+fn unless_shelved(rack: Rack, build: BuildId, reason: Str) -> Str {
+  if rack.builds[build].is_shelved { "It was shelved." } else { reason }
 }
 
 // A console's passes share one line, where its first was.

@@ -1,4 +1,6 @@
-import ./stories { a1, a2, a3, add_build, b1, check, do_job, fail_on_good_console, working_rack }
+import ./stories {
+  a1, a2, a3, add_build, b1, check, do_job, fail_on_good_console, retest, shelve, working_rack,
+}
 
 test "a report gives each revision's verdict, and the runs behind it" {
   var rack = working_rack()
@@ -114,4 +116,59 @@ test "a build that's short of passes is told the real reason" {
   rack.apply(:file_restored(build))
   do_job(edit rack, a1, :run(build), :lost("bad load"))
   expect why_inconclusive(rack, build, "A") == "It has used up its power cycles."
+}
+
+test "a shelved build's report and status say so, until it's retested" {
+  var rack = working_rack()
+  build = add_build(edit rack)
+  other = add_build(edit rack)
+  for console in [a1, a2] {
+    do_job(edit rack, console, :run(build), :hung("stuck"))
+    check(edit rack, console, :passed)
+  }
+
+  before = (overview(rack), for_author(rack, build), for_author(rack, other))
+  shelve(edit rack, build)
+  expect for_author(rack, build) == """
+    comet, by ann (build {rack.builds[build].name.digest})
+    Power cycles used: 2 of 10
+    Shelved. A retest starts it again.
+
+    Revision A: blamed. It failed on a1 and a2, and both then passed the known good program.
+      - On a1 it hung: stuck (a1 then passed the known good program)
+      - On a2 it hung: stuck (a2 then passed the known good program)
+
+    Revision B: inconclusive. It was shelved.
+
+    """
+
+  expect overview(rack).contains("  2 of 10, shelved  blamed        inconclusive\n")
+  expect overview(rack).count("shelved") == 1 and for_author(rack, other) == before.2
+  retest(edit rack, build)
+  expect (overview(rack), for_author(rack, build), for_author(rack, other)) == before
+}
+
+test "a shelved build is never said to be waiting, or asked for, and its other reasons stand" {
+  var rack = working_rack()
+  build = add_build(edit rack, allowance: 2)
+  fail_on_good_console(edit rack, build, a1)
+  do_job(edit rack, a2, :run(build), :passed)
+  rack.apply(:started(b1, :run(build)))
+  shelve(edit rack, build)
+  expect why_inconclusive(rack, build, "A").starts_with("It passed on one console, but failed")
+  expect why_inconclusive(rack, build, "B") == "It's running now."
+  rack.apply(:finished(b1, :run(build), :hung("stuck")))
+  expect why_inconclusive(rack, build, "B") == "A console that it failed on is being checked."
+  check(edit rack, b1, :passed)
+  expect why_inconclusive(rack, build, "B") == "No console of this revision is left to try."
+  check(edit rack, b1, :hung("stuck"))
+  expect why_inconclusive(rack, build, "B") == "It was shelved."
+
+  check(edit rack, b1, :passed)
+  retest(edit rack, build)
+  do_job(edit rack, b1, :run(build), :lost("bad load"))
+  shelve(edit rack, build)
+  expect why_inconclusive(rack, build, "B") == "It has used up its power cycles."
+  rack.apply(:file_lost(build))
+  expect why_inconclusive(rack, build, "B") == "It was shelved."
 }

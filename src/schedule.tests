@@ -377,10 +377,15 @@ fn expect_reports_to_match(rack: Rack, events: [Event]) {
     expect report.contains("Revision A: {on_a}") and report.contains("Revision B: {on_b}")
     expect report.contains("Power cycles used: {charged} of {build.allowance}\n")
 
+    is_shelved = model_is_shelved(events, id)
+    expect (report.lines()[2] == "Shelved. A retest starts it again.") == is_shelved
+    expect not report.contains(if is_shelved { "waiting" } else { "shelved" })
+
     asked = model_asked(events, id)
     passes = [model_passes(events, id, [a1, a2, a3]), model_passes(events, id, [b1])]
     counts = report.lines().filter(line => line.starts_with("  Passes: "))
-    row = "{build.name.text()} {charged} of {build.allowance}"
+    remark = if is_shelved { ", shelved" } else { "" }
+    row = "{build.name.text()} {charged} of {build.allowance}{remark}"
     if asked == 1 {
       expect counts.is_empty() and status.has("{row} {on_a} {on_b}")
     } else {
