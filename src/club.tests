@@ -99,6 +99,11 @@ pub fn retest(name: BuildName, options: Str) {
     == CommandResult { stdout: "The report will be in {report_path(name)}\n" }
 }
 
+pub fn shelve(name: BuildName) {
+  expect run_command("shelve {name.text()}")
+    == CommandResult { stdout: "The report will be in {report_path(name)}\n" }
+}
+
 pub fn report_path(name: BuildName) -> Text { "data/reports/ann/{name.title}.{name.digest}.txt" }
 
 pub fn report_of(name: BuildName) -> Text {

@@ -3,10 +3,10 @@ import bytes
 import io
 import runtime
 import ./names { BuildName }
-import ./requests { RetestRequest, Submission }
+import ./requests { Request, Submission }
 
 // A request is four names and two numbers. A stray file mustn't use up the worker's memory.
-const max_retest_bytes = 4096
+const max_request_bytes = 4096
 
 pub data Folder { top: Path }
 
@@ -63,8 +63,8 @@ pub fn Folder.remove_from_inbox(self, submission: Submission) {
   io.remove("{@top}/inbox/{submission.file_name()}")
 }
 
-// Retests wait for the worker too.
-pub fn Folder.ask_for_retest(self, request: RetestRequest) {
+// Retests and shelvings wait for the worker too. Their folder is named after the older kind.
+pub fn Folder.ask(self, request: Request) {
   claim if succeeds {
     any io.save(_, contents, durable) returned _ { contents == bytes.encode(request) and durable }
   }
@@ -73,22 +73,22 @@ pub fn Folder.ask_for_retest(self, request: RetestRequest) {
   io.save("{@top}/retests/{request.file_name()}", bytes.encode(request))
 }
 
-pub fn Folder.list_retests(self) -> List<Text> { list_waiting("{@top}/retests") }
+pub fn Folder.list_requests(self) -> List<Text> { list_waiting("{@top}/retests") }
 
-// Returns none if `rack retest` didn't write the file.
-pub fn Folder.read_retest(self, file: Str) -> RetestRequest? {
+// Returns none if neither `rack retest` nor `rack shelve` wrote the file.
+pub fn Folder.read_request(self, file: Str) -> Request? {
   contents = io.read(
     "{@top}/retests/{file}",
-    max_bytes: max_retest_bytes,
+    max_bytes: max_request_bytes,
   ) catch io.Error { reason: :too_large, .. } {
     return none
   }
 
-  request = try bytes.try_decode<RetestRequest>(contents)
+  request = try bytes.try_decode<Request>(contents)
   if request.file_name() == file { request } else { none }
 }
 
-pub fn Folder.remove_retest(self, request: RetestRequest) {
+pub fn Folder.remove_request(self, request: Request) {
   io.remove("{@top}/retests/{request.file_name()}")
 }
 

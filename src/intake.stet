@@ -1,4 +1,4 @@
-// Takes builds from the inbox, and the retests that have been asked for.
+// Takes builds from the inbox, and the retests and shelvings that have been asked for.
 import error
 import io
 import system
@@ -6,20 +6,20 @@ import tasks
 import ./folder { Folder }
 import ./ledger { Ledger }
 import ./rack { Allowance, Passes }
-import ./requests { Submission }
+import ./requests { Request, Submission }
 
 const poll_interval = 1s
 
 // Runs until it's canceled. A file that can't be taken stays where it is, and is tried again.
 pub fn watch(folder: Folder, allowance: Allowance, max_allowance: Allowance) {
   claim never uses Folder.remove_from_inbox except [take_one]
-  claim never uses Folder.remove_retest except [take_retest]
+  claim never uses Folder.remove_request except [take_request]
 
   var complaints = Set<Text>()
   loop {
     var new_complaints = Set<Text>()
     take_all(folder, allowance, complaint => new_complaints.add("inbox: {complaint}"))
-    take_retests(folder, max_allowance, complaint => new_complaints.add("retests: {complaint}"))
+    take_requests(folder, max_allowance, complaint => new_complaints.add("retests: {complaint}"))
     if tasks.is_canceled() { return }
     for complaint in new_complaints.difference(complaints) { log(complaint) }
 
@@ -85,14 +85,15 @@ fn take_one(folder: Folder, submission: Submission, passes: Passes, allowance: A
   log("{name.text()} arrived")
 }
 
-fn take_retests(folder: Folder, max_allowance: Allowance, complain: fn(Text)) {
-  files = folder.list_retests() catch e { return complain("{e}") }
+fn take_requests(folder: Folder, max_allowance: Allowance, complain: fn(Text)) {
+  files = folder.list_requests() catch e { return complain("{e}") }
   for file in files {
     if not tasks.yield_now() { return }
-    take_retest(folder, file, max_allowance) catch failure {
+    take_request(folder, file, max_allowance) catch failure {
       match failure {
         io.Error(e) => complain("{e}")
-        NotSubmitted(_) => complain("{file} is ignored, as `rack retest` didn't write it")
+        NotSubmitted(_) =>
+          complain("{file} is ignored, as `rack retest` or `shelve` didn't write it")
         NotArrived(_) => complain("{file} is waiting for its build to arrive")
         error.Error(e) => fail e  // The journal can't be written.
       }
@@ -102,30 +103,42 @@ fn take_retests(folder: Folder, max_allowance: Allowance, complain: fn(Text)) {
 
 data NotArrived {}
 
-// The file goes last, so a crash can't lose the retest. The ledger knows it if it's met again.
-fn take_retest(folder: Folder, file: Str, max_allowance: Allowance) {
-  claim before Folder.remove_retest(_, removed) {
-    last Ledger.retest(removed.build, removed.retest, _) returned receipt
-      and receipt is :taken | :taken_before
+// The file goes last, so a crash can't lose the request. The ledger knows it if it's met again.
+fn take_request(folder: Folder, file: Str, max_allowance: Allowance) {
+  claim before Folder.remove_request(_, removed) {
+    match removed.wish {
+      :retest(retest) => last Ledger.retest(removed.build, retest, _) returned answer
+        and answer is :taken | :taken_before
+      :shelve(id) =>
+        last Ledger.shelve(removed.build, id) returned answer and answer is :taken | :taken_before
+    }
   }
 
   claim before Ledger.retest(_, _, most) { most == max_allowance }
 
-  request = folder.read_retest(file) else fail NotSubmitted {}
-  name = request.build.text()
-  match Ledger.retest(request.build, request.retest, max_allowance) {
-    :no_such_build => fail NotArrived {}
-    :taken_before => {}
-    :taken => {
-      log("the retest of {name} was taken")
-      if request.retest.allowance > max_allowance {
-        asked = "{name} asked for an allowance of {request.retest.allowance}"
-        log("{asked}, which counts as the maximum of {max_allowance} (--max-allowance)")
-      }
-    }
+  request = folder.read_request(file) else fail NotSubmitted {}
+  receipt = match request.wish {
+    :retest(retest) => Ledger.retest(request.build, retest, max_allowance)
+    :shelve(id) => Ledger.shelve(request.build, id)
   }
 
-  folder.remove_retest(request)
+  match receipt {
+    :no_such_build => fail NotArrived {}
+    :taken_before => {}
+    :taken => log_taken(request, max_allowance)
+  }
+
+  folder.remove_request(request)
+}
+
+fn log_taken(request: Request, max_allowance: Allowance) {
+  name = request.build.text()
+  :retest(retest) = request.wish else return log("{name} was shelved")
+  log("the retest of {name} was taken")
+  if retest.allowance > max_allowance {
+    asked = "{name} asked for an allowance of {retest.allowance}"
+    log("{asked}, which counts as the maximum of {max_allowance} (--max-allowance)")
+  }
 }
 
 fn log(news: Str) { Log.line(system.unquoted_line(news)) }

@@ -14,7 +14,7 @@ import ./link { TimeLimits }
 import ./names { BuildName, Name }
 import ./rack { Allowance, Passes }
 import ./reports
-import ./requests { RetestRequest, Submission }
+import ./requests { Request, Submission, Wish }
 import ./worker
 
 const max_program_mib = 64
@@ -30,6 +30,7 @@ type Command =
   | work(Work)  // run the rack, until Ctrl-C or SIGTERM
   | submit(author: Name, title: Name, file: cli.File, Submit)  // hand in a build
   | retest(build: Text, Retest)  // ask for more passes or power cycles
+  | shelve(build: Text)  // end a build's testing, until it's retested
   | status  // list the consoles and the verdicts
 
 data Work {
@@ -109,14 +110,31 @@ fn submit(folder: Folder, author: Name, title: Name, file: Path, passes: Passes)
 }
 
 fn retest(folder: Folder, build: Str, options: Retest) {
-  claim if succeeds { Folder.ask_for_retest returned _ }
+  claim if succeeds { Folder.ask returned _ }
+
+  // Every build has at least 1 of each, so asking for that changes nothing.
+  passes = options.passes else 1
+  allowance = options.allowance else 1
+  ask(folder, build, :retest(rack.Retest { id: requests.new_id(), passes, allowance }))
+}
+
+// Even a shelved build is asked for again, since a retest of it may be waiting.
+fn shelve(folder: Folder, build: Str) {
+  claim if succeeds { Folder.ask returned _ }
+
+  ask(folder, build, :shelve(requests.new_id()))
+}
+
+fn ask(folder: Folder, build: Str, wish: Wish) {
+  claim if succeeds {
+    any Folder.ask(_, request) returned _ { request.wish == wish }
+  }
 
   // A build is in the journal before it leaves the inbox, so this order can't miss one on its way.
   name = BuildName.parse(build) else fail no_such_build(build)
   if not (folder.has_in_inbox(name) or ledger.has_build(folder, name)) { fail no_such_build(build) }
 
-  // Every build has at least 1 of each, so asking for that changes nothing.
-  folder.ask_for_retest(RetestRequest.new(name, options.passes else 1, options.allowance else 1))
+  folder.ask(Request { build: name, wish })
   announce_report(folder, name)
 }
 
@@ -132,6 +150,7 @@ fn run(options: Options) {
     :work(given) => work(folder, given)
     :submit(author, title, file, given) => submit(folder, author, title, file.path(), given.passes)
     :retest(build, given) => retest(folder, build, given)
+    :shelve(build) => shelve(folder, build)
     :status => io.write_stdout(reports.overview(ledger.read(folder)))
   }
 }

@@ -128,3 +128,31 @@ test "a retest keeps to the folder that --data names" {
     )
   })
 }
+
+test "a build in the inbox can be shelved, twice, and then retested, and no other can" {
+  with_game(() => {
+    write_file("comet.rom", "hang on A\n")
+    line = CommandResult {
+      stdout: "The report will be in data/reports/ann/comet.44c7023e0bae.txt\n",
+    }
+
+    expect run_command("submit --passes 20 ann comet comet.rom") == line
+    for _ in 0..2 { expect run_command("shelve ann.comet.44c7023e0bae") == line }
+    expect run_command("retest ann.comet.44c7023e0bae --passes 1") == line
+    expect_misuse("shelve", ["BUILD"])
+
+    write_file("data/inbox/ann.stray.44c7023e0bae", "hang on")
+    unknown = each("ann.comet.000000000000", "ann.stray.44c7023e0bae", "ann.comet", "../game")
+    expect_refusal("shelve {unknown}", "\"{unknown}\": no such build")
+  })
+}
+
+test "a shelving keeps to the folder that --data names" {
+  with_game(() => {
+    write_file("maze.rom", "level 2\n")
+    line = CommandResult { stdout: "The report will be in club/reports/bo/maze.04d0ef58d049.txt\n" }
+    expect run_command("--data club submit bo maze maze.rom") == line
+    expect_refusal("shelve bo.maze.04d0ef58d049", `"bo.maze.04d0ef58d049": no such build`)
+    expect run_command("--data club shelve bo.maze.04d0ef58d049") == line
+  })
+}

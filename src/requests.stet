@@ -21,21 +21,39 @@ pub fn Submission.parse(file: Str) -> Submission? {
   if submission.file_name() == file { submission } else { none }
 }
 
-pub data RetestRequest { build: BuildName, retest: Retest }
+pub type Wish = retest(Retest) | shelve(id: Name)
 
-pub RetestRequest is Bytes { is_saved = true }
+pub data Request { build: BuildName, wish: Wish }
 
-claim every request: RetestRequest {
-  bytes.try_decode<RetestRequest>(bytes.encode(request)) == request
+pub Request is Bytes {
+  is_saved = true
+  version = 2
+
+  fn upgrade(take old: RetestRequest) -> Request {
+    Request { build: old.build, wish: :retest(old.retest) }
+  }
 }
 
-pub fn RetestRequest.new(build: BuildName, passes: Passes, allowance: Allowance) -> RetestRequest {
-  id = Name.of(codec.hex(Random.bytes(16))) else panic("hex digits make a name")
-  RetestRequest { build, retest: Retest { id, passes, allowance } }
+// This is what `rack retest` wrote before builds could be shelved.
+data RetestRequest { build: BuildName, retest: Retest }
+
+pub RetestRequest is Bytes
+
+claim every request: Request { bytes.try_decode<Request>(bytes.encode(request)) == request }
+
+pub fn new_id() -> Name {
+  Name.of(codec.hex(Random.bytes(16))) else panic("hex digits make a name")
+}
+
+fn Wish.id(self) -> Name {
+  match self {
+    :retest(retest) => retest.id
+    :shelve(id) => id
+  }
 }
 
 // Each request has a file of its own, so none can overwrite another.
-pub fn RetestRequest.file_name(self) -> Text { "{@build.text()}.{@retest.id}" }
+pub fn Request.file_name(self) -> Text { "{@build.text()}.{@wish.id()}" }
 
 test "a submission's file is named after its build and its passes" {
   submission = Submission {

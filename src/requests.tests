@@ -1,7 +1,8 @@
+import codec
 import tasks
 import server/scenarios { kill, read_file, remove_file, wait, write_file }
 import ./bench/controller { Boards }
-import ./club { TestBoards, report_of, retest, start_worker, status_of, submit, with_club }
+import ./club { TestBoards, report_of, retest, shelve, start_worker, status_of, submit, with_club }
 
 with scenarios, Boards = TestBoards {}
 
@@ -113,5 +114,63 @@ test "a stray file among the retests is reported once, and holds up none" {
     expect worker.stderr().count("is ignored") == 1
     expect read_file("data/retests/notes.txt") == contents
     expect status_of(build) == "0 of 10 passed (2/2) passed (2/2)"
+  })
+}
+
+test "a retest that was waiting before builds could be shelved is still taken" {
+  with_club(() => {
+    build = submit("comet", "fine")
+    saved = codec.from_hex(
+      "82383100e6836c2df9ac2cf545636f6d65744c64313461353862616538303443616e6e83d85d2d7a"
+        + "60b0582037336233333932313566363064373839316538623737613532656238393764610c02"
+    ) else panic("that's hex")
+    write_file("data/retests/ann.comet.d14a58bae804.73b339215f60d7891e8b77a52eb897da", saved)
+    _ = start_worker()
+    wait(5s)
+    expect status_of(build) == "0 of 12 passed (2/2) passed (2/2)"
+  })
+}
+
+test "a shelved build's run ends and counts, and no other starts until it's retested" {
+  with_club(() => {
+    write_file("consoles.json", club.list_of(["a1"]))
+    build = submit("comet", "hang on A")
+    _ = start_worker("--silence 5s")
+    wait(2s)
+    shelve(build)
+    wait(2.5s)
+    expect report_of(build).contains("again.\n\nRevision A: inconclusive. It's running now.")
+    wait(5s)
+    expect status_of(build) == "1 of 10, shelved inconclusive"
+
+    // Nothing but a retest starts it again.
+    kill()
+    write_file("consoles.json", club.list_of(["a1", "a2", "b1"]))
+    _ = start_worker("--silence 1s")
+    _ = submit("comet", "hang on A")
+    wait(5s)
+    report = report_of(build)
+    expect report.count("inconclusive. It was shelved.") == 2
+    shelve(build)
+    wait(5s)
+    expect report_of(build) == report and Boards.runs.count(run => run.1 == "hang on A") == 1
+
+    retest(build, "--passes 1")
+    wait(5s)
+    expect status_of(build) == "2 of 10 blamed passed"
+  })
+}
+
+test "a shelved build that's submitted again for more passes needs them, but isn't run" {
+  with_club(() => {
+    build = submit("comet", "fine")
+    _ = start_worker()
+    wait(3s)
+    shelve(build)
+    wait(3s)
+    expect status_of(build) == "0 of 10, shelved passed passed"
+    _ = submit("comet", "fine", "--passes 2")
+    wait(3s)
+    expect status_of(build) == "0 of 10, shelved inconclusive (1/2) inconclusive (1/2)"
   })
 }
