@@ -3,7 +3,7 @@ import bytes
 import io
 import runtime
 import ./names { BuildName }
-import ./requests { Request, Submission }
+import ./requests { Place, Request, Submission, Turn }
 
 // A request is four names and two numbers. A stray file mustn't use up the worker's memory.
 const max_request_bytes = 4096
@@ -73,7 +73,17 @@ pub fn Folder.ask(self, request: Request) {
   io.save("{@top}/retests/{request.file_name()}", bytes.encode(request))
 }
 
-pub fn Folder.list_requests(self) -> List<Text> { list_waiting("{@top}/retests") }
+// This needs no lock. An earlier request is either listed here or already taken, and two that are
+// made at once may share a turn.
+pub fn Folder.next_turn(self, build: BuildName) -> Turn {
+  files = io.list_names("{@top}/retests") catch io.Error { reason: :missing, .. } { return 0 }
+  requests.next_turn(build, files.filter_map(Place.parse))
+}
+
+// Returns each build's requests in their turns.
+pub fn Folder.list_requests(self) -> List<Text> {
+  list_waiting("{@top}/retests").sorted_by(file => Place.parse(file)?.turn else 0)
+}
 
 // Returns none if neither `rack retest` nor `rack shelve` wrote the file.
 pub fn Folder.read_request(self, file: Str) -> Request? {

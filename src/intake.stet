@@ -5,8 +5,9 @@ import system
 import tasks
 import ./folder { Folder }
 import ./ledger { Ledger }
+import ./names { BuildName }
 import ./rack { Allowance, Passes }
-import ./requests { Request, Submission }
+import ./requests { Place, Request, Submission }
 
 const poll_interval = 1s
 
@@ -85,15 +86,38 @@ fn take_one(folder: Folder, submission: Submission, passes: Passes, allowance: A
   log("{name.text()} arrived")
 }
 
+// No request is taken while an earlier one for its build may still be waiting.
 fn take_requests(folder: Folder, max_allowance: Allowance, complain: fn(Text)) {
+  // A listing can miss a file that's saved meanwhile, and yet show a later one. So a request has to
+  // be in two, of which the second has all that came before it.
+  seen = Set.of(folder.list_requests() catch e { return complain("{e}") })
+  if seen.is_empty() { return }
   files = folder.list_requests() catch e { return complain("{e}") }
+
+  var held_up = Set<BuildName>()
   for file in files {
     if not tasks.yield_now() { return }
-    take_request(folder, file, max_allowance) catch failure {
+    place = Place.parse(file) else {
+      complain(not_requested(file))
+      continue
+    }
+
+    if not seen.has(file) { held_up.add(place.build) }
+    if held_up.has(place.build) { continue }
+    contents = folder.read_request(file) catch e {
+      complain("{e}")
+      held_up.add(place.build)
+      continue
+    }
+
+    request = contents else {
+      complain(not_requested(file))
+      continue
+    }
+
+    take_request(folder, request, max_allowance) catch failure {
       match failure {
-        io.Error(e) => complain("{e}")
-        NotSubmitted(_) =>
-          complain("{file} is ignored, as `rack retest` or `shelve` didn't write it")
+        io.Error(e) => complain("{e}")  // It was taken, and only its file is left.
         NotArrived(_) => complain("{file} is waiting for its build to arrive")
         error.Error(e) => fail e  // The journal can't be written.
       }
@@ -101,10 +125,14 @@ fn take_requests(folder: Folder, max_allowance: Allowance, complain: fn(Text)) {
   }
 }
 
+fn not_requested(file: Str) -> Text {
+  "{file} is ignored, as `rack retest` or `rack shelve` didn't write it"
+}
+
 data NotArrived {}
 
 // The file goes last, so a crash can't lose the request. The ledger knows it if it's met again.
-fn take_request(folder: Folder, file: Str, max_allowance: Allowance) {
+fn take_request(folder: Folder, request: Request, max_allowance: Allowance) {
   claim before Folder.remove_request(_, removed) {
     match removed.wish {
       :retest(retest) => last Ledger.retest(removed.build, retest, _) returned answer
@@ -116,7 +144,6 @@ fn take_request(folder: Folder, file: Str, max_allowance: Allowance) {
 
   claim before Ledger.retest(_, _, most) { most == max_allowance }
 
-  request = folder.read_request(file) else fail NotSubmitted {}
   receipt = match request.wish {
     :retest(retest) => Ledger.retest(request.build, retest, max_allowance)
     :shelve(id) => Ledger.shelve(request.build, id)

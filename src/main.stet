@@ -134,7 +134,7 @@ fn ask(folder: Folder, build: Str, wish: Wish) {
   name = BuildName.parse(build) else fail no_such_build(build)
   if not (folder.has_in_inbox(name) or ledger.has_build(folder, name)) { fail no_such_build(build) }
 
-  folder.ask(Request { build: name, wish })
+  folder.ask(Request { build: name, wish, turn: folder.next_turn(name) })
   announce_report(folder, name)
 }
 

@@ -1,6 +1,7 @@
 // What an author has asked for, as it waits in the data folder for the worker.
 import bytes { Bytes }
 import codec
+import error
 import ./names { BuildName, Name }
 import ./rack { Allowance, Passes, Retest }
 
@@ -23,7 +24,10 @@ pub fn Submission.parse(file: Str) -> Submission? {
 
 pub type Wish = retest(Retest) | shelve(id: Name)
 
-pub data Request { build: BuildName, wish: Wish }
+// Orders a build's waiting requests. Their files' dates can't, as those can tie or go backward.
+pub type Turn = Int where it >= 0
+
+pub data Request { build: BuildName, wish: Wish, turn: Turn = 0 }
 
 pub Request is Bytes {
   is_saved = true
@@ -53,7 +57,33 @@ fn Wish.id(self) -> Name {
 }
 
 // Each request has a file of its own, so none can overwrite another.
-pub fn Request.file_name(self) -> Text { "{@build.text()}.{@wish.id()}" }
+pub fn Request.file_name(self) -> Text {
+  if @turn == 0 { "{@build.text()}.{@wish.id()}" } else { "{@build.text()}.{@wish.id()}.{@turn}" }
+}
+
+// A request's place in line is in its file's name, so that's known even if the file can't be read.
+pub data Place { build: BuildName, turn: Turn }
+
+pub fn Place.parse(file: Str) -> Place? {
+  parts = file.split('.').list()
+  turn: Turn = match parts {
+    [_, _, _, _] => 0
+    [_, _, _, _, digits] => try Turn.of(try digits.to_int())
+    else => return none
+  }
+
+  Place { build: try BuildName.parse(parts[..3].join(".")), turn }
+}
+
+pub fn next_turn(build: BuildName, waiting: [Place]) -> Turn {
+  claim if succeeds {
+    every place in waiting { place.build != build or place.turn < result }
+  }
+
+  turns = waiting.filter(place => place.build == build).map(place => place.turn)
+  latest = turns.max() else return 0
+  latest.checked_add(1) else fail error.other("a waiting request's number is too high to follow")
+}
 
 test "a submission's file is named after its build and its passes" {
   submission = Submission {
@@ -63,4 +93,13 @@ test "a submission's file is named after its build and its passes" {
 
   expect Submission.parse(submission.file_name()) == submission
   expect Submission.parse("ann.comet.ba7816bf8f01.{each("0", "1", "05", "+5", "101", "")}") is none
+}
+
+test "a request's place can be read from its file's name" (request: Request) {
+  expect Place.parse(request.file_name()) == Place { build: request.build, turn: request.turn }
+}
+
+test "no turn wraps around" {
+  build = BuildName.of_image("ann", "comet", "abc")
+  expect next_turn(build, [Place { build, turn: Int.max_value() }]) fails error.Error { .. }
 }

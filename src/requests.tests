@@ -1,7 +1,11 @@
 import codec
+import file_details
+import io
+import system
 import tasks
-import server/scenarios { kill, read_file, remove_file, wait, write_file }
+import server/scenarios { kill, main_host, read_file, remove_file, wait, write_file }
 import ./bench/controller { Boards }
+import ./names { BuildName }
 import ./club { TestBoards, report_of, retest, shelve, start_worker, status_of, submit, with_club }
 
 with scenarios, Boards = TestBoards {}
@@ -172,5 +176,110 @@ test "a shelved build that's submitted again for more passes needs them, but isn
     _ = submit("comet", "fine", "--passes 2")
     wait(3s)
     expect status_of(build) == "0 of 10, shelved inconclusive (1/2) inconclusive (1/2)"
+  })
+}
+
+// Returns the files of the requests that are waiting.
+fn waiting() -> List<Text> {
+  main_host().edit_disk(disk => disk.files.keys()).filter(file => file.contains("retests"))
+}
+
+// Makes this the newest file, as restoring it from a backup would.
+fn touch(file: Str) {
+  wait(1s)
+  path = system.any_path(file)
+  main_host().run_function(() => io.save(path, io.read(path)))
+}
+
+type Move = shelve | retest | let_worker_run | redate_files
+
+test "a build's shelvings and retests take effect in order, whatever their files' dates" {
+  moves: List<Move> = [each(Move.all), each(Move.all), each(Move.all), :let_worker_run]
+  with_club(() => {
+    write_file("consoles.json", club.list_of(["a1"]))
+    build = submit("comet", "fine")
+    var is_shelved = false
+    for move in moves {
+      if move is :shelve | :retest { is_shelved = move is :shelve }
+      match move {
+        :shelve => shelve(build)
+        :retest => retest(build, "--passes 1")
+        :redate_files => for file in waiting().reversed() { touch(file) }
+        :let_worker_run => {
+          _ = start_worker()
+          wait(500ms)
+          kill()
+          expect status_of(build).contains("shelved") == is_shelved and waiting().is_empty()
+        }
+      }
+    }
+  })
+}
+
+fn set_mode(path: Str, mode: Int) {
+  main_host().run_function(() => file_details.chmod(system.any_path(path), mode))
+}
+
+fn ask_to_shelve(build: BuildName, should_shelve: Bool) {
+  if should_shelve { shelve(build) } else { retest(build, "--passes 1") }
+}
+
+test "the last of a dozen requests has the last word, though its file is the oldest" {
+  ends_shelved = each(false, true)
+  with_club(() => {
+    build = submit("comet", "fine")
+    for _ in 0..11 { ask_to_shelve(build, not ends_shelved) }
+    earlier = waiting()
+    ask_to_shelve(build, ends_shelved)
+    for file in earlier { touch(file) }
+    _ = start_worker()
+    wait(3s)
+    expect status_of(build).contains("shelved") == ends_shelved and waiting().is_empty()
+  })
+}
+
+test "a request that can't be read holds up its build's later ones, and no other's" {
+  ends_shelved = each(false, true)
+  with_club(() => {
+    build = submit("comet", "fine")
+    other = submit("maze", "fine")
+    ask_to_shelve(build, not ends_shelved)
+    [first] = waiting() else panic("there should be one request")
+    set_mode(first, 0)
+    ask_to_shelve(build, ends_shelved)
+    shelve(other)
+    worker = start_worker()
+    wait(3s)
+    expect status_of(other).contains("shelved") and worker.stderr().count("access is denied") == 1
+    set_mode(first, 0o644)
+    wait(3s)
+    expect status_of(build).contains("shelved") == ends_shelved and waiting().is_empty()
+  })
+}
+
+test "a request that's damaged, or can't be removed, holds up no later one" {
+  is_damaged = each(false, true)
+  with_club(() => {
+    build = submit("comet", "fine")
+    retest(build, "--passes 1")
+    [first] = waiting() else panic("there should be one request")
+    shelve(build)
+    if is_damaged { write_file(first, "junk") } else { set_mode("data/retests", 0o555) }
+    _ = start_worker()
+    wait(5s)
+    expect status_of(build).contains("shelved") and waiting().has(first)
+  })
+}
+
+test "a request that comes after several that were made at once has the last word" {
+  ends_shelved = each(false, true)
+  with_club(() => {
+    _ = start_worker()
+    build = submit("comet", "fine")
+    wait(each(0s, 1s, 1.5s))
+    tasks.each_index(4, at => ask_to_shelve(build, at % 2 == 0))
+    ask_to_shelve(build, ends_shelved)
+    wait(3s)
+    expect status_of(build).contains("shelved") == ends_shelved and waiting().is_empty()
   })
 }
