@@ -11,6 +11,18 @@ import ./requests { Place, Request, Submission }
 
 const poll_interval = 1s
 
+// Takes the requests that are waiting, which need their builds to arrive first. Any trouble is left
+// for `watch` to meet again and report.
+pub fn catch_up(folder: Folder, allowance: Allowance, max_allowance: Allowance) {
+  claim never uses Folder.remove_from_inbox except [take_one]
+  claim never uses Folder.remove_request except [take_request]
+
+  waiting = folder.list_requests() catch _ { return }
+  if waiting.is_empty() { return }
+  take_all(folder, allowance, _ => {})
+  take_requests(folder, max_allowance, _ => {})
+}
+
 // Runs until it's canceled. A file that can't be taken stays where it is, and is tried again.
 pub fn watch(folder: Folder, allowance: Allowance, max_allowance: Allowance) {
   claim never uses Folder.remove_from_inbox except [take_one]

@@ -283,3 +283,25 @@ test "a request that comes after several that were made at once has the last wor
     expect status_of(build).contains("shelved") == ends_shelved and waiting().is_empty()
   })
 }
+
+test "builds that are shelved while the worker is stopped get no run when it starts" {
+  with_club(() => {
+    write_file("consoles.json", club.list_of(["a1", "a2"]))
+    known = submit("known", "known", "--passes 100")
+    _ = start_worker()
+    wait(3s)
+    shelve(known)
+    wait(3s)
+    kill()
+
+    // One is still in the inbox, and the other leaves the shelf and goes back on it.
+    new = submit("new", "new")
+    shelve(new)
+    retest(known, "--passes 1")
+    shelve(known)
+    runs = Boards.runs
+    _ = start_worker()
+    wait(5s)
+    expect Boards.runs == runs and status_of(new) == "0 of 10, shelved inconclusive"
+  })
+}

@@ -37,6 +37,9 @@ pub fn run(setup: Setup) {
     // This comes first, so that no newer build takes the place of one that has been mended.
     holds.look_at_start(setup.folder)
 
+    // So does this, or a build that was shelved while no worker was running could get a run.
+    intake.catch_up(setup.folder, setup.allowance, setup.max_allowance)
+
     var publisher = Publisher.new(setup.folder)
     _ = tasks.all(
       () => {
