@@ -3,7 +3,9 @@ import server/scenarios {
   kill, main_host, power_loss, read_file, run_command, set_disk_fault, wait, write_file,
 }
 import ./bench/controller { Boards }
-import ./club { TestBoards, retest, start_worker, status_of, submit, verdicts_of, with_club }
+import ./club {
+  TestBoards, retest, shelve, start_worker, status_of, submit, verdicts_of, with_club,
+}
 
 with scenarios, Boards = TestBoards {}
 
@@ -175,5 +177,68 @@ test "a retest whose file outlives the worker that took it isn't taken again" {
     wait(3s)
     expect status_of(build) == "0 of 12 passed passed" and not worker.stderr().contains("retest")
     expect scenarios.read_file_bytes(path) is none
+  })
+}
+
+test "whatever fails, a build's requests keep their order, and its shelving isn't lost" {
+  set_time_limit(120s)
+  ends_shelved = each(true, false)
+  with_club(() => {
+    write_file("consoles.json", club.list_of(["a1"]))
+    build = submit("good", "fine")
+    if not ends_shelved { shelve(build) }
+    retest(build, "--allowance 12")
+    if ends_shelved { shelve(build) }
+    simulate(() => {
+      _ = start_worker(quick)
+      wait(1.5s)
+    })
+
+    power_loss()
+    _ = start_worker(quick)
+    wait(8s)
+    expect status_of(build).contains(if ends_shelved { "of 12, shelved" } else { "of 12 passed" })
+  })
+}
+
+test "whatever fails, a shelving that was accepted holds, and erases nothing" {
+  set_time_limit(120s)
+  with_club(() => {
+    write_file("consoles.json", club.list_of(["a1"]))
+    build = submit("bad", "hang on A")
+    _ = start_worker(quick)
+    wait(4s)
+    kill()
+    var is_accepted = false
+    simulate(() => {
+      is_accepted = run_command("shelve {build.text()}").exit_code == 0
+    })
+
+    power_loss()
+    if not is_accepted { shelve(build) }
+    write_file("consoles.json", club.list_of(["a1", "b1"]))
+    _ = start_worker(quick)
+    wait(4s)
+    expect status_of(build) == "1 of 10, shelved inconclusive inconclusive"
+    expect club.report_of(build).contains("On a1 it hung")
+    expect Boards.runs.count(run => run.1 == "hang on A") == 1
+  })
+}
+
+test "a power cut at any stage after a shelving doesn't lose it, and no run follows the restart" {
+  time_before_cut = each(0s, 500ms, 1s, 5s)
+  with_club(() => {
+    build = submit("comet", "fine", "--passes 100")
+    _ = start_worker()
+    wait(2.2s)
+    shelve(build)
+    wait(time_before_cut)
+    power_loss()
+    wait(1s)
+    runs = Boards.runs.count(run => run.1 == "fine")
+    _ = start_worker()
+    wait(5s)
+    expect status_of(build).contains("of 10, shelved inconclusive")
+    expect Boards.runs.count(run => run.1 == "fine") == runs
   })
 }
