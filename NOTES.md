@@ -5,8 +5,8 @@
 its report as the record of them. But rules 2, 5 and 6 below have no exception for it, so they win
 in the two cases where they clash with that:
 - A console that it failed on is withdrawn. That failure stops counting, so "blamed" can become
-  "inconclusive. It was shelved.", and "inconclusive" can become "passed". Otherwise the record would
-  blame a build on the word of a bad console.
+  "inconclusive. It was shelved.", and "inconclusive" can become "passed". Otherwise the record
+  would blame a build on the word of a bad console.
 - It's submitted again with more passes. It then needs them, so "passed" can become "inconclusive".
 
 Either way it stays on the shelf, and only a retest gets it run again.
@@ -28,8 +28,8 @@ Either way it stays on the shelf, and only a retest gets it run again.
 7. A console that a power cycle would cure comes back into service with nobody touching it.
 8. Trouble with one build's file never keeps another build from its verdict.
 9. A run counts only for the revision that its console had when it ran.
-10. A request that was accepted, such as a retest or a shelving, is never lost, even if the worker is
-    killed, and never erases a pass, a failure or a spent cycle.
+10. A request that was accepted, such as a retest or a shelving, is never lost, even if the worker
+    is killed, and never erases a pass, a failure or a spent cycle.
 11. Once the worker has taken my shelving, no run of that build starts until it's retested, even
     after a restart.
 12. A build's shelvings and retests take effect in the order that they were made.
@@ -39,9 +39,9 @@ Either way it stays on the shelf, and only a retest gets it run again.
   then, even if that's over `--max-allowance`. Submitting it again can raise its passes, but never
   lowers them, adds cycles or forgives lost runs. If it's submitted several times before the worker
   takes it, it arrives with the most passes that were asked, even by a file that's damaged.
-- A retest or a shelving waits in the data folder until the worker takes it, which is after its build
-  has arrived. Until then, the status and the report don't show it. Each one is taken once, so a
-  restart doesn't forgive more runs, apply another `--max-allowance`, or undo a later request.
+- A retest or a shelving waits in the data folder until the worker takes it, which is after its
+  build has arrived. Until then, the status and the report don't show it. Each one is taken once, so
+  a restart doesn't forgive more runs, apply another `--max-allowance`, or undo a later request.
 - The order of a build's requests doesn't depend on a clock. Two that are made at once may go in
   either order. One whose file can't be read holds up that build's later ones, and no other's.
 - Requests that were made while the worker was stopped are taken before it starts any job.

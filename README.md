@@ -68,6 +68,21 @@ and isn't rerun where it's blamed. Each retest also lets a console that has lost
 it again. A request for more power cycles than `rack work --max-allowance` (30 by default) counts as
 one for that many, and the worker's log says so.
 
+## Shelve a build
+Once you've moved on from a build, spare the consoles:
+
+    ./rack shelve ann.comet.44c7023e0bae
+
+Like `retest`, this works on any submitted build, whether or not the worker is running. Once the
+worker has taken the request, no run of that build starts, even on a new revision. One that's under
+way ends and counts as usual. The status then reads like `2 of 10, shelved`, and the report says so
+too. The build keeps its runs and their verdicts, but withdrawing a console still takes away the
+failures that depended on it, and submitting it again with more passes still calls for them.
+
+Any retest, even `--passes 1`, takes it off the shelf with its age, runs and spent cycles.
+Submitting it again doesn't. A build's shelvings and retests take effect in the order that they were
+made.
+
 ## What's proved
 These hold for every sequence of events that the worker can record:
 - A build is blamed on a revision exactly when it failed on two different consoles of that revision,
@@ -75,8 +90,11 @@ These hold for every sequence of events that the worker can record:
 - It passes exactly when it has as many passes on that revision as the most that were asked, at its
   arrival or since, and every console there that it failed on has since been withdrawn.
 - A build keeps the allowance that it arrived with, until a retest of its own raises it. No build
-  arrives twice, no retest is taken twice, and no two consoles share a name.
-- A request for more passes or power cycles changes no run, spent cycle, console or build's age.
+  arrives twice, no retest or shelving is taken twice, and no two consoles share a name.
+- A shelving, or a request for more passes or power cycles, changes no run, spent cycle, console or
+  build's age.
+- After a build's shelving, no run of it starts until a retest of its own. Any retest takes it off
+  the shelf, and nothing else does.
 - A console's revision never changes once it has passed the known good program, so a run counts only
   for the revision that its console had when it ran.
 - The power cycles that come straight after a build's runs never outnumber its allowance. Repeats of
@@ -89,11 +107,11 @@ These hold for every sequence of events that the worker can record:
   otherwise the build that's due there with the fewest passes on its revision, or the earliest of
   those to have arrived. It has none only if none is due. It needs a power cycle after any check
   that it doesn't pass, even one that says `FAIL`.
-- A build is due on a console exactly when it has its file and a power cycle to spare, isn't running
-  on that revision, is short of passes there and hasn't failed on two of its consoles, and this
-  console has neither failed it nor lost it twice since its latest retest. Reopened failures don't
-  count, so they're run again. A run that says `FAIL` keeps its cycle unless the console passes its
-  very next check.
+- A build is due on a console exactly when it has its file and a power cycle to spare, isn't shelved
+  or running on that revision, is short of passes there and hasn't failed on two of its consoles,
+  and this console has neither failed it nor lost it twice since its latest retest. Reopened
+  failures don't count, so they're run again. A run that says `FAIL` keeps its cycle unless the
+  console passes its very next check.
 
 These hold for the code that makes the events:
 - `submit` never hands in a build that's empty or over 64 MiB, and the worker never starts with such
@@ -111,8 +129,8 @@ These hold for the code that makes the events:
 - Every event is written to the journal before it takes effect, and its bytes read back as itself.
 - A build leaves the inbox only after bytes that match its digest have been saved durably, and the
   ledger has it, with at least the passes in its file's name. Submitting it again is never a retest.
-- `retest` succeeds only once its request is saved durably. That file is removed only after the
-  ledger has taken the request, which raises no allowance past the worker's maximum.
+- `retest` and `shelve` succeed only once a request is saved durably. That file is removed only
+  after the ledger has taken the request, which raises no allowance past the worker's maximum.
 
 ## Where the proofs stop
 A proof of what a function answers covers the calls that return, so it doesn't rule out a panic or a
@@ -132,12 +150,16 @@ tested:
 - That a file of 1 byte to 64 MiB is accepted, and that refusing one writes nothing.
 - That builds arrive in the order that they were submitted, and are saved under the right paths.
 - That the numbers on the command line reach the ledger, that a build which is submitted twice
-  arrives with the higher number of passes, and that `retest` finds just the submitted builds.
+  arrives with the higher number of passes, and that `retest` and `shelve` find just the submitted
+  builds, and ask for the right thing of the right one.
+- That a build's shelvings and retests reach the ledger in the order that they were made, and that a
+  new worker takes those that are waiting before it starts any job.
 - That a restart ends the interrupted jobs and removes the unlisted consoles, and that the journal
   and the builds and requests survive kills, power cuts and a failing disk.
-- That the reports and the status show the right revisions, the verdicts, the passes and the cycles
-  used, and that the reports keep up. They're about a second behind, so a report may still say
-  "passed" for that long after a request is taken, or until the restart if the worker dies then.
+- That the reports and the status show the right revisions, the verdicts, the passes, the cycles
+  used and what's shelved, and that the reports keep up. They're about a second behind, so a report
+  may still say "passed" for that long after a request is taken, or until the restart if the worker
+  dies then.
 
 Each event is checked at run time, before it's recorded and again when the journal is read. So are
 the list of consoles, and each stored build's digest before it's run.

@@ -113,9 +113,25 @@ cat > consoles.json <<END
 [{"name": "c1", "revision": "C", "address": "127.0.0.1:$((PORT + 3))"}]
 END
 start_console c1 C $((PORT + 3))
+
+# It isn't given two of the largest builds, which are shelved, one of them from the inbox.
+large=$(basename data/builds/bo.large.*)
+"$PROGRAM" shelve "$large"
+"$PROGRAM" submit di large large.rom
+"$PROGRAM" shelve "$(basename data/inbox/di.large.*)"
 start_worker
 wait_for '^ann\.wrong\..* passed +passed'
+wait_for '^bo\.large\..* 0 of 30, shelved .* inconclusive \(0/2\)$'
+wait_for '^di\.large\..* 0 of 10, shelved .* inconclusive$'
+
+# The last of several quick requests has the last word.
+for _ in $(seq 10); do
+  "$PROGRAM" shelve "$large"
+  "$PROGRAM" retest "$large" --passes 1
+done
+wait_for '^bo\.large\..* 0 of 30 .* passed \(2/2\)$'
 kill -TERM $worker
 wait $worker
 grep -q '^Revision C: passed' data/reports/ann/wrong.*.txt
+grep -q '^Revision C: inconclusive. It was shelved.$' data/reports/di/large.*.txt
 rm data/builds/ann.stuck.* data/inbox/bo.huge.*
