@@ -141,6 +141,14 @@ pub fn judge(rack: Rack, build: BuildId, revision: Str) -> Verdict {
     }
   }
 
+  // A run's failure stands at the event that ended it.
+  prove every run in runs {
+    if weigh(rack, run).is_standing_failure() {
+      is_of_revision(rack, run.console, revision)
+        and history.failure_stands(rack.events, run.ended - 1, build, run.console)
+    }
+  }
+
   is_in_doubt = runs.any(run => weigh(rack, run).is_standing_failure())
   prove is_in_doubt == has_standing_failure(rack, build, revision)
   if is_in_doubt or is_short_of_passes(rack, build, revision) { :inconclusive } else { :passed }
