@@ -92,26 +92,29 @@ These hold for every sequence of events that the worker can record:
 - A build keeps the allowance that it arrived with, until a retest of its own raises it. No build
   arrives twice, no retest or shelving is taken twice, and no two consoles share a name.
 - A shelving, or a request for more passes or power cycles, changes no run, spent cycle, console or
-  build's age.
-- After a build's shelving, no run of it starts until a retest of its own. Any retest takes it off
-  the shelf, and nothing else does.
+  build's age. A shelved build's verdicts still follow the first two rules, so they can change.
+- Once the worker has taken a build's shelving, no run of it starts until a retest of its own. Any
+  retest takes it off the shelf, and nothing else does.
 - A console's revision never changes once it has passed the known good program, so a run counts only
   for the revision that its console had when it ran.
-- The power cycles that come straight after a build's runs never outnumber its allowance. Repeats of
-  a cycle, and the first one after a console comes back on the list, aren't counted.
+- The power cycles that come straight after a build's runs never outnumber its allowance. That
+  leaves out a cycle that has to be tried again, and the first after a console is put back on the
+  list.
 - A console does one job at a time. It isn't cycled straight after a good boot, a program that
   passed, or a build that said `FAIL`.
-- A build starts on a console only if that has passed the known good program, and has passed every
-  build and not been withdrawn since.
-- An idle console's next job is a power cycle if it needs one, then a check if it's in doubt, and
-  otherwise the build that's due there with the fewest passes on its revision, or the earliest of
-  those to have arrived. It has none only if none is due. It needs a power cycle after any check
-  that it doesn't pass, even one that says `FAIL`.
-- A build is due on a console exactly when it has its file and a power cycle to spare, isn't shelved
-  or running on that revision, is short of passes there and hasn't failed on two of its consoles,
-  and this console has neither failed it nor lost it twice since its latest retest. Reopened
-  failures don't count, so they're run again. A run that says `FAIL` keeps its cycle unless the
-  console passes its very next check.
+- A console gets a build only if it has passed a check, which is a run of the known good program.
+  Since then, every run on it has to have passed, and it can't have been withdrawn.
+- An idle console's next job is a power cycle if it needs one, as it does after any check that it
+  doesn't pass. Next comes a check, if it's in doubt. Otherwise it gets the build that's due there
+  with the fewest passes on its revision, or the oldest on a tie. It has no job only if none is due.
+- A build is due on a console exactly when all of these hold:
+  - It isn't shelved or held back for its file, and it has a power cycle to spare.
+  - On that revision, it's short of passes, isn't running, and hasn't failed on two consoles.
+  - It hasn't failed on this console. A retest doesn't forgive a failure.
+  - This console hasn't lost its run twice, as by a bad load, since its latest retest.
+- A failure that a withdrawal has reopened doesn't count in that list. But the build is run again
+  only if it's due, so not if it's shelved or out of power cycles.
+- A run that says `FAIL` costs a power cycle, unless the console passes its very next check.
 
 These hold for the code that makes the events:
 - `submit` never hands in a build that's empty or over 64 MiB, and the worker never starts with such
@@ -124,8 +127,8 @@ These hold for the code that makes the events:
 - An error in reading a build's file for a run doesn't stop the worker. When it looks at that file
   again, it lets the build go on only if the bytes match the digest.
 - A run passes only if the controller's last line was `PASS`, fails only if that began with `FAIL`,
-  and hangs only if it was `PONG`. So a link that breaks or goes quiet can't get a build blamed,
-  though it does cost the build a power cycle.
+  and hangs only if it was `PONG`, which shows that the link still works. So a link that breaks or
+  goes quiet can't get a build blamed, though it does cost the build a power cycle.
 - Every event is written to the journal before it takes effect, and its bytes read back as itself.
 - A build leaves the inbox only after bytes that match its digest have been saved durably, and the
   ledger has it, with at least the passes in its file's name. Submitting it again is never a retest.
@@ -134,8 +137,9 @@ These hold for the code that makes the events:
 
 ## Where the proofs stop
 A proof of what a function answers covers the calls that return, so it doesn't rule out a panic or a
-stall. The proofs trust Stet's libraries to save what they say that they've saved. These are only
-tested:
+stall. The proofs trust Stet's libraries to save what they say that they've saved. They also trust
+the journal to be whole: one that has lost its end, as in a bad copy, still opens, and forgets its
+latest runs, spent cycles and shelvings. These are only tested:
 - That the worker gets round to each next job, rests a withdrawn console, and finishes its work.
 - That a console which a power cycle would cure comes back into service.
 - That a build's runs take consoles out of service no more often than its allowance, and that this
