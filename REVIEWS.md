@@ -1,8 +1,8 @@
 # Reviews
 
 ## 2027-01-07, of 36852f0
-One bug, in the worker's use of memory. I saw no verdict that breaks SPEC.md, no overspent
-allowance, no lost request and no panic.
+One bug, in the worker's use of memory. I saw no panic. Nor did I see a verdict that breaks SPEC.md,
+an overspent allowance or a lost request, except where I damaged or forged a file (5, 6 and 9).
 
 ### What I tried
 All of it ran on the built program, against scripted consoles on real sockets.
@@ -21,7 +21,7 @@ All of it ran on the built program, against scripted consoles on real sockets.
 I didn't try a power cut, a full disk, a file that can't be read, or a second user.
 
 ### Bugs
-**1. One large build takes its size in memory for nearly every idle console, though only one loads it.**
+**1. A large build takes memory for nearly every idle console, though only one loads it.**
 - Input: list 24 consoles of one revision, start the worker, and let them all come into service.
   Then submit one build of 64 MiB that passes.
 - Right answer: a peak of about 128 MiB. README.md says that the worker needs about twice a build's
@@ -32,15 +32,15 @@ I didn't try a power cut, a full disk, a file that can't be read, or a second us
   2.7 s with one, for the same 20 runs.
 
 ### For the owner to decide
-I saw each of these. None breaks SPEC.md, but each could hurt someone.
+I saw each of these. I don't count them as bugs, but each could hurt someone.
 1. **A shelved build's verdicts can still change,** though the ticket says that it keeps them (the
    open question in NOTES.md). Shelve a build that has passed, and submit it again with
-   `--passes 5`: it becomes `inconclusive (1/5)`, and isn't run. Shelve a blamed one, and take one of
-   its two consoles off the list: it becomes inconclusive. SPEC.md asks for the second, but not for
-   the first.
+   `--passes 5`: it becomes `inconclusive (1/5)`, and isn't run. Shelve a blamed one, and take one
+   of its two consoles off the list: it becomes inconclusive. SPEC.md asks for the second, but not
+   for the first.
 2. **A game that passes but leaves its console unfit gets the next build blamed.** I had each
-   console hang on whatever followed one such game, until it was cycled. That game was "passed
-   (10/10)" at no cost. A good build then hung on both consoles, paid 2 cycles and was blamed, since
+   console hang on any other program after one such game, until it was cycled. That game passed
+   10 times at no cost. A good build then hung on both consoles, paid 2 cycles and was blamed, since
    each console was cycled before its check. Should a crosscheck start from a fresh boot?
 3. **Many passes on flaky consoles get good builds blamed,** as README.md warns. With 7% of runs
    failing at random, that happened in each of the four racks above. One report said
