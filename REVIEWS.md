@@ -65,3 +65,69 @@ I saw each of these. I don't count them as bugs, but each could hurt someone.
 
 `status` also failed with "try again: busy" once in 3,737 calls, while the worker was being killed
 and restarted. That's no wrong answer, so I don't count it.
+
+## 2027-01-07, a second review, of b9a101d
+One more bug, in the time that a load is given. I saw no panic, no overspent allowance and no lost
+build or request. The code hasn't changed since the review above, so I didn't retry its findings.
+
+### What I tried
+All of it ran on the built program, against scripted consoles on real sockets.
+- Slow controllers, in real time: a boot of 100 s, steady loads of up to 157 s at 11 to 92 KB/s, and
+  pauses before and after a load's bytes.
+- A full disk, I/O errors and refused files, injected into the worker's system calls in 184 runs.
+  Each time, the next worker reached the right verdicts, with every request and spent cycle.
+  `submit` and `shelve` exit with 1 and leave no file when they can't save.
+- Data folders written by four older versions, whose workers were killed. They open with the same
+  verdicts, and their builds can be shelved. The oldest shows more cycles used, as a `FAIL` can now
+  cost one.
+- 300 builds with 100 passes each on 3 revisions. The 90,000 runs took 216 s and 12 MiB. After that,
+  `status`, `shelve` and a restart each took about 0.1 s or less.
+- Lists of consoles with IPv6, a byte-order mark, odd keys, or from a pipe. Odd `--data` paths, the
+  longest names, and names that start with a hyphen. Backing up the data folder while it's in use.
+- A line that's split by a `PING` or cut off, a million `PROGRESS` lines, and a build that looks like
+  the protocol or is the known good program.
+
+I didn't try a power cut, a second user, or a machine that's short of memory.
+
+### Bugs
+**1. A load that pauses for 30 s is lost, whatever `--answer-limit` says, and the build pays.**
+- Input: five consoles of one revision, and `work --answer-limit 10m`. After the line `LOAD size` of
+  a large program, each controller waits 35 s, as if erasing its cartridge, and then reads the bytes
+  and answers as it should. Submit a good build of 8 MiB.
+- Right answer: passed, with 0 of 10 power cycles used. `rack work --help` says that the option is
+  "how long a controller may take to load, boot or answer", and PROTOCOL.md sets no other limit.
+- What it did: it gave up each load after about 30 s, with "was lost: the peer timed out". After ten
+  of those, the report said "Power cycles used: 10 of 10" and "inconclusive. It has used up its
+  power cycles." The build never ran, and all five consoles passed their checks.
+- It's the same under the default limit of 60 s, where a pause of 29 s passed and one of 32 s didn't.
+  A pause of 40 s lost a build of 1 MiB, but not one of 32 KiB, and did no harm if it came after the
+  bytes. So the operator sees timeouts on the larger builds, and the option for that doesn't help.
+
+### For the owner to decide
+I saw each of these. I don't count them as bugs, but each could hurt someone.
+1. **One mistyped name in the list changes verdicts for good.** I listed a1 as "al", ran the worker
+   for a second, and corrected it. That withdrew a1, and the log didn't say so. A shelved build went
+   from blamed to inconclusive. One that fails on a1 every time, and had passed on a2, went from
+   inconclusive to **passed**. NOTES.md allows this, but should so small a slip do it unannounced?
+2. **A console that passes the known good program but fails every game is never withdrawn.** With
+   one such among three, none of 30 good builds passed: all ended inconclusive. It failed quickly,
+   so it was free for each next build. It stayed "in service", and `status` didn't point to it.
+3. **A console that locks up when left idle never comes back once it's withdrawn.** It's cycled
+   before its rest and checked after it, so it's stuck again by then. With a lock-up after 2 s and
+   `--rest 3s`, it lost all ten checks that I watched, though it passes one straight after a cycle.
+   Does rule 7 of NOTES.md, on what a power cycle would cure, cover this?
+4. **Two workers with different data folders can share the consoles,** as when a second is started
+   in the wrong folder. Neither refuses, and each cuts off the other's jobs. A good build paid 4
+   cycles, and ended at 6 of 30 passes with "No console of this revision is left to try."
+5. **A slot can still be listed twice,** as NOTES.md warns. With `127.0.0.1` and `0.0.0.0` on one
+   port, a good build paid a cycle and the healthy console was withdrawn, within 20 s.
+6. **A build runs while its shelving can't be read.** I shelved it with the worker stopped, and then
+   made reading that file fail. The worker logged that and ran the build, which hung and paid a cycle.
+   It also ran when the folder of requests couldn't be listed, and there the next worker took the
+   shelving. Should a build wait while a request for it can't be read?
+7. **A stray file in the inbox with two dots in its name is read over and over,** though the log
+   says that it's ignored. A `comet.final.iso` of 700 MiB took half a core, and the worker went from
+   3 MiB to 703 MiB. As `comet.iso` it cost nothing. Other builds still got their verdicts.
+8. **The list of consoles can't be kept in the data folder.** `--consoles data/consoles.json` is
+   refused at the start, and so is `--data .` with the list beside it. The message says why, but
+   README.md doesn't warn of it.
