@@ -1,15 +1,7 @@
 # Notes
 
 ## Open questions about the spec
-**Should a shelved build's verdicts be frozen?** It's meant to keep the verdicts that it has, with
-its report as the record of them. But rules 2, 5 and 6 below have no exception for it, so they win
-in the two cases where they clash with that:
-- A console that it failed on is withdrawn. That failure stops counting, so "blamed" can become
-  "inconclusive. It was shelved.", and "inconclusive" can become "passed". Otherwise the record
-  would blame a build on the word of a bad console.
-- It's submitted again with more passes. It then needs them, so "passed" can become "inconclusive".
-
-Either way it stays on the shelf, and only a retest gets it run again.
+None.
 
 ## Rules that must always hold
 1. My build is blamed on a revision only if it failed on two different consoles of that revision,
@@ -45,6 +37,9 @@ Either way it stays on the shelf, and only a retest gets it run again.
 - The order of a build's requests doesn't depend on a clock. Two that are made at once may go in
   either order. One whose file can't be read holds up that build's later ones, and no other's.
 - Requests that were made while the worker was stopped are taken before it starts any job.
+- A shelved build's verdicts aren't frozen, as rules 2, 5 and 6 hold for it too. Withdrawing a
+  console that it failed on can turn "blamed" into "inconclusive", or that into "passed". Submitting
+  it again with more passes can turn "passed" into "inconclusive". It stays on the shelf either way.
 - A shelved build's report still gains each new revision, as inconclusive. It says "It was shelved."
   only in place of waiting or asking for its file, so any other reason stands.
 - A retest forgives lost runs even if it raises neither number. They stay in the report, and their
