@@ -17,9 +17,11 @@ pub const known_good = "known good"
 pub const work = "work --consoles consoles.json --known-good known-good.rom"
 
 pub shared type TestBoards {
-  pub broken: Set<Text> = Set(),       // These hang whatever they run.
-  pub wrecked: Set<Text> = Set(),      // So do these, until their power is cycled.
-  pub garbled: Set<Text> = Set(),      // These say FAIL to everything, until they're cycled.
+  pub broken: Set<Text> = Set(),          // These hang whatever they run.
+  pub wrecked: Set<Text> = Set(),         // So do these, until their power is cycled.
+  pub garbled: Set<Text> = Set(),         // These say FAIL to everything, until they're cycled.
+  pub lock_up_after: Duration = forever,  // Any console is wrecked by being idle for this long.
+  pub last_used: Map<Text, MonotonicTime> = Map(),
   pub runs: List<(Text, Text)> = [],   // Each console and program that started.
   pub cycles: Map<Text, Int> = Map(),  // How often the power was cut after each program started.
   pub last_program: Map<Text, Text> = Map(),
@@ -29,6 +31,13 @@ pub shared type TestBoards {
 pub TestBoards is Boards {
   fn start(edit self, console: Str, revision: Str, image: [u8]) -> Play {
     program = image.utf8_lossy()
+    now = Clock.monotonic()
+    if @last_used.get(console) is some(used) and now - used > @lock_up_after {
+      @wrecked.add(console)
+    }
+
+    @last_used[console] = now
+
     is_stuck = @broken.has(console) or @wrecked.has(console)
     play = if is_stuck {
       Play.hangs
@@ -52,6 +61,7 @@ pub TestBoards is Boards {
   fn cycle_power(edit self, console: Str) {
     @wrecked.swap_remove(console)
     @garbled.swap_remove(console)
+    @last_used[console] = Clock.monotonic()
     if @last_program.swap_remove(console) is some(program) { @cycles.increment(program) }
   }
 }

@@ -275,6 +275,20 @@ test "a console whose check says FAIL is cycled once, and still rests" {
   })
 }
 
+test "a withdrawn console that locks up when idle comes back at its first new chance" {
+  with_club(() => {
+    write_file("consoles.json", club.list_of(["a1"]))
+    Boards.lock_up_after = 2s
+    Boards.broken.add("a1")
+    worker = start_worker("--silence 1s --rest 3s")
+    wait(2s)
+    expect worker.stderr().contains("a1: withdrawn")
+    Boards.broken.clear()
+    wait(4s)
+    expect runs_on("a1").size == 2 and run_command("status").stdout.contains("in service")
+  })
+}
+
 test "a withdrawn console is checked at a restart, even if it needs a power cycle first" {
   with_club(() => {
     write_file("consoles.json", club.list_of(["a1", "a2"]))
