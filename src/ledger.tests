@@ -102,6 +102,37 @@ test "a check that says FAIL is followed by one power cycle, wherever the restar
   expect keeper.console(a1).standing == :in_service and keeper.rack.cycles_used(comet) == 1
 }
 
+type Ending = passes | says_fail | hangs | worker_dies
+data Turn { ending: Ending, then_restart: Bool }
+
+// A stop can last for any time, so a power cycle from before it counts for nothing.
+test "a withdrawn console's check comes straight after one power cycle by the same worker" (
+  turns: List<Turn>,
+) {
+  var keeper = restart(), has_just_booted = false
+  _ = keeper.line_up([("a1", "A")])
+  opening = [Ending.passes, :hangs].map(ending => Turn { ending, then_restart: false })
+  for turn in opening + turns.first_items(12) {
+    job = keeper.next_job(a1) else return
+    if keeper.console(a1).standing is :withdrawn { expect (job is :check) == has_just_booted }
+    expect keeper.start(a1, job)
+    match turn.ending {
+      :passes => keeper.finish(a1, job, :passed)
+      :says_fail => keeper.finish(a1, job, :failed("bad RAM"))
+      :hangs => keeper.finish(a1, job, :hung("stuck"))
+      :worker_dies => {}
+    }
+
+    has_just_booted = job is :power_cycle and turn.ending is :passes
+    if turn.then_restart or turn.ending is :worker_dies {
+      _ = take keeper
+      keeper = restart()
+      _ = keeper.line_up([("a1", "A")])
+      has_just_booted = false
+    }
+  }
+}
+
 test "a console that's no longer listed is removed, and can return" {
   start_a_run()
   var keeper = restart()

@@ -289,6 +289,37 @@ test "a withdrawn console that locks up when idle comes back at its first new ch
   })
 }
 
+type Seconds = Int where 1 <= it <= 8
+type Ailment = hangs | says_fail
+
+test "whatever a power cycle would cure is gone at a console's first new chance" (
+  ailment: Ailment,
+  rest: Seconds,
+  lock_up_after: Seconds?,
+  stopped_for: Seconds?,
+) {
+  with_club(() => {
+    write_file("consoles.json", club.list_of(["a1"]))
+    if lock_up_after is some(time) { Boards.lock_up_after = Duration.from_seconds(time) }
+    harm = if ailment is :hangs { "wreck" } else { "garble" }
+    build = submit("comet", "fail on A\n{harm} the console")
+    options = "--silence 500ms --rest {rest}s --allowance 1"
+    worker = start_worker(options)
+    expect scenarios.becomes_true(5s, () => worker.stderr().contains("a1: withdrawn"))
+    if stopped_for is some(time) {
+      kill()
+      wait(Duration.from_seconds(time))
+      _ = start_worker(options)
+    } else {
+      wait(Duration.from_seconds(rest))
+    }
+
+    wait(500ms)
+    expect count_runs(known_good) == 3 and run_command("status").stdout.contains("in service")
+    expect status_of(build) == "1 of 1 inconclusive"
+  })
+}
+
 test "a withdrawn console is checked at a restart, even if it needs a power cycle first" {
   with_club(() => {
     write_file("consoles.json", club.list_of(["a1", "a2"]))
