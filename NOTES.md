@@ -67,8 +67,9 @@ None.
 - Any run but a pass makes its console a suspect. So is a new console, which begins with a power
   cycle and a check.
 - A check or a power cycle that goes wrong in any way withdraws the console, unless it's the worker
-  that died. After a check that goes wrong, even by saying FAIL, the console is cycled once, before
-  its rest. A withdrawn console gets a new chance after each `--rest`, and at each restart.
+  that died. A withdrawn console is left as it is while it rests. It gets a new chance after each
+  `--rest`, and at each restart. That's one power cycle and then straight away a check, even if its
+  last check only said FAIL, or the last worker had already cycled it.
 - A slot that can't be reached, or holds the wrong console, is logged and tried every 5 seconds. Its
   console is withdrawn for that only if it's a suspect, and stays out of reach for `--rest`. It then
   gets its new chance as soon as it's reached. One that's in service stays so, and the reports say

@@ -2,8 +2,8 @@
 `rack` runs club members' game builds on a rack of unreliable consoles, all at once, and works out
 whether each failure belongs to the build or the machine. It listens for progress, cycles the power
 after a hang, crosschecks the failure on another console, and runs a known good program on the
-suspect. A console that doesn't pass that is withdrawn, and its failures are reopened. It's cycled,
-rested and checked again until it does.
+suspect. A console that doesn't pass that is withdrawn, and its failures are reopened. It's rested,
+cycled and checked again until it does.
 
 Each author gets a report with a verdict for each board revision:
 
@@ -101,7 +101,8 @@ These hold for every sequence of events that the worker can record:
   leaves out a cycle that has to be tried again, and the first after a console is put back on the
   list.
 - A console does one job at a time. It isn't cycled straight after a good boot, a program that
-  passed, or a build that said `FAIL`.
+  passed, or a build that said `FAIL`, except that one which has booted but still needs its check
+  may be given a whole new chance.
 - A console gets a build only if it has passed a check, which is a run of the known good program.
   Since then, every run on it has to have passed, and it can't have been withdrawn.
 - An idle console's next job is a power cycle if it needs one, as it does after any check that it
@@ -141,7 +142,8 @@ stall. The proofs trust Stet's libraries to save what they say that they've save
 the journal to be whole: one that has lost its end, as in a bad copy, still opens, and forgets its
 latest runs, spent cycles and shelvings. These are only tested:
 - That the worker gets round to each next job, rests a withdrawn console, and finishes its work.
-- That a console which a power cycle would cure comes back into service.
+- That a console which a power cycle would cure comes back into service, and that a withdrawn one's
+  check comes straight after its power cycle, even at a restart.
 - That a build's runs take consoles out of service no more often than its allowance, and that this
   also covers the power cycle after a check that its `FAIL` led to.
 - When a program has been quiet or has run for too long, and that each option sets its own limit.

@@ -128,6 +128,10 @@ pub spec fn is_ready(events: [Event], console: ConsoleId) -> Bool {
   latest(events, console) is some(:finished(_, _, :passed) | :finished(_, :run(_), :failed(_)))
 }
 
+pub spec fn has_just_booted(events: [Event], console: ConsoleId) -> Bool {
+  latest(events, console) is some(:finished(_, :power_cycle, :passed))
+}
+
 pub spec fn check_said_fail(events: [Event], console: ConsoleId) -> Bool {
   latest(events, console) is some(:finished(_, :check, :failed(_)))
 }
@@ -143,7 +147,8 @@ pub spec fn may_follow(events: [Event], event: Event) -> Bool {
       is_ready(events, id) and is_trusted(events, id) and not is_shelved(events, build)
     :finished(id, job, _) => current_job(events, id) == job
     :removed(id) => is_idle(events, id)
-    :returned(id) => is_removed(events, id)
+    :returned(id) =>
+      is_removed(events, id) or (has_just_booted(events, id) and not is_trusted(events, id))
     :revised(id, _) => not has_passed_check(events, id)
     :retested(id, retest) => not has_retest(events, id, retest.id)
     :shelved(_, _) => not events.has(event)

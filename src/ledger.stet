@@ -147,7 +147,9 @@ pub fn Keeper.line_up(edit self, consoles: [(Name, Name)]) -> List<ConsoleId> {
     if console.job is some(job) { @record(:finished(id, job, :interrupted)) }
     is_listed = consoles.any(((name, _)) => name == console.name)
     was_removed = console.standing is :removed
-    if is_listed and was_removed { @record(:returned(id)) }
+
+    // A console may have locked up since the last worker cycled it.
+    if is_listed and (was_removed or console.is_midway_back()) { @record(:returned(id)) }
     if not is_listed and not was_removed { @record(:removed(id)) }
   }
 

@@ -83,14 +83,14 @@ test "a build that an older worker recorded asks for one pass, and can be retest
   expect reports.overview(rack).contains("0 of 3        inconclusive (1/2)  ")
 }
 
-test "a check that says FAIL is followed by one power cycle, wherever the restarts come" {
+test "a check that says FAIL is followed by a power cycle, wherever the restarts come" {
   start_a_run()
   var keeper = restart()
   keeper.finish(a1, :run(comet), :failed("oops"))
   for (job, outcome) in [
     (Job.check, Outcome.failed("bad RAM")),
     (:power_cycle, :passed),
-    (:check, :passed),
+    (:power_cycle, :passed),  // A restart came before the check.
   ] {
     _ = take keeper
     keeper = restart()
@@ -99,6 +99,8 @@ test "a check that says FAIL is followed by one power cycle, wherever the restar
     keeper.finish(a1, job, outcome)
   }
 
+  expect keeper.start(a1, :check)
+  keeper.finish(a1, :check, :passed)
   expect keeper.console(a1).standing == :in_service and keeper.rack.cycles_used(comet) == 1
 }
 

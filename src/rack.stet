@@ -65,6 +65,11 @@ pub data Unit {
 // Until it has, a console runs no build, and its revision may just be a slip in the list.
 pub fn Unit.has_passed_check(self) -> Bool { @last_passed_check > 0 }
 
+// It's withdrawn, and has had the power cycle of a new chance, but not yet the check.
+pub fn Unit.is_midway_back(self) -> Bool {
+  @standing is :withdrawn and @job is none and not @needs_power_cycle
+}
+
 // A run that has ended.
 pub data Run { console: ConsoleId, outcome: Outcome, ended: Step }
 
@@ -105,7 +110,7 @@ pub type Event =
   | file_restored(BuildId)
   | added(name: Name, revision: Name)
   | removed(ConsoleId)
-  | returned(ConsoleId)
+  | returned(ConsoleId)  // It was removed or midway back, and starts a whole new chance.
   | started(ConsoleId, Job)
   | finished(ConsoleId, Job, Outcome)
   | revised(ConsoleId, Name)
@@ -255,6 +260,8 @@ spec fn matches_latest_event(console: Unit, id: ConsoleId, events: [Event]) -> B
     and (console.standing is :removed) == history.is_removed(events, id)
     and (not history.is_idle(events, id)
       or console.needs_power_cycle != history.is_ready(events, id))
+    and (console.standing is not :withdrawn or console.job is not some(:run(_)))
+    and (not console.is_midway_back() or history.has_just_booted(events, id))
 }
 
 pub spec fn is_recorded(run: Run, build: BuildId, events: [Event]) -> Bool {
@@ -308,7 +315,8 @@ pub fn Rack.allows(self, event: Event) -> Bool {
     :added(name, _) => @find_console(name) is none
     :revised(id, _) => @consoles.get(Int(id)) is some(console) and not console.has_passed_check()
     :removed(id) => @is_idle(id)
-    :returned(id) => @consoles.get(Int(id))?.standing == :removed
+    :returned(id) => @consoles.get(Int(id)) is some(console)
+      and (console.standing is :removed or console.is_midway_back())
     :started(id, job) => @is_idle(id) and @can_start(@consoles[id], job)
     :finished(id, job, _) => @consoles.get(Int(id))?.job == job
   }

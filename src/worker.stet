@@ -57,9 +57,6 @@ pub fn run(setup: Setup) {
 }
 
 fn tend(setup: Setup, slot: Slot, id: ConsoleId) {
-  // A console rests for failing a job, and not just for being withdrawn. Otherwise one that needs a
-  // power cycle would spend its next chance on that, and never get as far as the check.
-  var owes_rest = false
   while ledger.changed.wait_until(forever, () => Ledger.next_job(id) is not none) {
     // The job is chosen only now, so that a slot that can't be reached never holds up a build.
     var connection = reach(setup, slot, id) else return
@@ -70,14 +67,11 @@ fn tend(setup: Setup, slot: Slot, id: ConsoleId) {
     tasks.uncanceled(forever, () => do_job(setup, slot, edit connection, id, job))
     _ = take connection  // This closes it.
 
-    console = Ledger.console(id)
-    if console.last_withdrawal != last_withdrawal { owes_rest = true }
-
-    // A console that didn't pass its check is cycled first, so it doesn't rest while it's stuck.
-    if owes_rest and not (job is :check and console.needs_power_cycle) {
+    // A console rests for failing a job, and not just for being withdrawn. So nothing comes between
+    // its next power cycle and its check, which matters to one that locks up when it's idle.
+    if Ledger.console(id).last_withdrawal != last_withdrawal {
       log(slot, "withdrawn, with another chance in {setup.rest}")
       _ = tasks.sleep(setup.rest)
-      owes_rest = false
     }
   }
 }

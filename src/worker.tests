@@ -253,9 +253,9 @@ test "each console is checked once, and a broken one after each rest until it pa
     worker = start_worker("--silence 5s --rest 20s")
     wait(15s)
     expect runs_on("a2").size == 1 and worker.stderr().contains("a2: withdrawn")
-    expect Boards.cycles.get(known_good) == 1  // It isn't left stuck while it rests.
+    expect Boards.cycles.get(known_good) is none  // That comes after its rest.
     wait(25s)
-    expect runs_on("a2").size == 2
+    expect runs_on("a2").size == 2 and Boards.cycles.get(known_good) == 1
     Boards.broken.clear()
     wait(1m)
     expect runs_on("a2").size == 3 and runs_on("a1") == [known_good]
