@@ -20,6 +20,7 @@ pub shared type TestBoards {
   pub broken: Set<Text> = Set(),          // These hang whatever they run.
   pub wrecked: Set<Text> = Set(),         // So do these, until their power is cycled.
   pub garbled: Set<Text> = Set(),         // These say FAIL to everything, until they're cycled.
+  pub unfit: Map<Text, Text> = Map(),     // These are wrecked by any program but the one given.
   pub lock_up_after: Duration = forever,  // Any console is wrecked by being idle for this long.
   pub last_used: Map<Text, MonotonicTime> = Map(),
   pub runs: List<(Text, Text)> = [],   // Each console and program that started.
@@ -37,6 +38,7 @@ pub TestBoards is Boards {
     }
 
     @last_used[console] = now
+    if @unfit.get(console) is some(only) and only != program { @wrecked.add(console) }
 
     is_stuck = @broken.has(console) or @wrecked.has(console)
     play = if is_stuck {
@@ -49,6 +51,7 @@ pub TestBoards is Boards {
 
     if program.lines().has("wreck the console") { @wrecked.add(console) }
     if program.lines().has("garble the console") { @garbled.add(console) }
+    if program.lines().has("leave the console unfit") { @unfit[console] = program }
     @runs.push((console, program))
     @last_program[console] = program
 
@@ -61,6 +64,7 @@ pub TestBoards is Boards {
   fn cycle_power(edit self, console: Str) {
     @wrecked.swap_remove(console)
     @garbled.swap_remove(console)
+    @unfit.swap_remove(console)
     @last_used[console] = Clock.monotonic()
     if @last_program.swap_remove(console) is some(program) { @cycles.increment(program) }
   }

@@ -119,6 +119,37 @@ test "a hang on one console doesn't hold up the others" {
   })
 }
 
+test "a good build isn't blamed for consoles that other games have left stuck" {
+  with_club(() => {
+    write_file("consoles.json", club.list_of(["a1", "a2"]))
+    games = [
+      submit("one", "one\nleave the console unfit"),
+      submit("two", "two\nleave the console unfit"),
+    ]
+    _ = start_worker("--silence 1s --rest 3s")
+    wait(3s)
+    expect Boards.unfit.size == 2
+    good = submit("good", "fine")
+    wait(15s)
+    expect status_of(good) == "1 of 10 inconclusive"
+    expect games.all(game => status_of(game) == "0 of 10 passed")
+    expect run_command("status").stdout.count("in service") == 2
+  })
+}
+
+test "a good build isn't blamed for consoles that have locked up while idle" {
+  with_club(() => {
+    write_file("consoles.json", club.list_of(["a1", "a2"]))
+    Boards.lock_up_after = 2s
+    _ = start_worker("--silence 1s --rest 3s")
+    wait(5s)
+    good = submit("good", "fine")
+    wait(15s)
+    expect status_of(good) == "1 of 10 inconclusive"
+    expect run_command("status").stdout.count("in service") == 2
+  })
+}
+
 test "a build that hangs everywhere costs its allowance and no more" {
   allowance = each(1, 2, 3, 4)
   with_club(() => {
