@@ -190,6 +190,20 @@ pub spec fn is_witness(events: [Event], build: BuildId, console: ConsoleId) -> B
   }
 }
 
+pub spec fn starts_another_build(event: Event, build: BuildId, console: ConsoleId) -> Bool {
+  event is :started(on, :run(id)) and on == console and id != build
+}
+
+// The console has passed the known good program since the event at this position, and has run no
+// other build since that check.
+pub spec fn is_fresh_for(events: [Event], at: Int, build: BuildId, console: ConsoleId) -> Bool {
+  0 <= at and any checked in at..events.size {
+    is_passed_check(events[checked], console) and every later in checked..events.size {
+      not starts_another_build(events[later], build, console)
+    }
+  }
+}
+
 // How many of the build's runs the console has lost, as by a bad load, since its latest retest.
 pub spec fn losses(events: [Event], build: BuildId, console: ConsoleId) -> Int {
   claim result == 0 or has_run(events, build)

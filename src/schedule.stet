@@ -22,6 +22,9 @@ pub fn next_job(rack: Rack, id: ConsoleId) -> Job? {
     result == :power_cycle or history.is_removed(rack.events, id)
   }
 
+  // No build is crosschecked on a console that may already have been stuck.
+  claim if result is some(:run(build)) { is_fair_trial(rack, id, build) }
+
   // A free console gets the first in line of the builds that are due, and is left idle only if
   // none is.
   claim if result is some(:run(build)) { is_free(rack, id) and is_due(rack, id, build) }

@@ -511,6 +511,35 @@ test "whatever a build does to its consoles, the next one passes, and the work e
   }
 }
 
+test "however other games leave the consoles, a good build is never blamed, and the work ends" (
+  order: List<Slot>,
+  passes: [FewPasses; 4],
+  good_one: Slot,
+  symptom: Ending,
+) {
+  var rack = working_rack(), stuck = Set<ConsoleId>()
+  for asked in passes { _ = add_build(edit rack, passes: asked) }
+  good = BuildId(good_one)
+  for slot in order + List.filled_by(800, turn => Slot(turn % 4)) {
+    // The other games always pass, and then no other program does until the console is cycled.
+    id = ConsoleId(slot)
+    job = rack.consoles[id].job
+    is_game = job is some(:run(build)) and build != good
+    ending = if stuck.has(id) and job != :power_cycle and not is_game { symptom } else { :all_well }
+    rack.apply(next_event(rack, id, ending) else continue)
+    if is_game { stuck.add(id) }
+    if job == :power_cycle or (job == :check and ending.of_other is :passed) {
+      stuck.swap_remove(id)
+    }
+
+    expect verdicts.judge(rack, good, "A") is not :blamed(_, _)
+  }
+
+  for id in [a1, a2, a3, b1] {
+    expect rack.consoles[id].standing is :in_service and next_job(rack, id) is none
+  }
+}
+
 test "whatever ails a console, it comes back if a power cycle cures that" (
   turns: List<(Slot, Ending)>,
 ) {

@@ -50,6 +50,18 @@ spec fn is_free(rack: Rack, console: ConsoleId) -> Bool {
   history.is_ready(rack.events, console) and history.is_trusted(rack.events, console)
 }
 
+// A run of the build here would be no crosscheck, or else nothing else has had the chance to upset
+// the console since it proved good, which was after the failure that's in question.
+pub spec fn is_fair_trial(rack: Rack, console: ConsoleId, build: BuildId) -> Bool {
+  every other: ConsoleId, at: Int {
+    if other != console
+        and is_of_revision(rack, other, rack.consoles[console].revision)
+        and history.failure_stands(rack.events, at, build, other) {
+      history.is_fresh_for(rack.events, at, build, console)
+    }
+  }
+}
+
 // The consoles that a build has failed on can be read off its runs.
 proof fn failures_match_runs(rack: Rack, build: BuildId) {
   require Int(build) < rack.builds.size
