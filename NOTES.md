@@ -25,6 +25,9 @@ None.
 11. Once the worker has taken my shelving, no run of that build starts until it's retested, even
     after a restart.
 12. A build's shelvings and retests take effect in the order that they were made.
+13. A crosscheck of my build starts only on a console that has passed the known good program since
+    the first failure, and has run no other build since, even after a restart. A crosscheck is any
+    run of a build that has a failure standing on another console of that revision.
 
 ## Other rules that a user would notice
 - A build is its author, its title and its bytes. It arrives with the allowance that the worker has
@@ -56,6 +59,9 @@ None.
   builds too. A build that's still in the inbox is as old as its latest submission.
 - A build that fails on a console that then proves good, and gets the rest of its passes on others
   of that revision, is inconclusive there. It isn't tried again unless more passes are asked.
+- Every free console that has a crosscheck first in line is checked if rule 13 needs that, even if
+  another then gets the run. One that can't be reached for that check stays in service. If the worker
+  dies during it, the console is cycled and stays in service. A check doesn't expire with time.
 - Each run costs its build a power cycle, unless the game passes, or says that it failed and the
   console then passes its very next check. That's so even if the console or the worker was at fault,
   and it's never refunded. The allowance is for all revisions together. Any further cycles before

@@ -288,6 +288,11 @@ fn Keeper.start(edit self, id: ConsoleId, job: Job) -> Bool fails error.Error {
         == if result { old @rack.events + [:started(id, job)] } else { old @rack.events }
   }
 
+  // The rack itself allows any crosscheck, for the sake of older journals.
+  claim if succeeds and result and job is :run(build) {
+    schedule.is_fair_trial(old @rack, id, build)
+  }
+
   if @next_job(id) != job { return false }
   @record(:started(id, job))
   true

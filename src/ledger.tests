@@ -35,6 +35,23 @@ test "a run that a restart interrupts keeps the cycle that it took" {
   expect keeper.next_job(a1) == :power_cycle and keeper.next_job(a2) is none
 }
 
+test "a restart forgets neither a check for a crosscheck, nor another build's run since it" {
+  start_a_run()
+  var keeper = restart()
+  keeper.finish(a1, :run(comet), :failed("oops"))
+  expect keeper.start(a1, :check)
+  keeper.finish(a1, :check, :passed)
+  keeper.accept(keeper.build_name(comet), 1, passes: 2)
+  keeper.accept(BuildName.of_image("ann", "maze", "abc"), 1, passes: 1)
+  for job in [Job.check, :run(comet), :run(BuildId(1)), :check, :run(comet)] {
+    _ = take keeper
+    keeper = restart()
+    _ = keeper.line_up([("a1", "A"), ("a2", "A")])
+    expect keeper.start(a2, job)
+    keeper.finish(a2, job, :passed)
+  }
+}
+
 test "a retest is taken once, under the maximum of the worker that takes it" {
   start_a_run()
   var keeper = restart()
@@ -168,6 +185,23 @@ test "an older journal is read, though its runs went on past the cycles that FAI
   ] {
     expect replay(edit rack, bytes.encode(event))
   }
+}
+
+test "an older journal is read, with its blame, though no check came before its crosscheck" {
+  var rack = working_rack()
+  job = Job.run(add_build(edit rack))
+  for console in [a1, a2] {
+    for (done, outcome) in [
+      (job, Outcome.hung("stuck")),
+      (:power_cycle, :passed),
+      (:check, :passed),
+    ] {
+      expect replay(edit rack, bytes.encode(Event.started(console, done)))
+      expect replay(edit rack, bytes.encode(Event.finished(console, done, outcome)))
+    }
+  }
+
+  expect reports.overview(rack).contains("2 of 10       blamed")
 }
 
 test "an older journal is read, though its checks that said FAIL had no power cycle between them" {

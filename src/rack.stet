@@ -47,6 +47,9 @@ pub fn Outcome.text(self) -> Text {
   }
 }
 
+// The builds that a console has started since it last passed a check.
+pub type Workload = no_build | only(BuildId) | several_builds
+
 pub data Unit {
   name: Name,
   revision: Name,
@@ -55,6 +58,7 @@ pub data Unit {
   needs_power_cycle: Bool = true,
   job: Job? = none,
   last_passed_check: Step = 0,
+  since_check: Workload = :no_build,
   last_withdrawal: Step = 0,
   // The build that has just said FAIL here, until the check that follows has ended.
   just_failed: BuildId? = none,
@@ -64,6 +68,11 @@ pub data Unit {
 
 // Until it has, a console runs no build, and its revision may just be a slip in the list.
 pub fn Unit.has_passed_check(self) -> Bool { @last_passed_check > 0 }
+
+// Since it last passed a check, that is.
+pub fn Unit.has_run_no_build_but(self, build: BuildId) -> Bool {
+  @since_check is :no_build or @since_check == :only(build)
+}
 
 // It's withdrawn, and has had the power cycle of a new chance, but not yet the check.
 pub fn Unit.is_midway_back(self) -> Bool {
@@ -208,6 +217,7 @@ pub type Rack {
   // The consoles and the runs say just what the events do.
   claim every id: ConsoleId, console in @consoles { matches_events(console, id, @events) }
   claim every id: ConsoleId, console in @consoles { matches_latest_event(console, id, @events) }
+  claim every id: ConsoleId, console in @consoles { matches_starts(console, id, @events) }
   claim every id: BuildId, build in @builds {
     every run in build.runs { is_recorded(run, id, @events) }
   }
@@ -262,6 +272,14 @@ spec fn matches_latest_event(console: Unit, id: ConsoleId, events: [Event]) -> B
       or console.needs_power_cycle != history.is_ready(events, id))
     and (console.standing is not :withdrawn or console.job is not some(:run(_)))
     and (not console.is_midway_back() or history.has_just_booted(events, id))
+}
+
+spec fn matches_starts(console: Unit, id: ConsoleId, events: [Event]) -> Bool {
+  every build: BuildId {
+    console.has_run_no_build_but(build) == every at in console.last_passed_check..events.size {
+      not history.starts_another_build(events[at], build, id)
+    }
+  }
 }
 
 pub spec fn is_recorded(run: Run, build: BuildId, events: [Event]) -> Bool {
@@ -333,7 +351,8 @@ fn Rack.can_start(self, console: Unit, job: Job) -> Bool {
     :power_cycle => console.needs_power_cycle
     // The schedule cycles a console after a check that says FAIL, but older journals didn't.
     :check => not console.needs_power_cycle or console.check_said_fail
-    // Only the schedule counts the held cycles, since older journals have runs that didn't.
+    // Only the schedule counts the held cycles, and has a console checked before a crosscheck,
+    // since older journals have runs that went without.
     :run(id) => console.standing is :in_service
       and not console.needs_power_cycle
       and @builds.get(Int(id)) is some(build)
@@ -396,8 +415,7 @@ pub fn Rack.apply(edit self, event: Event) {
       @consoles[id].needs_power_cycle = true
     }
     :started(id, job) => {
-      @consoles[id].job = job
-      @consoles[id].check_said_fail = false
+      @consoles[id].start(job)
       if job is :run(build) { @builds[build].cycles_taken += 1 }
     }
     :finished(id, job, outcome) => {
@@ -432,6 +450,14 @@ fn Build.finish(edit self, take run: Run) {
   @runs.push(run)
 }
 
+fn Unit.start(edit self, job: Job) {
+  @job = job
+  @check_said_fail = false
+  if job is :run(build) {
+    @since_check = if @has_run_no_build_but(build) { :only(build) } else { :several_builds }
+  }
+}
+
 fn Unit.finish(edit self, job: Job, outcome: Outcome, step: Step) {
   @job = none
   @just_failed = if (job, outcome) is (:run(build), :failed(_)) { build } else { none }
@@ -442,6 +468,7 @@ fn Unit.finish(edit self, job: Job, outcome: Outcome, step: Step) {
     (:check, :passed) => {
       @standing = :in_service
       @last_passed_check = step
+      @since_check = :no_build
     }
     (:run(_) | :power_cycle, :passed) => {}
     (:run(_), _) => @standing = :suspect

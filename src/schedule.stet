@@ -14,8 +14,7 @@ pub fn next_job(rack: Rack, id: ConsoleId) -> Job? {
   claim if result is some(job) { rack.allows(:started(id, job)) }
   claim (result == :power_cycle)
     == (history.is_idle(rack.events, id) and not history.is_ready(rack.events, id))
-  claim (result == :check)
-    == (history.is_ready(rack.events, id) and not history.is_trusted(rack.events, id))
+  claim if not is_free(rack, id) { (result == :check) == history.is_ready(rack.events, id) }
 
   // Whatever got a console withdrawn, the next thing that's tried is a power cycle.
   claim if history.latest(rack.events, id) is some(event) and history.is_withdrawal(event, id) {
@@ -25,13 +24,15 @@ pub fn next_job(rack: Rack, id: ConsoleId) -> Job? {
   // No build is crosschecked on a console that may already have been stuck.
   claim if result is some(:run(build)) { is_fair_trial(rack, id, build) }
 
-  // A free console gets the first in line of the builds that are due, and is left idle only if
-  // none is.
+  // A free console gets the first in line of the builds that are due, or a check if that needs one.
+  // It's left idle if none is due, and only then.
   claim if result is some(:run(build)) { is_free(rack, id) and is_due(rack, id, build) }
+  claim if is_free(rack, id) and result is not none {
+    any build: BuildId { is_due(rack, id, build) }
+  }
+
   claim every build: BuildId {
-    if is_free(rack, id) and is_due(rack, id, build) {
-      result is some(:run(first)) and goes_no_later(rack, id, first, build)
-    }
+    if is_free(rack, id) and is_due(rack, id, build) { serves_first(rack, id, result, build) }
   }
 
   console = rack.consoles[id]
@@ -39,7 +40,33 @@ pub fn next_job(rack: Rack, id: ConsoleId) -> Job? {
   if console.needs_power_cycle { return :power_cycle }
   if console.standing is not :in_service { return :check }
 
-  :run(try first_in_line(rack, id))
+  build = try first_in_line(rack, id)
+  if needs_check_before(rack, id, build) { :check } else { :run(build) }
+}
+
+// A console can get stuck with no sign of it, from a game that passes or from being idle. The power
+// cycle after a hang would hide that, so a crosscheck needs a check that comes before it.
+fn needs_check_before(rack: Rack, id: ConsoleId, build: BuildId) -> Bool {
+  claim result == not is_fair_trial(rack, id, build)
+
+  console = rack.consoles[id]
+  runs = rack.builds[build].runs
+  prove every run in runs {
+    verdicts.weigh(rack, run).is_standing_failure()
+      == history.failure_stands(rack.events, run.ended - 1, build, run.console)
+  }
+
+  prove every run in runs {
+    (console.last_passed_check > run.ended and console.has_run_no_build_but(build))
+      == history.is_fresh_for(rack.events, run.ended - 1, build, id)
+  }
+
+  runs.any(run => {
+    run.console != id
+      and verdicts.weigh(rack, run).is_standing_failure()
+      and rack.consoles[run.console].revision == console.revision
+      and not (console.last_passed_check > run.ended and console.has_run_no_build_but(build))
+  })
 }
 
 // The fewest passes go first, so a long test can't hold up a newcomer. The oldest wins a tie.

@@ -6,6 +6,13 @@ import ./stories {
 }
 import ./verdicts
 
+// Expects the console's next job to be a check, which it passes, and returns the job after that.
+fn job_after_check(edit rack: Rack, console: ConsoleId) -> Job? {
+  expect next_job(rack, console) == :check
+  do_job(edit rack, console, :check, :passed)
+  next_job(rack, console)
+}
+
 test "a build runs on each revision at once, but on one console of each" {
   var rack = working_rack()
   first = add_build(edit rack)
@@ -19,11 +26,58 @@ test "a hang is crosschecked while its console is cycled and checked" {
   var rack = working_rack()
   build = add_build(edit rack)
   do_job(edit rack, a1, :run(build), :hung("stuck"))
-  expect next_job(rack, a1) == :power_cycle and next_job(rack, a2) == :run(build)
+  expect next_job(rack, a1) == :power_cycle and job_after_check(edit rack, a2) == :run(build)
   do_job(edit rack, a1, :power_cycle, :passed)
   expect next_job(rack, a1) == :check
   do_job(edit rack, a1, :check, :passed)
   expect next_job(rack, a1) is none
+}
+
+test "a crosscheck needs a check that's later than the failure, and no other build since" {
+  var rack = working_rack()
+  build = add_build(edit rack, passes: 5)
+  other = add_build(edit rack)
+  check(edit rack, a2, :passed)
+  do_job(edit rack, a1, :run(build), each(Outcome.failed("oops"), :hung("stuck")))
+  expect job_after_check(edit rack, a2) == :run(build)
+  do_job(edit rack, a2, :run(build), :passed)
+
+  // The other build now has the fewest passes, and isn't being crosschecked.
+  expect next_job(rack, a2) == :run(other)
+  do_job(edit rack, a2, :run(other), :passed)
+  expect job_after_check(edit rack, a2) == :run(build)
+  do_job(edit rack, a2, :run(build), :passed)
+  expect next_job(rack, a2) == :run(build)
+}
+
+test "a run is no crosscheck if the failure was on another revision, was lost or is reopened" {
+  var rack = working_rack()
+  build = add_build(edit rack)
+  fail_on_good_console(edit rack, build, b1)
+  do_job(edit rack, a1, :run(build), each(Outcome.lost("bad load"), :interrupted))
+  expect next_job(rack, a3) == :run(build)
+  do_job(edit rack, a2, :run(build), :hung("stuck"))
+  check(edit rack, a2, :hung("stuck"))
+  expect next_job(rack, a3) == :run(build)
+}
+
+test "a console chooses afresh after its check for a crosscheck, which costs no build anything" {
+  var rack = working_rack()
+  build = add_build(edit rack)
+  newer = add_build(edit rack)
+  fail_on_good_console(edit rack, build, a1)
+  expect next_job(rack, a2) == :check and job_after_check(edit rack, a3) == :run(build)
+  rack.apply(:started(a2, :check))
+  rack.apply(:started(a3, :run(build)))
+  outcome = each(Outcome.passed, :failed("bad RAM"), :hung("stuck"), :lost("bad load"))
+  rack.apply(:finished(a2, :check, outcome))
+  if outcome is :passed {
+    expect next_job(rack, a2) == :run(newer)
+  } else {
+    expect rack.consoles[a2].standing == :withdrawn and next_job(rack, a2) == :power_cycle
+  }
+
+  expect rack.cycles_used(build) == 0 and rack.cycles_used(newer) == 0
 }
 
 test "a blamed build is run again only when a failure is reopened" {
@@ -32,14 +86,14 @@ test "a blamed build is run again only when a failure is reopened" {
   for console in [a1, a2] { fail_on_good_console(edit rack, build, console) }
   expect next_job(rack, a3) is none
   check(edit rack, a1, :failed("bad RAM"))
-  expect next_job(rack, a3) == :run(build) and next_job(rack, a2) is none
+  expect job_after_check(edit rack, a3) == :run(build) and next_job(rack, a2) is none
 }
 
 test "two failures on one console still call for a crosscheck" {
   var rack = working_rack()
   build = add_build(edit rack)
   for _ in 0..2 { fail_on_good_console(edit rack, build, a1) }
-  expect next_job(rack, a2) == :run(build)
+  expect job_after_check(edit rack, a2) == :run(build)
 }
 
 test "a reopened failure goes before newer builds, if it has a power cycle to spare" {
@@ -53,7 +107,7 @@ test "a reopened failure goes before newer builds, if it has a power cycle to sp
 
   newer = add_build(edit rack)
   check(edit rack, a1, :failed("bad RAM"))
-  check(edit rack, a1, :passed)
+  for console in [a1, a3] { check(edit rack, console, :passed) }
   expect next_job(rack, each(a1, a3)) == :run(if gets_a_run { reopened } else { newer })
 }
 
@@ -68,6 +122,7 @@ test "a FAIL holds its build's last cycle until the check, and gets it back only
   build = add_build(edit rack, allowance: 1)
   do_job(edit rack, a1, :run(build), :failed("oops"))
   expect next_job(rack, a2) is none and rack.cycles_used(build) == 0
+  check(edit rack, a2, :passed)
   check(edit rack, a1, outcome)
   expect (next_job(rack, a2) == :run(build)) == gets_a_run
 
@@ -106,7 +161,7 @@ test "a long test goes on after one failure, on the other consoles, and ends at 
   build = add_build(edit rack, passes: 5)
   do_job(edit rack, a1, :run(build), :passed)
   fail_on_good_console(edit rack, build, a1)
-  expect next_job(rack, a1) is none and next_job(rack, a2) == :run(build)
+  expect next_job(rack, a1) is none and job_after_check(edit rack, a2) == :run(build)
   do_job(edit rack, a2, :run(build), :passed)
   fail_on_good_console(edit rack, build, a2)
   expect verdicts.judge(rack, build, "A") == :blamed(a1, a2) and next_job(rack, a3) is none
@@ -161,7 +216,7 @@ test "a shelved build gets no run, even on a new revision, until a retest gives 
   rack.apply(:resubmitted(build, 2))
   c1 = ConsoleId(rack.consoles.size)
   rack.apply(:added("c1", "C"))
-  check(edit rack, c1, :passed)
+  for fresh in [a2, c1] { check(edit rack, fresh, :passed) }
   console = each(a2, b1, c1)
   expect next_job(rack, console) is none and not rack.allows(:started(console, :run(build)))
 
@@ -354,6 +409,30 @@ fn model_choice(rack: Rack, events: [Event], console: ConsoleId) -> BuildId? {
   due.min_by(id => (model_passes(events, id, peers), Int(id)))
 }
 
+// The next job of a console that's idle and in service.
+fn model_job(rack: Rack, events: [Event], console: ConsoleId) -> Job? {
+  latest = events.last_where(event => event is :finished(id, _, _) and id == console)
+  if latest is some(:finished(_, _, :interrupted)) { return :power_cycle }
+  build = try model_choice(rack, events, console)
+  if model_may_start(events, build, console) { :run(build) } else { :check }
+}
+
+// The run is no crosscheck, or the console has passed the known good program since the failure, and
+// has run no other build since that check.
+fn model_may_start(events: [Event], build: BuildId, console: ConsoleId) -> Bool {
+  if console == b1 { return true }
+  checked = events.find_last_where(event => event == :finished(console, :check, :passed)) else 0
+  has_run_another = events[checked..].any(event => {
+    event is :started(on, :run(id)) and on == console and id != build
+  })
+
+  [a1, a2, a3].all(peer => {
+    peer == console
+      or not model_failure_stands(events, build, peer)
+      or not (has_run_another or model_failure_stands(events[checked..], build, peer))
+  })
+}
+
 fn model_failure_stands(events: [Event], build: BuildId, console: ConsoleId) -> Bool {
   since = events.find_last_where(event => withdraws(event, console)) else 0
   events[since..].any(event => {
@@ -433,7 +512,10 @@ test "verdicts, turns and power cycles match the model, whatever happens" (
     opening: List<Move> = if round == 0 { [:submit(3, 1)] } else { [] }
     for move in opening + moves.first_items(40) {
       event = event_of(rack, move) else continue
-      if event is :started(_, :run(build)) { expect not model_is_shelved(events, build) }
+      if event is :started(console, :run(build)) {
+        expect not model_is_shelved(events, build) and model_may_start(events, build, console)
+      }
+
       rack.apply(event)
       events.push(event)
     }
@@ -448,7 +530,7 @@ test "verdicts, turns and power cycles match the model, whatever happens" (
 
     for id: ConsoleId, console in rack.consoles {
       if console.standing is :in_service and console.job is none {
-        expect next_job(rack, id) == model_choice(rack, events, id).map(build => Job.run(build))
+        expect next_job(rack, id) == model_job(rack, events, id)
       }
     }
 

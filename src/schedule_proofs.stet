@@ -62,6 +62,16 @@ pub spec fn is_fair_trial(rack: Rack, console: ConsoleId, build: BuildId) -> Boo
   }
 }
 
+// The job is for a build that's due and goes no later than this one. It's that build's run, or else
+// the check without which the run wouldn't be fair.
+spec fn serves_first(rack: Rack, console: ConsoleId, job: Job?, build: BuildId) -> Bool {
+  any first: BuildId {
+    is_due(rack, console, first)
+      and goes_no_later(rack, console, first, build)
+      and job == if is_fair_trial(rack, console, first) { Job.run(first) } else { Job.check }
+  }
+}
+
 // The consoles that a build has failed on can be read off its runs.
 proof fn failures_match_runs(rack: Rack, build: BuildId) {
   require Int(build) < rack.builds.size
@@ -95,7 +105,5 @@ pub proof fn open_verdict_gets_a_run(rack: Rack, console: ConsoleId, build: Buil
 
   require not has_its_passes(rack, build, rack.consoles[console].revision)
 
-  claim if next_job(rack, console) returns job {
-    job is some(:run(first)) and goes_no_later(rack, console, first, build)
-  }
+  claim if next_job(rack, console) returns job { serves_first(rack, console, job, build) }
 }
