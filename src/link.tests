@@ -1,3 +1,4 @@
+import error
 import fake_net
 
 with fake_net
@@ -142,6 +143,46 @@ test "a controller that stops reading can't hold up a load past its limit" {
   })
 
   expect outcome is :lost(_)
+}
+
+// How a controller takes a program: it stops for a while, and then reads this many more bytes.
+data Gulp { pause: Duration, bytes: Int }
+
+// Loads a program that passes, on a controller that reads in these gulps, and then reads the rest.
+fn load_in_gulps(answer_limit: Duration, size: Size, gulps: [Gulp]) -> Outcome {
+  listener = net.listen("127.0.0.1", 7001)
+  address = settings.parse_peer("127.0.0.1:7001") else panic("that's an address")
+  image = List.filled(size, u8(0))
+  (outcome, _) = tasks.all(
+    () => {
+      slot = Slot { name: "a1", revision: "A", address }
+      var link = open(slot, TimeLimits { ..limits, answer: answer_limit })
+      link.run(image)
+    },
+    // The worker hangs up on a load that's late.
+    () => take_load(listener, image, gulps) catch error.Error(_) {},
+  )
+  outcome
+}
+
+fn take_load(listener: net.Conn, image: [u8], gulps: [Gulp]) {
+  :ok(worker) = listener.next_client() else panic("the worker connects")
+  worker.add("CONSOLE a1 A\n")
+  expected = concat(["LOAD {image.size}\n", image])
+  var received = List<u8>(), wanted = 0
+  for gulp in copy gulps + [Gulp { pause: 0s, bytes: expected.size }] {
+    _ = tasks.sleep(gulp.pause)
+    wanted = min(wanted + gulp.bytes, expected.size)
+    while received.size < wanted { received.append(worker.next() else return) }
+  }
+
+  expect received == expected
+  worker.add("LOADED {crc.crc32(0, image).hex(8)}\n")
+  if worker.next() is not none { worker.add("RUNNING\nPASS\n") }
+}
+
+test "a controller may wait 35 seconds before it reads a large program" {
+  expect load_in_gulps(10m, 8 << 20, [Gulp { pause: 35s, bytes: 0 }]) == :passed
 }
 
 test "a flood of lines neither outlasts a deadline nor holds up other tasks" {
