@@ -185,6 +185,23 @@ test "a controller may wait 35 seconds before it reads a large program" {
   expect load_in_gulps(10m, 8 << 20, [Gulp { pause: 35s, bytes: 0 }]) == :passed
 }
 
+type Share = Int where 1 <= it <= 10
+type GulpSize = Int where 0 <= it <= 70_000
+type Pauses = List<(Share, GulpSize)> where 1 <= it.size <= 4
+
+test "a load may take its whole limit, however the controller pauses, and no longer" (
+  pauses: Pauses,
+) {
+  limit = each(5s, 1m, 10m, 24h)
+  size = each(1, 600_000)
+  is_late = each(false, true)
+  time = if is_late { limit + 1s } else { limit - 1s }
+  shares = pauses.sum(((share, _)) => share)
+  gulps = pauses.map(((share, bytes)) => Gulp { pause: time * share / shares, bytes })
+  outcome = load_in_gulps(limit, size, gulps)
+  expect if is_late { outcome is :lost(_) } else { outcome is :passed }
+}
+
 test "a flood of lines neither outlasts a deadline nor holds up other tasks" {
   _ = play([:say("CONSOLE a1 A{"\nPROGRESS 1".repeat(50)}")], (edit link) => {
     expect link.next_line(Clock.monotonic()) is none
