@@ -70,6 +70,8 @@ None.
   inconclusive when a failure is reopened. A run that says FAIL holds its cycle until the check.
 - A console that has lost a build's run twice, as by a bad load, isn't given that build again, even
   after a withdrawal, until a retest. So the build may stay inconclusive with cycles to spare.
+- Sending a program may take the whole `--answer-limit`, however the controller pauses. The wait for
+  `LOADED` then has that limit again, from when the system has taken the last byte to send.
 - Any run but a pass makes its console a suspect. So is a new console, which begins with a power
   cycle and a check.
 - A check or a power cycle that goes wrong in any way withdraws the console, unless it's the worker

@@ -159,6 +159,7 @@ latest runs, spent cycles and shelvings. These are only tested:
 - That a build's runs take consoles out of service no more often than its allowance, and that this
   also covers the power cycle after a check that its `FAIL` led to.
 - When a program has been quiet or has run for too long, and that each option sets its own limit.
+- That a load may take the whole `--answer-limit`, however the controller pauses.
 - That a run which goes well is recorded as such, and not as lost.
 - That a build's digest covers all of its bytes. It's too short to stop a forgery (NOTES.md).
 - The bytes that are sent to a controller, the test of their CRC, the reading of its lines, and

@@ -125,7 +125,10 @@ fn Link.await_answer(edit self, expected: Str) {
 }
 
 fn Link.send(self, bytes: [u8]) {
-  tasks.limit_waits(@limits.answer, () => @connection.add(bytes)) catch e {
+  // Without an idle timeout, a write gives up on a peer that pauses for 30 seconds.
+  tasks.limit_waits(@limits.answer, () => {
+    tasks.idle_write_timeout(@limits.answer, () => @connection.add(bytes))
+  }) catch e {
     fail Trouble { reason: "{e}" }
   }
 }
