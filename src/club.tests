@@ -118,6 +118,14 @@ pub fn shelve(name: BuildName) {
     == CommandResult { stdout: "The report will be in {report_path(name)}\n" }
 }
 
+// Counts the times that the build's stored file has been read.
+pub fn count_reads(name: BuildName) -> Int {
+  Fs.read.calls.count(call => {
+    :path(path) = call.args.at else return false
+    path.display().starts_with("data/builds/") and path.display().ends_with(name.text())
+  })
+}
+
 pub fn report_path(name: BuildName) -> Text { "data/reports/ann/{name.title}.{name.digest}.txt" }
 
 pub fn report_of(name: BuildName) -> Text {

@@ -74,6 +74,24 @@ test "a long test doesn't hold up a newcomer" {
   })
 }
 
+type Few = Int where 1 <= it <= 3
+type Games = List<(Few, Bool)> where 1 <= it.size <= 3
+
+test "however many consoles are idle, a build's file is read just once for each load" (
+  games: Games,
+  allowance: Few,
+) {
+  with_club(() => {
+    _ = start_worker("--allowance {allowance}")
+    for at, (passes, is_bad) in games {
+      program = if is_bad { "game {at}\nfail on A" } else { "game {at}" }
+      build = submit("game", program, "--passes {passes}")
+      wait(3s)
+      expect club.count_reads(build) == count_runs(program)
+    }
+  })
+}
+
 test "a console that dies is withdrawn, and the blame that rested on it is reopened" {
   with_club(() => {
     write_file("consoles.json", club.list_of(["a1", "a2"]))
