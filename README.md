@@ -48,7 +48,8 @@ build that hangs on a stuck console pays a power cycle, and ends inconclusive.
     kill $(jobs -p)
 
 A build can't be empty, or larger than 64 MiB (67,108,864 bytes), and nor can the known good
-program. The worker needs about twice a build's size in memory for each console that's loading it.
+program. The worker needs about twice a build's size in memory for each console that's loading it,
+and next to none for the others.
 
 `rack work --help` lists the allowance of power cycles and the time limits. Everything is kept in
 ./data, or the folder that `--data` names. Ctrl-C lets the running jobs end, and a second one doesn't
@@ -166,6 +167,7 @@ latest runs, spent cycles and shelvings. These are only tested:
   which slot a task talks to. The simulated consoles count their own power cycles.
 - That a build whose file is no good, or too large for memory, is held back alone and at no cost,
   and goes on once the file is mended.
+- That idle consoles don't read a build's file, or add to the memory that it takes.
 - That a file of 1 byte to 64 MiB is accepted, and that refusing one writes nothing.
 - That builds arrive in the order that they were submitted, and are saved under the right paths.
 - That the numbers on the command line reach the ledger, that a build which is submitted twice

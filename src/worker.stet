@@ -1,5 +1,5 @@
 // The worker has a task for each console, and one each for the inbox, the reports and the builds
-// that are held back. They share only the ledger.
+// that are held back. They share only the ledger, and the consoles' turns at reading a build.
 import system
 import tasks
 import ./folder { Folder }
@@ -9,6 +9,7 @@ import ./ledger { Ledger }
 import ./link { Link, Slot, TimeLimits }
 import ./publisher { Publisher }
 import ./rack { Allowance, ConsoleId, Job, Outcome, Rack }
+import ./readers { Readers }
 
 const redial_delay = 5s
 
@@ -33,7 +34,7 @@ pub fn run(setup: Setup) {
 
   var keeper = ledger.open(setup.folder)
   ids = keeper.line_up(setup.slots.map(slot => (slot.name, slot.revision)))
-  with Ledger = take keeper {
+  with Ledger = take keeper, Readers = readers.Turns.new() {
     // This comes first, so that no newer build takes the place of one that has been mended.
     holds.look_at_start(setup.folder)
 
@@ -149,9 +150,14 @@ fn do_job(setup: Setup, slot: Slot, edit connection: Link, id: ConsoleId, job: J
   program: List<u8>? = match job {
     :power_cycle => none
     :check => copy setup.known_good
-    :run(build) => setup.folder.read_stored(Ledger.build_name(build)) catch e {
-      if Ledger.lose_file(build) { log(slot, e.reason) }
-      return
+    :run(build) => {
+      // Nothing waits between the end of this turn and the start, so the next reader sees that.
+      _turn = readers.wait_for_turn(build) else return
+      if Ledger.next_job(id) != job { return }
+      setup.folder.read_stored(Ledger.build_name(build)) catch e {
+        if Ledger.lose_file(build) { log(slot, e.reason) }
+        return
+      }
     }
   }
 
