@@ -48,8 +48,8 @@ build that hangs on a stuck console pays a power cycle, and ends inconclusive.
     kill $(jobs -p)
 
 A build can't be empty, or larger than 64 MiB (67,108,864 bytes), and nor can the known good
-program. The worker needs about twice a build's size in memory for each console that's loading it,
-and next to none for the others.
+program. The worker needs about a build's size in memory for each console that's loading it, and
+next to none for the others.
 
 `rack work --help` lists the allowance of power cycles and the time limits. Everything is kept in
 ./data, or the folder that `--data` names. Ctrl-C lets the running jobs end, and a second one doesn't

@@ -52,8 +52,8 @@ pub fn Folder.has_in_inbox(self, name: BuildName) -> Bool {
   false
 }
 
-// A build that was accepted may be of any size that can be run, which takes two copies of it. A
-// larger file mustn't end the worker by using up its memory.
+// A build that was accepted may be of any size up to half of the worker's memory. A larger file
+// mustn't end the worker by using that up.
 fn read_build(path: Path) -> List<u8> {
   memory = runtime.read(:memory_limit) else return io.read(path)
   io.read(path, max_bytes: memory / 2)

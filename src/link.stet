@@ -61,7 +61,9 @@ pub fn Link.run(edit self, image: [u8]) -> Outcome {
   claim result is not :interrupted
 
   {
-    @ask(concat(["LOAD {image.size}\n", image]), "LOADED {crc.crc32(0, image).hex(8)}")
+    loaded = "LOADED {crc.crc32(0, image).hex(8)}"
+    @send("LOAD {image.size}\n", image)
+    @await_answer(loaded)
     @ask("RUN\n", "RUNNING")
     @watch()
   } catch e {
@@ -124,10 +126,14 @@ fn Link.await_answer(edit self, expected: Str) {
   }
 }
 
-fn Link.send(self, bytes: [u8]) {
+// The program isn't joined to its command, as that would copy it for every console that's checked.
+fn Link.send(self, command: [u8], program: [u8] = []) {
   // Without an idle timeout, a write gives up on a peer that pauses for 30 seconds.
   tasks.limit_waits(@limits.answer, () => {
-    tasks.idle_write_timeout(@limits.answer, () => @connection.add(bytes))
+    tasks.idle_write_timeout(@limits.answer, () => {
+      @connection.add(command)
+      if not program.is_empty() { @connection.add(program) }
+    })
   }) catch e {
     fail Trouble { reason: "{e}" }
   }

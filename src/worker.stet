@@ -147,22 +147,24 @@ fn do_job(setup: Setup, slot: Slot, edit connection: Link, id: ConsoleId, job: J
     Ledger.start failed _ or Ledger.finish failed _ or Ledger.lose_file failed _
   }
 
-  program: List<u8>? = match job {
-    :power_cycle => none
-    :check => copy setup.known_good
-    :run(build) => {
-      // Nothing waits between the end of this turn and the start, so the next reader sees that.
-      _turn = readers.wait_for_turn(build) else return
-      if Ledger.next_job(id) != job { return }
-      setup.folder.read_stored(Ledger.build_name(build)) catch e {
-        if Ledger.lose_file(build) { log(slot, e.reason) }
-        return
-      }
+  var build_image = List<u8>()
+  if job is :run(build) {
+    // Nothing waits between the end of this turn and the start, so the next reader sees that.
+    _turn = readers.wait_for_turn(build) else return
+    if Ledger.next_job(id) != job { return }
+    build_image = setup.folder.read_stored(Ledger.build_name(build)) catch e {
+      if Ledger.lose_file(build) { log(slot, e.reason) }
+      return
     }
   }
 
   if not Ledger.start(id, job) { return }
-  outcome = if program is some(image) { connection.run(image) } else { connection.cycle_power() }
+  outcome = match job {
+    :power_cycle => connection.cycle_power()
+    :check => connection.run(setup.known_good)
+    :run(_) => connection.run(build_image)
+  }
+
   Ledger.finish(id, job, outcome)
   log(slot, "{Ledger.describe_job(job)} {outcome.text()}")
 }

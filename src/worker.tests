@@ -371,10 +371,11 @@ test "whatever a power cycle would cure is gone at a console's first new chance"
 
 test "a withdrawn console is checked at a restart, even if it needs a power cycle first" {
   with_club(() => {
-    write_file("consoles.json", club.list_of(["a1", "a2"]))
+    write_file("consoles.json", club.list_of(["a2"]))
     bad = submit("bad", "fail on A")
     _ = start_worker()
     wait(5s)
+    restart_with(club.list_of(["a1", "a2"]))
     expect verdicts_of(bad) == "A: blamed"
 
     restart_with(club.list_of(["a1"]))

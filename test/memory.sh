@@ -52,7 +52,17 @@ head -c 67108864 /dev/urandom > large.rom
 start_worker
 wait_for 24 'in service'
 
-# One console at a time loads the largest build, which may take two copies of it.
+# One console at a time loads the largest build.
 "$PROGRAM" submit --passes 3 ann large large.rom
 wait_for 1 '^ann\.large\..* 0 of 10 +passed \(3/3\)'
-expect_peak_under 160
+expect_peak_under 100
+
+# A failure gets every other console checked at once, and they share the known good program.
+kill -TERM $worker
+wait $worker
+head -c 8388608 /dev/urandom > good.rom
+echo "fail on A" > wrong.rom
+start_worker
+"$PROGRAM" submit ann wrong wrong.rom
+wait_for 1 '^ann\.wrong\..* 0 of 10 +blamed'
+expect_peak_under 40
