@@ -118,12 +118,10 @@ pub fn shelve(name: BuildName) {
     == CommandResult { stdout: "The report will be in {report_path(name)}\n" }
 }
 
-// Counts the times that the build's stored file has been read.
-pub fn count_reads(name: BuildName) -> Int {
-  Fs.read.calls.count(call => {
-    :path(path) = call.args.at else return false
-    path.display().starts_with("data/builds/") and path.display().ends_with(name.text())
-  })
+// Counts the times that the file has been read, whether whole or in pieces.
+pub fn count_reads(file: Str) -> Int {
+  places = Fs.read.calls.map(call => call.args.at) + Disk.open.calls.map(call => call.args.at)
+  places.count(at => at is :path(path) and path.display() == file)
 }
 
 pub fn report_path(name: BuildName) -> Text { "data/reports/ann/{name.title}.{name.digest}.txt" }

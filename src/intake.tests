@@ -79,6 +79,22 @@ test "a file that's still being saved in the inbox, or a folder there, is passed
   })
 }
 
+test "a stray file in the inbox is read once, and a build can be submitted over it" {
+  file = each("comet.final.iso", "ann.comet.44c7023e0bae")
+  with_club(() => {
+    write_file("data/inbox/{file}", "not a build\n")
+    worker = start_worker()
+    wait(10s)
+    expect club.count_reads("data/inbox/{file}") == 1
+    expect worker.stderr().count("inbox: {file} is ignored") == 1
+    expect read_file("data/inbox/{file}") == "not a build\n"
+
+    build = submit("comet", "hang on A\n")
+    wait(5s)
+    expect status_of(build).ends_with(" passed")
+  })
+}
+
 test "an empty build that an older `rack submit` left in the inbox is still run" {
   with_club(() => {
     build = BuildName.of_image("ann", "blank", "")

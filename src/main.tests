@@ -147,6 +147,24 @@ test "a build in the inbox can be shelved, twice, and then retested, and no othe
   })
 }
 
+test "a stray file in the inbox is no build, until the build is submitted over it" {
+  with_game(() => {
+    write_file("data/inbox/comet.final.iso", "not a build\n")
+    expect_refusal("shelve comet.final.iso", `"comet.final.iso": no such build`)
+
+    retest = "retest ann.comet.44c7023e0bae --passes 2"
+    write_file("data/inbox/ann.comet.44c7023e0bae", "hang on B\n")
+    expect_refusal(retest, `"ann.comet.44c7023e0bae": no such build`)
+
+    write_file("comet.rom", "hang on A\n")
+    line = CommandResult {
+      stdout: "The report will be in data/reports/ann/comet.44c7023e0bae.txt\n",
+    }
+
+    expect run_command("submit ann comet comet.rom") == line and run_command(retest) == line
+  })
+}
+
 test "a shelving keeps to the folder that --data names" {
   with_game(() => {
     write_file("maze.rom", "level 2\n")

@@ -87,7 +87,7 @@ test "however many consoles are idle, a build's file is read just once for each 
       program = if is_bad { "game {at}\nfail on A" } else { "game {at}" }
       build = submit("game", program, "--passes {passes}")
       wait(3s)
-      expect club.count_reads(build) == count_runs(program)
+      expect club.count_reads("data/builds/{build.text()}") == count_runs(program)
     }
   })
 }
