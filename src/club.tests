@@ -120,7 +120,8 @@ pub fn shelve(name: BuildName) {
 
 // Counts the times that the file has been read, whether whole or in pieces.
 pub fn count_reads(file: Str) -> Int {
-  places = Fs.read.calls.map(call => call.args.at) + Disk.open.calls.map(call => call.args.at)
+  opens = Disk.open.calls.filter(call => call.args.mode is :read)
+  places = Fs.read.calls.map(call => call.args.at) + opens.map(call => call.args.at)
   places.count(at => at is :path(path) and path.display() == file)
 }
 

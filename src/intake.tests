@@ -1,3 +1,6 @@
+import file_details
+import io
+import system { FileTime }
 import server/scenarios { kill, power_loss, read_file, run_command, wait, write_file }
 import ./bench/controller { Boards }
 import ./club { TestBoards, known_good, start_worker, status_of, submit, verdicts_of, with_club }
@@ -92,6 +95,78 @@ test "a stray file in the inbox is read once, and a build can be submitted over 
     build = submit("comet", "hang on A\n")
     wait(5s)
     expect status_of(build).ends_with(" passed")
+  })
+}
+
+// The first two files are named for Ann's comet, whose bytes are "abc".
+const inbox_files = [
+  "ann.comet.ba7816bf8f01", "ann.comet.ba7816bf8f01.2", "comet.final.iso", "comet.final.iso.3",
+]
+
+type InboxFile = Int where 0 <= it < 4
+
+type Change =
+  | write(InboxFile, is_comet: Bool, is_backdated: Bool)
+  | remove(InboxFile)
+  | restart(has_request: Bool)
+
+type Changes = List<Change> where it.size <= 6
+
+// Writes in place, and sets the file's date, as `cp -p` does. So only its bytes may be different.
+fn write_backdated(path: Path, contents: Str) {
+  date = FileTime.from_seconds(1_000_000_000)
+  scenarios.main_host().run_function(() => {
+    io.open_to_write(path).write_at(0, contents) catch e { panic("{e}") }
+    file_details.set_times(path, date, date) catch e { panic("{e}") }
+  })
+}
+
+test "a worker reads a stray file once after each change, and takes it if it's the build" (
+  changes: Changes,
+) {
+  with_club(() => {
+    maze = submit("maze", "fine")
+    _ = start_worker()
+    wait(2s)
+
+    var strays = Map<Text, Text>()
+    for change in changes {
+      reads_before = inbox_files.map(file => club.count_reads("data/inbox/{file}"))
+      var changed = Set<Text>()
+      match change {
+        :write(at, is_comet, is_backdated) => {
+          file = inbox_files[at]
+          contents = if is_comet { "abc" } else { "abd" }
+          if is_backdated {
+            write_backdated("data/inbox/{file}", contents)
+          } else {
+            write_file("data/inbox/{file}", contents)
+          }
+
+          changed.add(file)
+          if is_comet and at < 2 { strays.swap_remove(file) } else { strays[file] = contents }
+        }
+        :remove(at) => if strays.swap_remove(inbox_files[at]) is not none {
+          scenarios.remove_file("data/inbox/{inbox_files[at]}")
+        }
+        :restart(has_request) => {
+          kill()
+          if has_request { club.shelve(maze) }
+          worker = start_worker()
+          wait(2s)
+          expect worker.stderr().count("is ignored") == strays.size
+          changed = Set.of(strays.keys())
+        }
+      }
+
+      wait(3s)
+      for at, file in inbox_files {
+        expect read_file("data/inbox/{file}") == strays.get(file)
+        if not strays.has(file) { continue }
+        reads = club.count_reads("data/inbox/{file}") - reads_before[at]
+        expect reads == if changed.has(file) { 1 } else { 0 }
+      }
+    }
   })
 }
 
