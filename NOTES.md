@@ -92,8 +92,9 @@ None.
   the list or has ever passed the known good program. The status still has a row for each removed
   console, with the revision that it was last listed with.
 - A file in the inbox that `rack submit` didn't write is logged and left there, and `retest` and
-  `shelve` don't count it as a build. A stray or damaged file among the waiting requests is logged
-  and left too, and holds up none.
+  `shelve` don't count it as a build. The worker doesn't read it again until it changes, or until a
+  restart. Submitting the real build over it works. A file that couldn't be read is tried again.
+- A stray or damaged file among the waiting requests is logged and left too, and holds up none.
 - A build is held back if its stored file is missing, damaged or unreadable when a run is due. That
   costs no power cycle and changes no verdict, and the report asks for the build again. The log says
   why, then and at each start. A file of over half the worker's memory counts as unreadable.

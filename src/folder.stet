@@ -1,7 +1,9 @@
 // The rack's data folder. Each build's files are named after it, as AUTHOR.TITLE.DIGEST.
 import bytes
+import file_details
 import io
 import runtime
+import system { FileTime }
 import ./names { BuildName }
 import ./requests { Place, Request, Submission, Turn }
 
@@ -35,6 +37,16 @@ fn list_waiting(folder: Path) -> List<Text> {
 
 pub fn Folder.read_from_inbox(self, submission: Submission) -> List<u8> {
   read_build("{@top}/inbox/{submission.file_name()}")
+}
+
+// Differs once a file has been changed or replaced. `cp -p` can put `modified` back, but not
+// `changed`.
+pub data Stamp { inode: Int, size: Int, modified: FileTime, changed: FileTime }
+
+// Returns none if the file is gone.
+pub fn Folder.stamp_in_inbox(self, submission: Submission) -> Stamp? {
+  file = try file_details.metadata("{@top}/inbox/{submission.file_name()}", follow: true)
+  Stamp { inode: file.inode, size: file.size, modified: file.modified, changed: file.changed }
 }
 
 // A file that only has the build's name doesn't count. One that can't be read now may be the build.

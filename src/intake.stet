@@ -3,7 +3,7 @@ import error
 import io
 import system
 import tasks
-import ./folder { Folder }
+import ./folder { Folder, Stamp }
 import ./ledger { Ledger }
 import ./names { BuildName }
 import ./rack { Allowance, Passes }
@@ -11,27 +11,33 @@ import ./requests { Place, Request, Submission }
 
 const poll_interval = 1s
 
+// The files in the inbox that were read, and weren't the builds that they're named for.
+pub type Strays = Map<Submission, Stamp>
+
 // Takes the requests that are waiting, which need their builds to arrive first. Any trouble is left
 // for `watch` to meet again and report.
-pub fn catch_up(folder: Folder, allowance: Allowance, max_allowance: Allowance) {
+pub fn catch_up(folder: Folder, allowance: Allowance, max_allowance: Allowance) -> Strays {
   claim never uses Folder.remove_from_inbox except [take_one]
   claim never uses Folder.remove_request except [take_request]
 
-  waiting = folder.list_requests() catch _ { return }
-  if waiting.is_empty() { return }
-  take_all(folder, allowance, _ => {})
+  var strays = Strays()
+  waiting = folder.list_requests() catch _ { return strays }
+  if waiting.is_empty() { return strays }
+  take_all(folder, allowance, edit strays, _ => {})
   take_requests(folder, max_allowance, _ => {})
+  strays
 }
 
 // Runs until it's canceled. A file that can't be taken stays where it is, and is tried again.
-pub fn watch(folder: Folder, allowance: Allowance, max_allowance: Allowance) {
+pub fn watch(folder: Folder, allowance: Allowance, max_allowance: Allowance, found: Strays) {
   claim never uses Folder.remove_from_inbox except [take_one]
   claim never uses Folder.remove_request except [take_request]
 
+  var strays = copy found
   var complaints = Set<Text>()
   loop {
     var new_complaints = Set<Text>()
-    take_all(folder, allowance, complaint => new_complaints.add("inbox: {complaint}"))
+    take_all(folder, allowance, edit strays, complaint => new_complaints.add("inbox: {complaint}"))
     take_requests(folder, max_allowance, complaint => new_complaints.add("retests: {complaint}"))
     if tasks.is_canceled() { return }
     for complaint in new_complaints.difference(complaints) { log(complaint) }
@@ -41,19 +47,22 @@ pub fn watch(folder: Folder, allowance: Allowance, max_allowance: Allowance) {
   }
 }
 
-fn take_all(folder: Folder, allowance: Allowance, complain: fn(Text)) {
+fn take_all(folder: Folder, allowance: Allowance, edit strays: Strays, complain: fn(Text)) {
   files = folder.list_inbox() catch e { return complain("{e}") }
   for file in files {
     if Submission.parse(file) is none { complain(not_submitted(file)) }
   }
 
-  for submissions in group_by_build(files.filter_map(Submission.parse)) {
+  waiting = files.filter_map(Submission.parse)
+  listed = Set.of(waiting)
+  strays.retain((stray, _) => listed.has(stray))
+  for submissions in group_by_build(waiting) {
     // Whichever of its files is taken first, the build mustn't arrive with too few passes.
     passes =
       submissions.map(submission => submission.passes).max() else panic("a group isn't empty")
     for submission in submissions {
       if not tasks.yield_now() { return }
-      take_one(folder, submission, passes, allowance) catch failure {
+      take_one(folder, submission, passes, allowance, edit strays) catch failure {
         match failure {
           io.Error(e) => complain("{e}")
           NotSubmitted(_) => complain(not_submitted(submission.file_name()))
@@ -74,7 +83,13 @@ data NotSubmitted {}
 fn not_submitted(file: Str) -> Text { "{file} is ignored, as `rack submit` didn't write it" }
 
 // Each step is safe to repeat, and the inbox's copy goes last, so a crash can't lose the build.
-fn take_one(folder: Folder, submission: Submission, passes: Passes, allowance: Allowance) {
+fn take_one(
+  folder: Folder,
+  submission: Submission,
+  passes: Passes,
+  allowance: Allowance,
+  edit strays: Strays,
+) {
   require passes >= submission.passes
   claim before Folder.remove_from_inbox(_, removed) {
     removed == submission
@@ -87,11 +102,18 @@ fn take_one(folder: Folder, submission: Submission, passes: Passes, allowance: A
     Folder.store(name: accepted) returned _ and given == allowance and asked == passes
   }
 
+  // The stamp comes first, so that a change during the read is seen next time.
+  stamp = folder.stamp_in_inbox(submission) else return
+  if strays.get(submission) == stamp { fail NotSubmitted {} }
   name = submission.build
   image = folder.read_from_inbox(submission)
 
   // A file that was copied in by hand may be incomplete, and mustn't be blamed for that.
-  if not name.matches(image) { fail NotSubmitted {} }
+  if not name.matches(image) {
+    strays[submission] = stamp
+    fail NotSubmitted {}
+  }
+
   folder.store(name, image)
   Ledger.accept(name, allowance, passes)
   folder.remove_from_inbox(submission)

@@ -180,6 +180,19 @@ test "an empty build that an older `rack submit` left in the inbox is still run"
   })
 }
 
+test "a build that couldn't be read in the inbox is tried again, though it hasn't changed" {
+  with_club(() => {
+    build = submit("comet", "fine")
+    scenarios.main_host().edit_disk(disk => disk.denied.push("data/inbox/{build.text()}"))
+    worker = start_worker()
+    wait(5s)
+    expect worker.stderr().count("inbox: ") == 1 and verdicts_of(build) == "no report"
+    scenarios.main_host().edit_disk(disk => disk.denied.clear())
+    wait(5s)
+    expect verdicts_of(build) == "A: passed, B: passed"
+  })
+}
+
 test "a build that can't be stored waits in the inbox until it can be" {
   with_club(() => {
     write_file("data/builds", "a file in the folder's place")

@@ -39,7 +39,7 @@ pub fn run(setup: Setup) {
     holds.look_at_start(setup.folder)
 
     // So does this, or a build that was shelved while no worker was running could get a run.
-    intake.catch_up(setup.folder, setup.allowance, setup.max_allowance)
+    strays = intake.catch_up(setup.folder, setup.allowance, setup.max_allowance)
 
     var publisher = Publisher.new(setup.folder)
     _ = tasks.all(
@@ -48,7 +48,7 @@ pub fn run(setup: Setup) {
         Log.line("stopping, once the running jobs have ended")
       },
       () => tasks.each_index(ids.size, at => tend(setup, setup.slots[at], ids[at])),
-      () => intake.watch(setup.folder, setup.allowance, setup.max_allowance),
+      () => intake.watch(setup.folder, setup.allowance, setup.max_allowance, strays),
       () => holds.watch(setup.folder),
     )
 
