@@ -121,6 +121,9 @@ test "whichever sync fails as a build arrives, the build isn't lost" {
   })
 }
 
+// Faults can make a1 lose a build's run twice, and it's then not given that build again.
+fn add_second_console() { write_file("consoles.json", club.list_of(["a1", "a2"])) }
+
 test "whatever fails, no request is lost, and no build passes with fewer passes than it came with" {
   set_time_limit(120s)
   with_club(() => {
@@ -138,6 +141,7 @@ test "whatever fails, no request is lost, and no build passes with fewer passes 
       or status.ends_with("of 10 passed (2/2)")
       or status.ends_with("of 15 passed (3/3)")
 
+    add_second_console()
     _ = start_worker("{quick} --max-allowance 15")
     wait(8s)
     expect status_of(build).ends_with("of 15 passed (3/3)")
@@ -195,6 +199,7 @@ test "whatever fails, a build's requests keep their order, and its shelving isn'
     })
 
     power_loss()
+    add_second_console()
     _ = start_worker(quick)
     wait(8s)
     expect status_of(build).contains(if ends_shelved { "of 12, shelved" } else { "of 12 passed" })
