@@ -168,7 +168,8 @@ latest runs, spent cycles and shelvings. These are only tested:
 - That a build whose file is no good, or too large for memory, is held back alone and at no cost,
   and goes on once the file is mended.
 - That idle consoles don't read a build's file, or add to the memory that it takes.
-- That a worker reads a stray file in the inbox just once, until that file changes.
+- That a worker reads a stray file in the inbox just once, until that file changes, and never holds
+  it whole in memory.
 - That a file of 1 byte to 64 MiB is accepted, and that refusing one writes nothing.
 - That builds arrive in the order that they were submitted, and are saved under the right paths.
 - That the numbers on the command line reach the ledger, that a build which is submitted twice

@@ -3,7 +3,9 @@ import bytes
 import file_details
 import io
 import runtime
+import sha256 { Sha256 }
 import system { FileTime }
+import tasks
 import ./names { BuildName }
 import ./requests { Place, Request, Submission, Turn }
 
@@ -14,6 +16,8 @@ pub data Folder { top: Path }
 
 pub fn Folder.journal(self) -> Path { "{@top}/journal" }
 
+fn Folder.in_inbox(self, submission: Submission) -> Path { "{@top}/inbox/{submission.file_name()}" }
+
 // Builds wait in the inbox, so they can be submitted whether or not the worker is running.
 pub fn Folder.submit(self, submission: Submission, image: [u8]) {
   claim if succeeds {
@@ -21,7 +25,7 @@ pub fn Folder.submit(self, submission: Submission, image: [u8]) {
   }
 
   io.make_folders("{@top}/inbox")
-  io.save("{@top}/inbox/{submission.file_name()}", image)
+  io.save(@in_inbox(submission), image)
 }
 
 pub fn Folder.list_inbox(self) -> List<Text> { list_waiting("{@top}/inbox") }
@@ -36,7 +40,7 @@ fn list_waiting(folder: Path) -> List<Text> {
 }
 
 pub fn Folder.read_from_inbox(self, submission: Submission) -> List<u8> {
-  read_build("{@top}/inbox/{submission.file_name()}")
+  read_build(@in_inbox(submission))
 }
 
 // Differs once a file has been changed or replaced. `cp -p` can put `modified` back, but not
@@ -45,20 +49,29 @@ pub data Stamp { inode: Int, size: Int, modified: FileTime, changed: FileTime }
 
 // Returns none if the file is gone.
 pub fn Folder.stamp_in_inbox(self, submission: Submission) -> Stamp? {
-  file = try file_details.metadata("{@top}/inbox/{submission.file_name()}", follow: true)
+  file = try file_details.metadata(@in_inbox(submission), follow: true)
   Stamp { inode: file.inode, size: file.size, modified: file.modified, changed: file.changed }
+}
+
+// Whether the file is the build that it's named for. It's read in pieces, as a stray may be huge.
+pub fn Folder.is_genuine(self, submission: Submission) -> Bool {
+  file = file_details.open_regular_file(@in_inbox(submission))
+  if file.size() > max_build_bytes() { fail file.error(:too_large) }
+  var hash = Sha256.new()
+  file.read_with(piece => {
+    if not tasks.yield_now() { fail file.error(:canceled) }
+    hash.add(piece)
+  })
+
+  submission.build.digest == names.digest_of(hash.digest())
 }
 
 // A file that only has the build's name doesn't count. One that can't be read now may be the build.
 pub fn Folder.has_in_inbox(self, name: BuildName) -> Bool {
   for submission in @list_inbox().filter_map(Submission.parse) {
     if submission.build != name { continue }
-    image = @read_from_inbox(submission) catch e {
-      if e.reason is :missing { continue }
-      return true
-    }
-
-    if name.matches(image) { return true }
+    may_be_build = @is_genuine(submission) catch e { e.reason is not :missing }
+    if may_be_build { return true }
   }
 
   false
@@ -66,14 +79,14 @@ pub fn Folder.has_in_inbox(self, name: BuildName) -> Bool {
 
 // A build that was accepted may be of any size up to half of the worker's memory. A larger file
 // mustn't end the worker by using that up.
-fn read_build(path: Path) -> List<u8> {
-  memory = runtime.read(:memory_limit) else return io.read(path)
-  io.read(path, max_bytes: memory / 2)
+fn max_build_bytes() -> Int {
+  memory = runtime.read(:memory_limit) else return system.no_limit
+  memory / 2
 }
 
-pub fn Folder.remove_from_inbox(self, submission: Submission) {
-  io.remove("{@top}/inbox/{submission.file_name()}")
-}
+fn read_build(path: Path) -> List<u8> { io.read(path, max_bytes: max_build_bytes()) }
+
+pub fn Folder.remove_from_inbox(self, submission: Submission) { io.remove(@in_inbox(submission)) }
 
 // Retests and shelvings wait for the worker too. Their folder is named after the older kind.
 pub fn Folder.ask(self, request: Request) {

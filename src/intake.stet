@@ -104,16 +104,16 @@ fn take_one(
 
   // The stamp comes first, so that a change during the read is seen next time.
   stamp = folder.stamp_in_inbox(submission) else return
-  if strays.get(submission) == stamp { fail NotSubmitted {} }
-  name = submission.build
-  image = folder.read_from_inbox(submission)
 
   // A file that was copied in by hand may be incomplete, and mustn't be blamed for that.
-  if not name.matches(image) {
+  if strays.get(submission) == stamp or not folder.is_genuine(submission) {
     strays[submission] = stamp
     fail NotSubmitted {}
   }
 
+  name = submission.build
+  image = folder.read_from_inbox(submission)
+  if not name.matches(image) { fail NotSubmitted {} }  // It has changed since that look.
   folder.store(name, image)
   Ledger.accept(name, allowance, passes)
   folder.remove_from_inbox(submission)

@@ -15,8 +15,10 @@ const digest_bytes = 6
 pub data BuildName { author: Name, title: Name, digest: Name }
 
 pub fn BuildName.of_image(author: Name, title: Name, image: [u8]) -> BuildName {
-  BuildName { author, title, digest: codec.hex(sha256.sha256(image)[..digest_bytes]) }
+  BuildName { author, title, digest: digest_of(sha256.sha256(image)) }
 }
+
+pub fn digest_of(hash: [u8; 32]) -> Name { codec.hex(hash[..digest_bytes]) }
 
 pub fn BuildName.matches(self, image: [u8]) -> Bool {
   self == BuildName.of_image(@author, @title, image)

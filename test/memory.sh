@@ -62,7 +62,12 @@ kill -TERM $worker
 wait $worker
 head -c 8388608 /dev/urandom > good.rom
 echo "fail on A" > wrong.rom
+
+# A large stray file in the inbox adds nothing to that.
+truncate -s 700M data/inbox/comet.final.iso
 start_worker
 "$PROGRAM" submit ann wrong wrong.rom
 wait_for 1 '^ann\.wrong\..* 0 of 10 +blamed'
+grep -q 'comet.final.iso is ignored' log
 expect_peak_under 40
+rm data/inbox/comet.final.iso
