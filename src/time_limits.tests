@@ -144,6 +144,8 @@ test "a console that doesn't boot gets a whole new chance after each --rest" {
 test "a limit of zero is refused" {
   option = each("--silence 0s", "--run-limit 0s", "--answer-limit 0s", "--rest 0s", "--allowance 0")
   with_slow_console("", () => {
-    expect scenarios.run_command("{club.work} {option}").exit_code == 2
+    refusal = scenarios.run_command("{club.work} {option}")
+    expect refusal.exit_code == 2 and refusal.stdout == ""
+    expect refusal.stderr.contains(option.cut(' ').0)
   })
 }
