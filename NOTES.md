@@ -60,8 +60,9 @@ None.
 - A build that fails on a console that then proves good, and gets the rest of its passes on others
   of that revision, is inconclusive there. It isn't tried again unless more passes are asked.
 - Every free console that has a crosscheck first in line is checked if rule 13 needs that, even if
-  another then gets the run. One that can't be reached for that check stays in service. If the worker
-  dies during it, the console is cycled and stays in service. A check doesn't expire with time.
+  another then gets the run. One that can't be reached for that check stays in service. If the
+  worker dies during it, the console is cycled and stays in service. A check doesn't expire with
+  time.
 - Each run costs its build a power cycle, unless the game passes, or says that it failed and the
   console then passes its very next check. That's so even if the console or the worker was at fault,
   and it's never refunded. The allowance is for all revisions together. Any further cycles before

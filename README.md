@@ -15,12 +15,12 @@ Each author gets a report with a verdict for each board revision:
 
 A console can be stuck before a build reaches it, from being idle or from a game that passed. So a
 crosscheck, which is any run of a build that has a failure standing on another console of that
-revision, starts only on a console that has passed the known good program since that failure, and has
-run no other build since. Any other console with a crosscheck first in line is checked, and then
+revision, starts only on a console that has passed the known good program since that failure, and
+has run no other build since. Any other console with a crosscheck first in line is checked, and then
 chooses afresh. That check costs no build a power cycle, and withdraws the console if it goes wrong.
 
-Other runs get no such check, so **the first failure stands, though it may be the console's.** A good
-build that hangs on a stuck console pays a power cycle, and ends inconclusive.
+Other runs get no such check, so **the first failure stands, though it may be the console's.** A
+good build that hangs on a stuck console pays a power cycle, and ends inconclusive.
 
 ## Try it
 `bench` is a pretend console, whose programs are text files. PROTOCOL.md says how to attach real ones.
@@ -119,8 +119,8 @@ These hold for every sequence of events that the worker can record:
   doesn't pass. Next comes a check, if it's in doubt. Otherwise it gets the build that's due there
   with the fewest passes on its revision, or the oldest on a tie, or a check if the next rule calls
   for one. It has no job only if none is due.
-- The worker starts a crosscheck only on a console that has passed a check since the failure, and has
-  run no other build since that check. Runs that an older worker started may have gone without.
+- The worker starts a crosscheck only on a console that has passed a check since the failure, and
+  has run no other build since that check. Runs that an older worker started may have gone without.
 - A build is due on a console exactly when all of these hold:
   - It isn't shelved or held back for its file, and it has a power cycle to spare.
   - On that revision, it's short of passes, isn't running, and hasn't failed on two consoles.
