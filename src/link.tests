@@ -178,7 +178,10 @@ fn take_load(listener: net.Conn, image: [u8], gulps: [Gulp]) {
 
   expect received == expected
   worker.add("LOADED {crc.crc32(0, image).hex(8)}\n")
-  if worker.next() is not none { worker.add("RUNNING\nPASS\n") }
+  var lines = streams.LineReader.new(100)
+  if not worker.next_line(edit lines) { return }
+  expect lines.line() == "RUN".bytes
+  worker.add("RUNNING\nPASS\n")
 }
 
 test "a controller may wait 35 seconds before it reads a large program" {
