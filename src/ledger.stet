@@ -175,6 +175,10 @@ fn Keeper.enlist(edit self, name: Name, revision: Name) -> ConsoleId {
 
   if @rack.find_console(name) is some(id) {
     if @rack.consoles[id].revision != revision { @record(:revised(id, revision)) }
+    prove every at, console in old @rack.consoles {
+      at == Int(id) or @rack.consoles[at].revision == console.revision
+    }
+
     return id
   }
 
