@@ -1,9 +1,9 @@
 // A build is held back while its stored file can't be read back whole. This lets it go on once it
 // can be.
-import system
 import tasks
 import ./folder { Folder }
 import ./ledger { Ledger }
+import ./logging { log }
 
 // Each file has to be looked at once a minute, and a round of them takes time too.
 const pause = 30s
@@ -37,5 +37,3 @@ fn look_at_all(folder: Folder, complain: fn(Str)) {
     log("the file of {name.text()} is whole again")
   }
 }
-
-fn log(news: Str) { Log.line(system.unquoted_line(news)) }

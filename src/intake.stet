@@ -1,10 +1,10 @@
 // Takes builds from the inbox, and the retests and shelvings that have been asked for.
 import error
 import io
-import system
 import tasks
 import ./folder { Folder, Stamp }
 import ./ledger { Ledger }
+import ./logging { log }
 import ./names { BuildName }
 import ./rack { Allowance, Passes }
 import ./requests { Place, Request, Submission }
@@ -201,5 +201,3 @@ fn log_taken(request: Request, max_allowance: Allowance) {
     log("{asked}, which counts as the maximum of {max_allowance} (--max-allowance)")
   }
 }
-
-fn log(news: Str) { Log.line(system.unquoted_line(news)) }

@@ -1,8 +1,8 @@
 // Keeps each author's report files in step with the ledger.
-import system
 import tasks
 import ./folder { Folder }
 import ./ledger { Ledger }
+import ./logging { log }
 import ./rack { BuildId }
 
 // One event can change any report, so each round looks at them all. The pause bounds that cost.
@@ -29,9 +29,7 @@ pub fn Publisher.publish_all(edit self) -> Bool {
   for at in 0..Ledger.build_count() {
     if not tasks.yield_now() { return false }
     @publish(BuildId(at)) catch e {
-      if is_complete and not tasks.is_canceled() {
-        Log.line(system.unquoted_line("a report can't be written: {e}"))
-      }
+      if is_complete and not tasks.is_canceled() { log("a report can't be written: {e}") }
 
       is_complete = false
     }

@@ -1,12 +1,12 @@
 // The worker has a task for each console, and one each for the inbox, the reports and the builds
 // that are held back. They share only the ledger, and the consoles' turns at reading a build.
-import system
 import tasks
 import ./folder { Folder }
 import ./holds
 import ./intake
 import ./ledger { Ledger }
 import ./link { Link, Slot, TimeLimits }
+import ./logging { log }
 import ./publisher { Publisher }
 import ./rack { Allowance, ConsoleId, Job, Outcome, Rack }
 import ./readers { Readers }
@@ -45,7 +45,7 @@ pub fn run(setup: Setup) {
     _ = tasks.all(
       () => {
         publisher.keep_up()
-        Log.line("stopping, once the running jobs have ended")
+        log("stopping, once the running jobs have ended")
       },
       () => tasks.each_index(ids.size, at => tend(setup, setup.slots[at], ids[at])),
       () => intake.watch(setup.folder, setup.allowance, setup.max_allowance, strays),
@@ -71,7 +71,7 @@ fn tend(setup: Setup, slot: Slot, id: ConsoleId) {
     // A console rests for failing a job, and not just for being withdrawn. So nothing comes between
     // its next power cycle and its check, which matters to one that locks up when it's idle.
     if Ledger.console(id).last_withdrawal != last_withdrawal {
-      log(slot, "withdrawn, with another chance in {setup.rest}")
+      log_about(slot, "withdrawn, with another chance in {setup.rest}")
       _ = tasks.sleep(setup.rest)
     }
   }
@@ -85,14 +85,14 @@ fn reach(setup: Setup, slot: Slot, id: ConsoleId) -> Link? {
   while not tasks.is_canceled() {
     connection = link.open(slot, setup.limits) catch e {
       if tasks.is_canceled() { break }
-      if not has_complained { log(slot, "can't be reached: {e.reason}") }
+      if not has_complained { log_about(slot, "can't be reached: {e.reason}") }
       has_complained = true
       if Clock.monotonic() >= patience_ends { withdraw_if_suspect(slot, id) }
       _ = tasks.sleep(redial_delay)
       continue
     }
 
-    if has_complained { log(slot, "reached again") }
+    if has_complained { log_about(slot, "reached again") }
     if not tasks.is_canceled() { return connection }
   }
 
@@ -107,7 +107,7 @@ fn withdraw_if_suspect(slot: Slot, id: ConsoleId) {
   if Ledger.console(id).standing is not :suspect { return }
   if Ledger.next_job(id) is some(job) and Ledger.start(id, job) {
     Ledger.finish(id, job, :lost("the slot can't be reached"))
-    log(slot, "withdrawn until it can be reached and checked")
+    log_about(slot, "withdrawn until it can be reached and checked")
   }
 }
 
@@ -153,7 +153,7 @@ fn do_job(setup: Setup, slot: Slot, edit connection: Link, id: ConsoleId, job: J
     _turn = readers.wait_for_turn(build) else return
     if Ledger.next_job(id) != job { return }
     build_image = setup.folder.read_stored(Ledger.build_name(build)) catch e {
-      if Ledger.lose_file(build) { log(slot, e.reason) }
+      if Ledger.lose_file(build) { log_about(slot, e.reason) }
       return
     }
   }
@@ -166,7 +166,7 @@ fn do_job(setup: Setup, slot: Slot, edit connection: Link, id: ConsoleId, job: J
   }
 
   Ledger.finish(id, job, outcome)
-  log(slot, "{Ledger.describe_job(job)} {outcome.text()}")
+  log_about(slot, "{Ledger.describe_job(job)} {outcome.text()}")
 }
 
-fn log(slot: Slot, news: Str) { Log.line(system.unquoted_line("{slot.name}: {news}")) }
+fn log_about(slot: Slot, news: Str) { log("{slot.name}: {news}") }
