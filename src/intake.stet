@@ -2,12 +2,13 @@
 import error
 import io
 import tasks
-import ./folder { Folder, Stamp }
+import ./folder { Folder }
+import ./inbox { Inbox, Stamp, Submission }
 import ./ledger { Ledger }
 import ./logging { log }
 import ./names { BuildName }
 import ./rack { Allowance, Passes }
-import ./requests { Place, Request, Submission }
+import ./requests { Place, Request, RequestQueue }
 
 const poll_interval = 1s
 
@@ -17,28 +18,32 @@ pub type Strays = Map<Submission, Stamp>
 // Takes the requests that are waiting, which need their builds to arrive first. Any trouble is left
 // for `watch` to meet again and report.
 pub fn catch_up(folder: Folder, allowance: Allowance, max_allowance: Allowance) -> Strays {
-  claim never uses Folder.remove_from_inbox except [take_one]
-  claim never uses Folder.remove_request except [take_request]
+  claim never uses Inbox.remove except [take_one]
+  claim never uses RequestQueue.remove except [take_request]
 
   var strays = Strays()
-  waiting = folder.list_requests() catch _ { return strays }
+  waiting = RequestQueue.of(folder).list() catch _ { return strays }
   if waiting.is_empty() { return strays }
   take_all(folder, allowance, edit strays, _ => {})
-  take_requests(folder, max_allowance, _ => {})
+  take_requests(RequestQueue.of(folder), max_allowance, _ => {})
   strays
 }
 
 // Runs until it's canceled. A file that can't be taken stays where it is, and is tried again.
 pub fn watch(folder: Folder, allowance: Allowance, max_allowance: Allowance, found: Strays) {
-  claim never uses Folder.remove_from_inbox except [take_one]
-  claim never uses Folder.remove_request except [take_request]
+  claim never uses Inbox.remove except [take_one]
+  claim never uses RequestQueue.remove except [take_request]
 
   var strays = copy found
   var complaints = Set<Text>()
   loop {
     var new_complaints = Set<Text>()
     take_all(folder, allowance, edit strays, complaint => new_complaints.add("inbox: {complaint}"))
-    take_requests(folder, max_allowance, complaint => new_complaints.add("retests: {complaint}"))
+    take_requests(
+      RequestQueue.of(folder),
+      max_allowance,
+      complaint => new_complaints.add("retests: {complaint}"),
+    )
     if tasks.is_canceled() { return }
     for complaint in new_complaints.difference(complaints) { log(complaint) }
 
@@ -48,7 +53,7 @@ pub fn watch(folder: Folder, allowance: Allowance, max_allowance: Allowance, fou
 }
 
 fn take_all(folder: Folder, allowance: Allowance, edit strays: Strays, complain: fn(Text)) {
-  files = folder.list_inbox() catch e { return complain("{e}") }
+  files = Inbox.of(folder).list() catch e { return complain("{e}") }
   for file in files {
     if Submission.parse(file) is none { complain(not_submitted(file)) }
   }
@@ -91,7 +96,7 @@ fn take_one(
   edit strays: Strays,
 ) {
   require passes >= submission.passes
-  claim before Folder.remove_from_inbox(_, removed) {
+  claim before Inbox.remove(_, removed) {
     removed == submission
       and Folder.store(name: removed.build) returned _
       and Ledger.accept(name: removed.build, passes: passes) returned _
@@ -102,31 +107,33 @@ fn take_one(
     Folder.store(name: accepted) returned _ and given == allowance and asked == passes
   }
 
+  inbox = Inbox.of(folder)
+
   // The stamp comes first, so that a change during the read is seen next time.
-  stamp = folder.stamp_in_inbox(submission) else return
+  stamp = inbox.stamp(submission) else return
 
   // A file that was copied in by hand may be incomplete, and mustn't be blamed for that.
-  if strays.get(submission) == stamp or not folder.is_genuine(submission) {
+  if strays.get(submission) == stamp or not inbox.is_genuine(submission) {
     strays[submission] = stamp
     fail NotSubmitted {}
   }
 
   name = submission.build
-  image = folder.read_from_inbox(submission)
+  image = inbox.read(submission)
   if not name.matches(image) { fail NotSubmitted {} }  // It has changed since that look.
   folder.store(name, image)
   Ledger.accept(name, allowance, passes)
-  folder.remove_from_inbox(submission)
+  inbox.remove(submission)
   log("{name.text()} arrived")
 }
 
 // No request is taken while an earlier one for its build may still be waiting.
-fn take_requests(folder: Folder, max_allowance: Allowance, complain: fn(Text)) {
+fn take_requests(queue: RequestQueue, max_allowance: Allowance, complain: fn(Text)) {
   // A listing can miss a file that's saved meanwhile, and yet show a later one. So a request has to
   // be in two, of which the second has all that came before it.
-  seen = Set.of(folder.list_requests() catch e { return complain("{e}") })
+  seen = Set.of(queue.list() catch e { return complain("{e}") })
   if seen.is_empty() { return }
-  files = folder.list_requests() catch e { return complain("{e}") }
+  files = queue.list() catch e { return complain("{e}") }
 
   var held_up = Set<BuildName>()
   for file in files {
@@ -138,7 +145,7 @@ fn take_requests(folder: Folder, max_allowance: Allowance, complain: fn(Text)) {
 
     if not seen.has(file) { held_up.add(place.build) }
     if held_up.has(place.build) { continue }
-    contents = folder.read_request(file) catch e {
+    contents = queue.read(file) catch e {
       complain("{e}")
       held_up.add(place.build)
       continue
@@ -149,7 +156,7 @@ fn take_requests(folder: Folder, max_allowance: Allowance, complain: fn(Text)) {
       continue
     }
 
-    take_request(folder, request, max_allowance) catch failure {
+    take_request(queue, request, max_allowance) catch failure {
       match failure {
         io.Error(e) => complain("{e}")  // It was taken, and only its file is left.
         NotArrived(_) => complain("{file} is waiting for its build to arrive")
@@ -166,8 +173,8 @@ fn not_requested(file: Str) -> Text {
 data NotArrived {}
 
 // The file goes last, so a crash can't lose the request. The ledger knows it if it's met again.
-fn take_request(folder: Folder, request: Request, max_allowance: Allowance) {
-  claim before Folder.remove_request(_, removed) {
+fn take_request(queue: RequestQueue, request: Request, max_allowance: Allowance) {
+  claim before RequestQueue.remove(_, removed) {
     match removed.wish {
       :retest(retest) => last Ledger.retest(removed.build, retest, _) returned answer
         and answer is :taken | :taken_before
@@ -189,7 +196,7 @@ fn take_request(folder: Folder, request: Request, max_allowance: Allowance) {
     :taken => log_taken(request, max_allowance)
   }
 
-  folder.remove_request(request)
+  queue.remove(request)
 }
 
 fn log_taken(request: Request, max_allowance: Allowance) {

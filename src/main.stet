@@ -9,12 +9,13 @@ import sockets
 import system
 import ./config
 import ./folder { Folder }
+import ./inbox { Inbox, Submission }
 import ./ledger
 import ./link { TimeLimits }
 import ./names { BuildName, Name }
 import ./rack { Allowance, Passes }
 import ./reports
-import ./requests { Request, Submission, Wish }
+import ./requests { Request, RequestQueue, Wish }
 import ./worker
 
 const max_program_mib = 64
@@ -61,7 +62,7 @@ Submit is cli.Cli
 Retest is cli.Cli
 
 // No program gets into the rack if it's empty, or over 64 MiB.
-claim before Folder.submit(_, _, image) { 1 <= image.size <= 67_108_864 }
+claim before Inbox.submit(_, _, image) { 1 <= image.size <= 67_108_864 }
 claim before worker.run(setup) { 1 <= setup.known_good.size <= 67_108_864 }
 
 // Reads a new build, or the known good program. Builds that were accepted earlier have no limits.
@@ -105,12 +106,12 @@ fn work(folder: Folder, options: Work) {
 fn submit(folder: Folder, author: Name, title: Name, file: Path, passes: Passes) {
   image = read_program(file)
   name = BuildName.of_image(author, title, image)
-  folder.submit(Submission { build: name, passes }, image)
+  Inbox.of(folder).submit(Submission { build: name, passes }, image)
   announce_report(folder, name)
 }
 
 fn retest(folder: Folder, build: Str, options: Retest) {
-  claim if succeeds { Folder.ask returned _ }
+  claim if succeeds { RequestQueue.add returned _ }
 
   // Every build has at least 1 of each, so asking for that changes nothing.
   passes = options.passes else 1
@@ -120,21 +121,23 @@ fn retest(folder: Folder, build: Str, options: Retest) {
 
 // Even a shelved build is asked for again, since a retest of it may be waiting.
 fn shelve(folder: Folder, build: Str) {
-  claim if succeeds { Folder.ask returned _ }
+  claim if succeeds { RequestQueue.add returned _ }
 
   ask(folder, build, :shelve(requests.new_id()))
 }
 
 fn ask(folder: Folder, build: Str, wish: Wish) {
   claim if succeeds {
-    any Folder.ask(_, request) returned _ { request.wish == wish }
+    any RequestQueue.add(_, request) returned _ { request.wish == wish }
   }
 
   // A build is in the journal before it leaves the inbox, so this order can't miss one on its way.
   name = BuildName.parse(build) else fail no_such_build(build)
-  if not (folder.has_in_inbox(name) or ledger.has_build(folder, name)) { fail no_such_build(build) }
+  is_submitted = Inbox.of(folder).has_build(name) or ledger.has_build(folder, name)
+  if not is_submitted { fail no_such_build(build) }
 
-  folder.ask(Request { build: name, wish, turn: folder.next_turn(name) })
+  queue = RequestQueue.of(folder)
+  queue.add(Request { build: name, wish, turn: queue.next_turn(name) })
   announce_report(folder, name)
 }
 

@@ -1,26 +1,14 @@
-// What an author has asked for, as it waits in the data folder for the worker.
+// Retests and shelvings, as they wait in the data folder for the worker.
 import bytes { Bytes }
 import codec
 import error
+import io
+import ./folder { Folder, list_waiting }
 import ./names { BuildName, Name }
-import ./rack { Allowance, Passes, Retest }
+import ./rack { Retest }
 
-pub data Submission { build: BuildName, passes: Passes }
-
-// The passes are in the file's name, so they're saved in one step with the build, and a later
-// submission with fewer can't overwrite them.
-pub fn Submission.file_name(self) -> Text {
-  if @passes == 1 { @build.text() } else { "{@build.text()}.{@passes}" }
-}
-
-// Returns none for any name that `file_name` doesn't give.
-pub fn Submission.parse(file: Str) -> Submission? {
-  if BuildName.parse(file) is some(build) { return Submission { build, passes: 1 } }
-  (name, some(digits)) = file.cut_last('.') else return none
-  build = try BuildName.parse(name)
-  submission = Submission { build, passes: try Passes.of(try digits.to_int()) }
-  if submission.file_name() == file { submission } else { none }
-}
+// A request is just a few names and numbers. A stray file mustn't use up the worker's memory.
+const max_request_bytes = 4096
 
 pub type Wish = retest(Retest) | shelve(id: Name)
 
@@ -85,15 +73,46 @@ pub fn next_turn(build: BuildName, waiting: [Place]) -> Turn {
   latest.checked_add(1) else fail error.other("a waiting request's number is too high to follow")
 }
 
-test "a submission's file is named after its build and its passes" {
-  submission = Submission {
-    build: BuildName.of_image("ann", "comet", "abc"),
-    passes: each(1, 2, 100),
+// The files of the requests that the worker has yet to take.
+pub type RequestQueue { path: Path }
+
+pub fn RequestQueue.of(folder: Folder) -> RequestQueue { RequestQueue { path: folder.requests() } }
+
+fn RequestQueue.path_of(self, file: Str) -> Path { "{@path}/{file}" }
+
+pub fn RequestQueue.add(self, request: Request) {
+  claim if succeeds {
+    any io.save(_, contents, durable) returned _ { contents == bytes.encode(request) and durable }
   }
 
-  expect Submission.parse(submission.file_name()) == submission
-  expect Submission.parse("ann.comet.ba7816bf8f01.{each("0", "1", "05", "+5", "101", "")}") is none
+  io.make_folders(@path)
+  io.save(@path_of(request.file_name()), bytes.encode(request))
 }
+
+// This needs no lock. An earlier request is either listed here or already taken, and two that are
+// made at once may share a turn.
+pub fn RequestQueue.next_turn(self, build: BuildName) -> Turn {
+  files = io.list_names(@path) catch io.Error { reason: :missing, .. } { return 0 }
+  next_turn(build, files.filter_map(Place.parse))
+}
+
+// Returns each build's requests in their turns.
+pub fn RequestQueue.list(self) -> List<Text> {
+  list_waiting(@path).sorted_by(file => Place.parse(file)?.turn else 0)
+}
+
+// Returns none if neither `rack retest` nor `rack shelve` wrote the file.
+pub fn RequestQueue.read(self, file: Str) -> Request? {
+  contents = io.read(@path_of(file), max_bytes: max_request_bytes) catch e {
+    if e.reason is :too_large { return none }
+    fail e
+  }
+
+  request = try bytes.try_decode<Request>(contents)
+  if request.file_name() == file { request } else { none }
+}
+
+pub fn RequestQueue.remove(self, request: Request) { io.remove(@path_of(request.file_name())) }
 
 test "a request's place can be read from its file's name" (request: Request) {
   expect Place.parse(request.file_name()) == Place { build: request.build, turn: request.turn }
