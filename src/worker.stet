@@ -1,15 +1,19 @@
-// The worker has a task for each console, and one each for the inbox, the reports and the builds
+// The worker has a task for each console, and one each for the intake, the reports and the builds
 // that are held back. They share only the ledger, and the consoles' turns at reading a build.
 import tasks
+import ./build_intake
 import ./folder { Folder }
 import ./holds
-import ./intake
+import ./inbox { Inbox }
+import ./intake { Intake }
 import ./ledger { Ledger }
 import ./link { Link, Slot, TimeLimits }
 import ./logging { log }
 import ./publisher { Publisher }
 import ./rack { Allowance, ConsoleId, Job, Outcome, Rack }
 import ./readers { Readers }
+import ./request_intake
+import ./requests { RequestQueue }
 
 const redial_delay = 5s
 
@@ -31,6 +35,8 @@ pub fn run(setup: Setup) {
   claim never uses Link.cycle_power except [do_job]
   claim never uses Ledger.finish except [do_job, withdraw_if_suspect]
   claim never uses Rack.apply except [ledger.Keeper.record, ledger.replay]
+  claim never uses Inbox.remove except [build_intake.take_build]
+  claim never uses RequestQueue.remove except [request_intake.take_request]
 
   var keeper = ledger.open(setup.folder)
   ids = keeper.line_up(setup.slots.map(slot => (slot.name, slot.revision)))
@@ -39,7 +45,8 @@ pub fn run(setup: Setup) {
     holds.look_at_start(setup.folder)
 
     // So does this, or a build that was shelved while no worker was running could get a run.
-    strays = intake.catch_up(setup.folder, setup.allowance, setup.max_allowance)
+    var intake = Intake.new(setup.folder, setup.allowance, setup.max_allowance)
+    intake.catch_up()
 
     var publisher = Publisher.new(setup.folder)
     _ = tasks.all(
@@ -48,7 +55,7 @@ pub fn run(setup: Setup) {
         log("stopping, once the running jobs have ended")
       },
       () => tasks.each_index(ids.size, at => tend(setup, setup.slots[at], ids[at])),
-      () => intake.watch(setup.folder, setup.allowance, setup.max_allowance, strays),
+      () => intake.watch(),
       () => holds.watch(setup.folder),
     )
 
