@@ -3,13 +3,11 @@ import error
 import io
 import tasks
 import ./folder { Folder }
-import ./inbox { Inbox, Stamp, Submission }
+import ./inbox { Inbox, Submission }
 import ./ledger { Ledger }
 import ./logging { log }
 import ./rack { Allowance, Passes }
-
-// The files in the inbox that were read, and weren't the builds that they're named for.
-pub type Strays = Map<Submission, Stamp>
+import ./strays { Strays }
 
 pub fn take_builds(folder: Folder, allowance: Allowance, edit strays: Strays, complain: fn(Text)) {
   files = Inbox.of(folder).list() catch e { return complain("{e}") }
@@ -18,8 +16,7 @@ pub fn take_builds(folder: Folder, allowance: Allowance, edit strays: Strays, co
   }
 
   waiting = files.filter_map(Submission.parse)
-  listed = Set.of(waiting)
-  strays.retain((stray, _) => listed.has(stray))
+  strays.forget_all_but(waiting)
   for submissions in group_by_build(waiting) {
     // Whichever of its files is taken first, the build mustn't arrive with too few passes.
     passes =
@@ -67,19 +64,13 @@ fn take_build(
   }
 
   inbox = Inbox.of(folder)
-
-  // The stamp comes first, so that a change during the read is seen next time.
-  stamp = inbox.stamp(submission) else return
-
-  // A file that was copied in by hand may be incomplete, and mustn't be blamed for that.
-  if strays.get(submission) == stamp or not inbox.is_genuine(submission) {
-    strays[submission] = stamp
-    fail NotSubmitted {}
+  image = match strays.examine(inbox, submission) {
+    :gone => return
+    :stray => fail NotSubmitted {}
+    :build(contents) => contents
   }
 
   name = submission.build
-  image = inbox.read(submission)
-  if not name.matches(image) { fail NotSubmitted {} }  // It has changed since that look.
   folder.store(name, image)
   Ledger.accept(name, allowance, passes)
   inbox.remove(submission)

@@ -1,19 +1,20 @@
 // Looks for waiting builds and requests, a round at a time. A file that can't be taken stays where
 // it is, and is tried again.
 import tasks
-import ./build_intake { Strays, take_builds }
+import ./build_intake { take_builds }
 import ./folder { Folder }
 import ./logging { log }
 import ./rack { Allowance }
 import ./request_intake { take_requests }
 import ./requests { RequestQueue }
+import ./strays { Strays }
 
 const poll_interval = 1s
 
 pub type Intake { folder: Folder, allowance: Allowance, max_allowance: Allowance, strays: Strays }
 
 pub fn Intake.new(folder: Folder, allowance: Allowance, max_allowance: Allowance) -> Intake {
-  Intake { folder, allowance, max_allowance, strays: Strays() }
+  Intake { folder, allowance, max_allowance, strays: Strays.new() }
 }
 
 // Does one round now, if any request is waiting. Any trouble is left for `watch` to meet again and

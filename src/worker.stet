@@ -55,7 +55,7 @@ pub fn run(setup: Setup) {
         log("stopping, once the running jobs have ended")
       },
       () => tasks.each_index(ids.size, at => tend(setup, setup.slots[at], ids[at])),
-      () => intake.watch(),
+      () => (copy intake).watch(),  // Only the first task may change what it captures.
       () => holds.watch(setup.folder),
     )
 
