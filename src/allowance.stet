@@ -18,9 +18,9 @@ pub proof fn is_never_exceeded(rack: Rack) {
   claim every id: BuildId, build in rack.builds { cycles_spent(rack.events, id) <= build.allowance }
 
   prove every id: BuildId, _ in rack.builds {
-    cycles_spent(rack.events, id) <= history.cycles_at_stake(rack.events, id)
+    cycles_spent(rack.events, id) <= history.unclean_runs(rack.events, id)
   } by {
-    stake_covers_every_cycle(rack.events, id, rack.consoles.size, rack.builds.size)
+    unclean_runs_cover_every_cycle(rack.events, id, rack.consoles.size, rack.builds.size)
   }
 }
 
@@ -38,15 +38,20 @@ spec fn cycles_to_come(events: [Event], build: BuildId, consoles: Size) -> Int {
   range_list(0, consoles).count(at => may_need_cycle(events, build, at))
 }
 
-proof fn stake_covers_every_cycle(events: [Event], build: BuildId, consoles: Size, builds: Size) {
+proof fn unclean_runs_cover_every_cycle(
+  events: [Event],
+  build: BuildId,
+  consoles: Size,
+  builds: Size,
+) {
   require history.is_orderly(events)
   require every event in events { history.is_in_range(event, consoles, builds) }
   claim cycles_spent(events, build) + cycles_to_come(events, build, consoles)
-    <= history.cycles_at_stake(events, build)
+    <= history.unclean_runs(events, build)
 
   event = events.last() else return
   earlier = events[..events.size - 1]
-  stake_covers_every_cycle(earlier, build, consoles, builds)
+  unclean_runs_cover_every_cycle(earlier, build, consoles, builds)
 
   // An event changes what's to come on its own console alone.
   if event is :removed(id) | :returned(id) | :started(id, _) | :finished(id, _, _) {

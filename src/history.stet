@@ -231,7 +231,7 @@ pub spec fn is_clean_end(event: Event, build: BuildId) -> Bool {
 }
 
 // The runs that have left a console in need of a power cycle, or still may.
-pub spec fn cycles_at_stake(events: [Event], build: BuildId) -> Int {
+pub spec fn unclean_runs(events: [Event], build: BuildId) -> Int {
   events.count(event => is_start(event, build)) - events.count(event => is_clean_end(event, build))
 }
 
@@ -255,14 +255,14 @@ pub spec fn just_failed(events: [Event], console: ConsoleId) -> BuildId? {
 }
 
 // The runs that ended with a FAIL, but for those whose console passed its very next check.
-pub spec fn cycles_held(events: [Event], build: BuildId) -> Int {
+pub spec fn uncleared_fails(events: [Event], build: BuildId) -> Int {
   claim result == 0 or has_run(events, build)
 
   event = events.last() else return 0
   earlier = events[..events.size - 1]
-  holds = event is :finished(_, :run(id), :failed(_)) and id == build
-  frees = event is :finished(console, :check, :passed) and just_failed(earlier, console) == build
-  cycles_held(earlier, build) + Int(holds) - Int(frees)
+  says_fail = event is :finished(_, :run(id), :failed(_)) and id == build
+  clears = event is :finished(console, :check, :passed) and just_failed(earlier, console) == build
+  uncleared_fails(earlier, build) + Int(says_fail) - Int(clears)
 }
 
 // The event names only consoles and builds that exist.

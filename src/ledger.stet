@@ -8,7 +8,7 @@ import ./folder { Folder }
 import ./history
 import ./names { BuildName, Name }
 import ./rack {
-  Allowance, BuildId, ConsoleId, Event, Job, Outcome, Passes, Rack, Retest, Step, Unit,
+  Allowance, BuildId, ConsoleId, Event, Job, Outcome, Passes, Rack, Retest, Step, GameConsole,
 }
 import ./reports
 import ./schedule
@@ -310,7 +310,7 @@ fn Keeper.finish(edit self, id: ConsoleId, job: Job, outcome: Outcome) fails err
   @record(:finished(id, job, outcome))
 }
 
-fn Keeper.console(self, id: ConsoleId) -> Unit { @rack.consoles[id] }
+fn Keeper.console(self, id: ConsoleId) -> GameConsole { @rack.consoles[id] }
 
 fn Keeper.build_name(self, id: BuildId) -> BuildName {
   claim @rack.find_build(result) == id

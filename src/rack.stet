@@ -50,7 +50,8 @@ pub fn Outcome.text(self) -> Text {
 // The builds that a console has started since it last passed a check.
 pub type Workload = no_build | only(BuildId) | several_builds
 
-pub data Unit {
+// This can't be called `Console`, which is Stet's port for printing.
+pub data GameConsole {
   name: Name,
   revision: Name,
   // Nothing is known about a new console, so it begins with a power cycle and a check.
@@ -67,15 +68,15 @@ pub data Unit {
 }
 
 // Until it has, a console runs no build, and its revision may just be a slip in the list.
-pub fn Unit.has_passed_check(self) -> Bool { @last_passed_check > 0 }
+pub fn GameConsole.has_passed_check(self) -> Bool { @last_passed_check > 0 }
 
 // Since it last passed a check, that is.
-pub fn Unit.has_run_no_build_but(self, build: BuildId) -> Bool {
+pub fn GameConsole.has_run_no_build_but(self, build: BuildId) -> Bool {
   @since_check is :no_build or @since_check == :only(build)
 }
 
 // It's withdrawn, and has had the power cycle of a new chance, but not yet the check.
-pub fn Unit.is_midway_back(self) -> Bool {
+pub fn GameConsole.is_midway_back(self) -> Bool {
   @standing is :withdrawn and @job is none and not @needs_power_cycle
 }
 
@@ -90,12 +91,12 @@ pub data Build {
   name: BuildName,
   allowance: Allowance,
   passes_asked: Passes,
-  // A run takes a cycle from the allowance before it starts, and gives it back if it ends cleanly.
-  // So a console that hangs can always be cycled, however many are running the build at once.
-  cycles_taken: Int = 0,
-  // A FAIL may leave its console unfit too. So its cycle is held until that console's next check,
-  // and for good unless that passes. Otherwise the withdrawal would reopen it, over and over.
-  cycles_held: Int = 0,
+  // The runs that haven't ended cleanly, including those under way. So a console that hangs can
+  // always be cycled, however many are running the build at once.
+  unclean_runs: Int = 0,
+  // The runs that said FAIL, but for those whose console passed its very next check. A FAIL may
+  // leave its console unfit too, and if that were free, each withdrawal would reopen it for ever.
+  uncleared_fails: Int = 0,
   runs: List<Run> = [],
   has_file: Bool = true,
   retests: Set<Name> = Set(),
@@ -104,7 +105,8 @@ pub data Build {
   is_shelved: Bool = false,
 }
 
-pub fn Build.has_cycle_to_spare(self) -> Bool { @cycles_taken + @cycles_held < @allowance }
+// Each unclean run and each uncleared FAIL takes one power cycle from the allowance.
+pub fn Build.has_cycle_to_spare(self) -> Bool { @unclean_runs + @uncleared_fails < @allowance }
 
 // The runs that the console has lost, but for those that a retest has forgiven.
 pub fn Build.losses_on(self, console: ConsoleId) -> Int {
@@ -138,7 +140,7 @@ pub ConsoleId is Bytes
 pub BuildId is Bytes
 
 pub type Rack {
-  pub readonly consoles: List<Unit> = [],
+  pub readonly consoles: List<GameConsole> = [],
   pub readonly builds: List<Build> = [],
   build_ids: Map<BuildName, BuildId> = Map(),
   pub readonly step: Step = 0,
@@ -202,16 +204,16 @@ pub type Rack {
 
   claim history.is_orderly(@events)
 
-  // No build ever has more power cycles at stake than its allowance.
+  // No build ever has more runs that may need a power cycle than its allowance.
   claim every id: BuildId, build in @builds {
-    build.cycles_taken == history.cycles_at_stake(@events, id)
-      and build.cycles_taken <= build.allowance
+    build.unclean_runs == history.unclean_runs(@events, id)
+      and build.unclean_runs <= build.allowance
   }
 
-  // The held cycles are those of the events, and include one for each FAIL that awaits its check.
+  // The uncleared FAILs are those of the events, and include each one that awaits its check.
   claim every id: BuildId, build in @builds {
-    build.cycles_held == history.cycles_held(@events, id)
-      and build.cycles_held >= @consoles.count(console => console.just_failed == id)
+    build.uncleared_fails == history.uncleared_fails(@events, id)
+      and build.uncleared_fails >= @consoles.count(console => console.just_failed == id)
   }
 
   // The consoles and the runs say just what the events do.
@@ -247,7 +249,7 @@ pub type Rack {
     }
   }
 
-spec fn matches_events(console: Unit, id: ConsoleId, events: [Event]) -> Bool {
+spec fn matches_events(console: GameConsole, id: ConsoleId, events: [Event]) -> Bool {
   checked = console.last_passed_check
   withdrawn = console.last_withdrawal
   checked <= events.size
@@ -263,7 +265,7 @@ spec fn matches_events(console: Unit, id: ConsoleId, events: [Event]) -> Bool {
     }
 }
 
-spec fn matches_latest_event(console: Unit, id: ConsoleId, events: [Event]) -> Bool {
+spec fn matches_latest_event(console: GameConsole, id: ConsoleId, events: [Event]) -> Bool {
   console.job == history.current_job(events, id)
     and console.just_failed == history.just_failed(events, id)
     and console.check_said_fail == history.check_said_fail(events, id)
@@ -274,7 +276,7 @@ spec fn matches_latest_event(console: Unit, id: ConsoleId, events: [Event]) -> B
     and (not console.is_midway_back() or history.has_just_booted(events, id))
 }
 
-spec fn matches_starts(console: Unit, id: ConsoleId, events: [Event]) -> Bool {
+spec fn matches_starts(console: GameConsole, id: ConsoleId, events: [Event]) -> Bool {
   every build: BuildId {
     console.has_run_no_build_but(build) == every at in console.last_passed_check..events.size {
       not history.starts_another_build(events[at], build, id)
@@ -306,10 +308,11 @@ pub fn Rack.find_build(self, name: BuildName) -> BuildId? {
   @build_ids.get(name)
 }
 
-// The power cycles that the build won't get back.
+// The power cycles that the build won't get back, which is the count that authors see. It leaves
+// out the runs that are under way, and the FAILs that still await their checks.
 pub fn Rack.cycles_used(self, id: BuildId) -> Int {
   unsettled = @consoles.count(console => console.job == :run(id) or console.just_failed == id)
-  @builds[id].cycles_taken + @builds[id].cycles_held - unsettled
+  @builds[id].unclean_runs + @builds[id].uncleared_fails - unsettled
 }
 
 // Whether the event may happen next.
@@ -346,17 +349,17 @@ fn Rack.is_idle(self, id: ConsoleId) -> Bool {
     and console.job is none
 }
 
-fn Rack.can_start(self, console: Unit, job: Job) -> Bool {
+fn Rack.can_start(self, console: GameConsole, job: Job) -> Bool {
   match job {
     :power_cycle => console.needs_power_cycle
     // The schedule cycles a console after a check that says FAIL, but older journals didn't.
     :check => not console.needs_power_cycle or console.check_said_fail
-    // Only the schedule counts the held cycles, and has a console checked before a crosscheck,
+    // Only the schedule counts the uncleared FAILs, and has a console checked before a crosscheck,
     // since older journals have runs that went without.
     :run(id) => console.standing is :in_service
       and not console.needs_power_cycle
       and @builds.get(Int(id)) is some(build)
-      and build.cycles_taken < build.allowance
+      and build.unclean_runs < build.allowance
       and not build.is_shelved
   }
 }
@@ -381,8 +384,8 @@ pub fn Rack.apply(edit self, event: Event) {
     @consoles == old @consoles and every id, build in old @builds {
       @builds[id].name == build.name
         and @builds[id].runs == build.runs
-        and @builds[id].cycles_taken == build.cycles_taken
-        and @builds[id].cycles_held == build.cycles_held
+        and @builds[id].unclean_runs == build.unclean_runs
+        and @builds[id].uncleared_fails == build.uncleared_fails
     }
   }
 
@@ -402,7 +405,7 @@ pub fn Rack.apply(edit self, event: Event) {
     :shelved(id, shelving) => @builds[id].shelve(shelving)
     :file_lost(id) => @builds[id].has_file = false
     :file_restored(id) => @builds[id].has_file = true
-    :added(name, revision) => @consoles.push(Unit { name, revision })
+    :added(name, revision) => @consoles.push(GameConsole { name, revision })
     :revised(id, revision) => @consoles[id].revision = revision
     :removed(id) => {
       @consoles[id].withdraw(@step)
@@ -416,11 +419,11 @@ pub fn Rack.apply(edit self, event: Event) {
     }
     :started(id, job) => {
       @consoles[id].start(job)
-      if job is :run(build) { @builds[build].cycles_taken += 1 }
+      if job is :run(build) { @builds[build].unclean_runs += 1 }
     }
     :finished(id, job, outcome) => {
       if (job, outcome) is (:check, :passed) and @consoles[id].just_failed is some(build) {
-        @builds[build].cycles_held -= 1
+        @builds[build].uncleared_fails -= 1
       }
 
       @consoles[id].finish(job, outcome, @step)
@@ -445,12 +448,12 @@ fn Build.shelve(edit self, shelving: Name) {
 }
 
 fn Build.finish(edit self, take run: Run) {
-  if run.outcome.is_clean() { @cycles_taken -= 1 }
-  if run.outcome is :failed(_) { @cycles_held += 1 }
+  if run.outcome.is_clean() { @unclean_runs -= 1 }
+  if run.outcome is :failed(_) { @uncleared_fails += 1 }
   @runs.push(run)
 }
 
-fn Unit.start(edit self, job: Job) {
+fn GameConsole.start(edit self, job: Job) {
   @job = job
   @check_said_fail = false
   if job is :run(build) {
@@ -458,7 +461,7 @@ fn Unit.start(edit self, job: Job) {
   }
 }
 
-fn Unit.finish(edit self, job: Job, outcome: Outcome, step: Step) {
+fn GameConsole.finish(edit self, job: Job, outcome: Outcome, step: Step) {
   @job = none
   @just_failed = if (job, outcome) is (:run(build), :failed(_)) { build } else { none }
   @check_said_fail = (job, outcome) is (:check, :failed(_))
@@ -477,7 +480,7 @@ fn Unit.finish(edit self, job: Job, outcome: Outcome, step: Step) {
   }
 }
 
-fn Unit.withdraw(edit self, step: Step) {
+fn GameConsole.withdraw(edit self, step: Step) {
   @standing = :withdrawn
   @last_withdrawal = step
 }

@@ -26,7 +26,7 @@ spec fn can_take(rack: Rack, console: ConsoleId, build: BuildId) -> Bool {
     and Int(build) < rack.builds.size
     and not history.is_file_lost(rack.events, build)
     and not history.is_shelved(rack.events, build)
-    and history.cycles_at_stake(rack.events, build) + history.cycles_held(rack.events, build)
+    and history.unclean_runs(rack.events, build) + history.uncleared_fails(rack.events, build)
       < rack.builds[build].allowance
     and not has_failed_on(rack, build, console)
     and history.losses(rack.events, build, console) < 2
