@@ -1,4 +1,6 @@
 // All that the worker knows. It changes only by events, and uses no ports.
+part rack_claims
+
 import bytes { Bytes }
 import ./history
 import ./names { BuildName, Name }
@@ -146,151 +148,17 @@ pub type Rack {
   pub readonly step: Step = 0,
   pub readonly events: ProofOnly<List<Event>> = proof_only([]),
 }
+  // These are spelled out in rack_claims.stet.
   claim @step == @events.size
-  claim every event in @events { history.is_in_range(event, @consoles.size, @builds.size) }
-  claim every console in @consoles {
-    if console.job is some(:run(build)) { Int(build) < @builds.size }
-  }
-  claim every console in @consoles {
-    if console.just_failed is some(build) { Int(build) < @builds.size }
-  }
-
-  // Each build has the name that it arrived with, and the highest allowance and the most passes
-  // that it has been given.
-  claim history.arrivals(@events).size == @builds.size
-  claim every at, event in history.arrivals(@events) {
-    event is :arrived(name, _) | :arrived_asking(name, _, _) and name == @builds[at].name
-  }
-  claim every id: BuildId, build in @builds {
-    build.allowance == history.allowance(@events, id)
-      and build.passes_asked == history.passes_asked(@events, id)
-  }
-
-  // No request for passes is ever undone by a later one.
-  claim every at, event in history.arrivals(@events) {
-    if event is :arrived_asking(_, _, asked) { asked <= @builds[at].passes_asked }
-  }
-  claim every event in @events {
-    match event {
-      :resubmitted(id, asked) => asked <= @builds[id].passes_asked
-      :retested(id, retest) => retest.passes <= @builds[id].passes_asked
-      else => true
-    }
-  }
-
-  // Each console has the name that it was added with, and the revision that it was last given.
-  claim history.additions(@events).size == @consoles.size
-  claim every at, event in history.additions(@events) {
-    event is :added(name, _) and name == @consoles[at].name
-  }
-  claim every id: ConsoleId, console in @consoles {
-    history.revision(@events, id) == console.revision
-  }
-
-  // A run counts for its console's revision, which is still the one that it had when it ran.
-  claim every at, event in @events {
-    if event is :started(id, :run(_)) {
-      @consoles[id].has_passed_check()
-        and history.revision(@events[..at], id) == @consoles[id].revision
-    }
-  }
-
-  // No build arrives twice, for a second allowance, and no console can pass for two.
-  claim every id: BuildId, build in @builds { @build_ids.get(build.name) == id }
-  claim every name, id in @build_ids { Int(id) < @builds.size and @builds[id].name == name }
-  claim every at, console in @consoles {
-    every earlier in 0..at { @consoles[earlier].name != console.name }
-  }
-
+  claim ids_are_in_range(self)
+  claim names_are_unique(self)
+  claim consoles_match_events(self)
+  claim builds_match_events(self)
+  claim runs_match_events(self)
+  claim cycles_match_events(self)
+  claim no_request_is_undone(self)
+  claim runs_keep_their_revisions(self)
   claim history.is_orderly(@events)
-
-  // No build ever has more runs that may need a power cycle than its allowance.
-  claim every id: BuildId, build in @builds {
-    build.unclean_runs == history.unclean_runs(@events, id)
-      and build.unclean_runs <= build.allowance
-  }
-
-  // The uncleared FAILs are those of the events, and include each one that awaits its check.
-  claim every id: BuildId, build in @builds {
-    build.uncleared_fails == history.uncleared_fails(@events, id)
-      and build.uncleared_fails >= @consoles.count(console => console.just_failed == id)
-  }
-
-  // The consoles and the runs say just what the events do.
-  claim every id: ConsoleId, console in @consoles { matches_events(console, id, @events) }
-  claim every id: ConsoleId, console in @consoles { matches_latest_event(console, id, @events) }
-  claim every id: ConsoleId, console in @consoles { matches_starts(console, id, @events) }
-  claim every id: BuildId, build in @builds {
-    every run in build.runs { is_recorded(run, id, @events) }
-  }
-  claim every at, event in @events {
-    if event is :finished(_, :run(id), _) {
-      any run in @builds[id].runs { run.ended == at + 1 }
-    }
-  }
-  claim every id: BuildId, build in @builds {
-    history.passes(@events, id)
-      == build.runs.filter(run => run.outcome is :passed).map(run => run.console)
-  }
-  claim every id: BuildId, build in @builds { build.has_file != history.is_file_lost(@events, id) }
-  claim every id: BuildId, build in @builds {
-    build.last_retest <= @step and every console: ConsoleId {
-      history.losses(@events, id, console) == build.losses_on(console)
-    }
-  }
-  claim every id: BuildId, build in @builds {
-    every retest: Name {
-      build.retests.has(retest) == history.has_retest(@events, id, retest)
-    }
-  }
-  claim every id: BuildId, build in @builds {
-    build.is_shelved == history.is_shelved(@events, id) and every shelving: Name {
-      build.shelvings.has(shelving) == @events.has(:shelved(id, shelving))
-    }
-  }
-
-spec fn matches_events(console: GameConsole, id: ConsoleId, events: [Event]) -> Bool {
-  checked = console.last_passed_check
-  withdrawn = console.last_withdrawal
-  checked <= events.size
-    and (checked == 0 or history.is_passed_check(events[checked - 1], id))
-    and every at in checked..events.size { not history.is_passed_check(events[at], id) }
-    and withdrawn <= events.size
-    and (withdrawn == 0 or history.is_withdrawal(events[withdrawn - 1], id))
-    and every at in withdrawn..events.size { not history.is_withdrawal(events[at], id) }
-    and if console.standing is :in_service {
-      checked > 0 and every at in checked..events.size { not history.casts_doubt(events[at], id) }
-    } else {
-      checked == 0 or any at in checked..events.size { history.casts_doubt(events[at], id) }
-    }
-}
-
-spec fn matches_latest_event(console: GameConsole, id: ConsoleId, events: [Event]) -> Bool {
-  console.job == history.current_job(events, id)
-    and console.just_failed == history.just_failed(events, id)
-    and console.check_said_fail == history.check_said_fail(events, id)
-    and (console.standing is :removed) == history.is_removed(events, id)
-    and (not history.is_idle(events, id)
-      or console.needs_power_cycle != history.is_ready(events, id))
-    and (console.standing is not :withdrawn or console.job is not some(:run(_)))
-    and (not console.is_midway_back() or history.has_just_booted(events, id))
-}
-
-spec fn matches_starts(console: GameConsole, id: ConsoleId, events: [Event]) -> Bool {
-  every build: BuildId {
-    console.has_run_no_build_but(build) == every at in console.last_passed_check..events.size {
-      not history.starts_another_build(events[at], build, id)
-    }
-  }
-}
-
-pub spec fn is_recorded(run: Run, build: BuildId, events: [Event]) -> Bool {
-  1 <= run.ended <= events.size
-    and events[run.ended - 1] is :finished(console, :run(id), outcome)
-    and console == run.console
-    and id == build
-    and outcome == run.outcome
-}
 
 pub fn Rack.new() -> Rack { Rack {} }
 
