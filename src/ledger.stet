@@ -292,7 +292,8 @@ fn Keeper.start(edit self, id: ConsoleId, job: Job) -> Bool fails error.Error {
         == if result { old @rack.events + [:started(id, job)] } else { old @rack.events }
   }
 
-  // The rack itself allows any crosscheck, for the sake of older journals.
+  // Every new start keeps to today's rules.
+  claim if succeeds and result { (old @rack).can_start(id, job) }
   claim if succeeds and result and job is :run(build) {
     schedule.is_fair_trial(old @rack, id, build)
   }

@@ -1,5 +1,5 @@
 // All that the worker knows. It changes only by events, and uses no ports.
-part rack_claims
+part older_journals, rack_claims
 
 import bytes { Bytes }
 import ./history
@@ -65,7 +65,7 @@ pub data GameConsole {
   last_withdrawal: Step = 0,
   // The build that has just said FAIL here, until the check that follows has ended.
   just_failed: BuildId? = none,
-  // The known good program has just said FAIL here, and nothing has happened since.
+  // No rule of today reads this. It belongs to older_journals.stet.
   check_said_fail: Bool = false,
 }
 
@@ -93,11 +93,11 @@ pub data Build {
   name: BuildName,
   allowance: Allowance,
   passes_asked: Passes,
-  // The runs that haven't ended cleanly, including those under way. So a console that hangs can
-  // always be cycled, however many are running the build at once.
+  // The runs that haven't ended cleanly, each of which takes a power cycle. Those under way count,
+  // so a console that hangs can always be cycled, however many are running the build at once.
   unclean_runs: Int = 0,
-  // The runs that said FAIL, but for those whose console passed its very next check. A FAIL may
-  // leave its console unfit too, and if that were free, each withdrawal would reopen it for ever.
+  // The runs that said FAIL, but for those whose console passed its very next check. These take one
+  // too, or a FAIL that leaves its console unfit would be reopened and run again without end.
   uncleared_fails: Int = 0,
   runs: List<Run> = [],
   has_file: Bool = true,
@@ -107,7 +107,6 @@ pub data Build {
   is_shelved: Bool = false,
 }
 
-// Each unclean run and each uncleared FAIL takes one power cycle from the allowance.
 pub fn Build.has_cycle_to_spare(self) -> Bool { @unclean_runs + @uncleared_fails < @allowance }
 
 // The runs that the console has lost, but for those that a retest has forgiven.
@@ -118,7 +117,7 @@ pub fn Build.losses_on(self, console: ConsoleId) -> Int {
 }
 
 pub type Event =
-  | arrived(BuildName, Allowance)  // It asks for one pass.
+  | arrived(BuildName, Allowance)  // This is the older form of `arrived_asking`, for one pass.
   | file_lost(BuildId)
   | file_restored(BuildId)
   | added(name: Name, revision: Name)
@@ -131,11 +130,6 @@ pub type Event =
   | resubmitted(BuildId, Passes)
   | retested(BuildId, Retest)
   | shelved(BuildId, shelving: Name)  // Like a retest, it has an id.
-
-// A build and its passes are one event, so no crash can leave it in the rack with too few.
-pub fn Event.arrival(name: BuildName, allowance: Allowance, passes: Passes) -> Event {
-  if passes == 1 { :arrived(name, allowance) } else { :arrived_asking(name, allowance, passes) }
-}
 
 pub Event is Bytes { is_saved = true }
 pub ConsoleId is Bytes
@@ -183,7 +177,7 @@ pub fn Rack.cycles_used(self, id: BuildId) -> Int {
   @builds[id].unclean_runs + @builds[id].uncleared_fails - unsettled
 }
 
-// Whether the event may happen next.
+// Whether the event may come next in a journal, which an older worker may have written.
 pub fn Rack.allows(self, event: Event) -> Bool {
   // A build only ever starts on a console that's trusted.
   claim if result and event is :started(console, :run(_)) { history.is_trusted(@events, console) }
@@ -206,7 +200,8 @@ pub fn Rack.allows(self, event: Event) -> Bool {
     :removed(id) => @is_idle(id)
     :returned(id) => @consoles.get(Int(id)) is some(console)
       and (console.standing is :removed or console.is_midway_back())
-    :started(id, job) => @is_idle(id) and @can_start(@consoles[id], job)
+    :started(id, job) =>
+      @is_idle(id) and (@can_start(id, job) or @older_worker_could_start(id, job))
     :finished(id, job, _) => @consoles.get(Int(id))?.job == job
   }
 }
@@ -217,19 +212,20 @@ fn Rack.is_idle(self, id: ConsoleId) -> Bool {
     and console.job is none
 }
 
-fn Rack.can_start(self, console: GameConsole, job: Job) -> Bool {
+// Today's rules for what an idle console may start. The schedule adds the one on crosschecks.
+pub fn Rack.can_start(self, id: ConsoleId, job: Job) -> Bool {
   match job {
-    :power_cycle => console.needs_power_cycle
-    // The schedule cycles a console after a check that says FAIL, but older journals didn't.
-    :check => not console.needs_power_cycle or console.check_said_fail
-    // Only the schedule counts the uncleared FAILs, and has a console checked before a crosscheck,
-    // since older journals have runs that went without.
-    :run(id) => console.standing is :in_service
-      and not console.needs_power_cycle
-      and @builds.get(Int(id)) is some(build)
-      and build.unclean_runs < build.allowance
-      and not build.is_shelved
+    :power_cycle => @consoles[id].needs_power_cycle
+    :check => not @consoles[id].needs_power_cycle
+    :run(build) => @can_run(id, build) and @builds[build].has_cycle_to_spare()
   }
+}
+
+// This leaves the build's allowance aside.
+fn Rack.can_run(self, id: ConsoleId, build: BuildId) -> Bool {
+  @consoles[id].standing is :in_service
+    and not @consoles[id].needs_power_cycle
+    and @builds.get(Int(build))?.is_shelved == false
 }
 
 pub fn Rack.apply(edit self, event: Event) {
@@ -259,14 +255,11 @@ pub fn Rack.apply(edit self, event: Event) {
 
   @step += 1
   @events = proof_only(@events + [event])
+  track_failed_checks(edit @consoles, event)
   match event {
-    :arrived(name, allowance) => {
+    :arrived(name, allowance) | :arrived_asking(name, allowance, _) => {
       @build_ids[name] = BuildId(@builds.size)
-      @builds.push(Build { name, allowance, passes_asked: 1 })
-    }
-    :arrived_asking(name, allowance, passes_asked) => {
-      @build_ids[name] = BuildId(@builds.size)
-      @builds.push(Build { name, allowance, passes_asked })
+      @builds.push(Build { name, allowance, passes_asked: passes_asked_by(event) })
     }
     :resubmitted(id, passes) => @builds[id].passes_asked = passes
     :retested(id, retest) => @builds[id].retest(retest, @step)
@@ -279,7 +272,6 @@ pub fn Rack.apply(edit self, event: Event) {
       @consoles[id].withdraw(@step)
       @consoles[id].standing = :removed
       @consoles[id].just_failed = none
-      @consoles[id].check_said_fail = false
     }
     :returned(id) => {
       @consoles[id].standing = :withdrawn
@@ -295,6 +287,13 @@ pub fn Rack.apply(edit self, event: Event) {
       }
 
       @consoles[id].finish(job, outcome, @step)
+
+      // Only this console changes how many FAILs await their checks.
+      prove every build: BuildId {
+        unchecked_fails(@consoles, build) - Int(@consoles[id].just_failed == build)
+          == unchecked_fails(old @consoles, build) - Int(old @consoles[id].just_failed == build)
+      }
+
       if job is :run(build) {
         @builds[build].finish(Run { console: id, outcome, ended: @step })
       }
@@ -323,7 +322,6 @@ fn Build.finish(edit self, take run: Run) {
 
 fn GameConsole.start(edit self, job: Job) {
   @job = job
-  @check_said_fail = false
   if job is :run(build) {
     @since_check = if @has_run_no_build_but(build) { :only(build) } else { :several_builds }
   }
@@ -332,7 +330,6 @@ fn GameConsole.start(edit self, job: Job) {
 fn GameConsole.finish(edit self, job: Job, outcome: Outcome, step: Step) {
   @job = none
   @just_failed = if (job, outcome) is (:run(build), :failed(_)) { build } else { none }
-  @check_said_fail = (job, outcome) is (:check, :failed(_))
   @needs_power_cycle = if job is :run(_) { not outcome.is_clean() } else { outcome is not :passed }
 
   match (job, outcome) {

@@ -77,3 +77,12 @@ test "a build can't arrive again for a fresh allowance" {
   expect not rack.allows(:arrived(rack.builds[build].name, 10))
   expect not rack.allows(:arrived_asking(rack.builds[build].name, 10, 5))
 }
+
+test "a start that only an older worker would make is allowed, though today's rules forbid it" {
+  var rack = working_rack()
+  build = add_build(edit rack, allowance: 1)
+  do_job(edit rack, a1, :run(build), :failed("oops"))
+  check(edit rack, a1, :failed("bad RAM"))
+  (console, job) = each((a1, Job.check), (a2, Job.run(build)))
+  expect rack.allows(:started(console, job)) and not rack.can_start(console, job)
+}

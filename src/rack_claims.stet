@@ -129,8 +129,12 @@ spec fn cycles_match_events(rack: Rack) -> Bool {
     build.unclean_runs == history.unclean_runs(rack.events, id)
       and build.unclean_runs <= build.allowance
       and build.uncleared_fails == history.uncleared_fails(rack.events, id)
-      and build.uncleared_fails >= rack.consoles.count(console => console.just_failed == id)
+      and build.uncleared_fails >= unchecked_fails(rack.consoles, id)
   }
+}
+
+spec fn unchecked_fails(consoles: [GameConsole], build: BuildId) -> Int {
+  consoles.count(console => console.just_failed == build)
 }
 
 // No request for passes is ever undone by a later one.
