@@ -79,6 +79,11 @@ fn entry_of(name: Str) -> Text {
   json.object().put("name", name).put("revision", consoles[at].1).put("address", address).finish()
 }
 
+// Replaces the list of consoles that the next worker will read.
+pub fn write_list(list: Str) { write_file("consoles.json", list) }
+
+pub fn list_consoles(names: [Str]) { write_list(list_of(names)) }
+
 fn serve_consoles(switched_on_after: Duration) {
   if switched_on_after > 0s and tasks.sleep(switched_on_after) is not :woke { return }
   tasks.each_index(consoles.size, at => {

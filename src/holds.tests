@@ -3,7 +3,9 @@ import io
 import system
 import server/scenarios { kill, main_host, wait, write_file }
 import ./bench/controller { Boards }
-import ./club { TestBoards, known_good, report_of, start_worker, submit, verdicts_of, with_club }
+import ./club {
+  TestBoards, known_good, list_consoles, report_of, start_worker, submit, verdicts_of, with_club,
+}
 import ./names { BuildName }
 
 with scenarios, Boards = TestBoards {}
@@ -43,12 +45,12 @@ fn mend(build: BuildName, program: Str) {
 
 // Leaves a stopped rack, with a build that's blamed on A and has yet to run on B.
 fn blame_on_a() -> BuildName {
-  write_file("consoles.json", club.list_of(["a1", "a2"]))
+  list_consoles(["a1", "a2"])
   build = submit("comet", "hang on A")
   _ = start_worker("--silence 1s --allowance 3")
   wait(6s)
   kill()
-  write_file("consoles.json", club.list_of(["a1", "a2", "b1"]))
+  list_consoles(["a1", "a2", "b1"])
   build
 }
 

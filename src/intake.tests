@@ -3,14 +3,16 @@ import io
 import system { FileTime }
 import server/scenarios { kill, power_loss, read_file, run_command, wait, write_file }
 import ./bench/controller { Boards }
-import ./club { TestBoards, known_good, start_worker, status_of, submit, verdicts_of, with_club }
+import ./club {
+  TestBoards, known_good, list_consoles, start_worker, status_of, submit, verdicts_of, with_club,
+}
 import ./names { BuildName, Name }
 
 with scenarios, Boards = TestBoards {}
 
 test "builds that wait in the inbox run in the order that they were submitted" {
   with_club(() => {
-    write_file("consoles.json", club.list_of(["a1"]))
+    list_consoles(["a1"])
 
     // This is neither the order of their names nor its reverse.
     titles: List<Name> = ["maze", "zebra", "apple", "quest"]
@@ -42,7 +44,7 @@ test "a build keeps the allowance that the worker had when it arrived" {
 
 test "another author, title or file makes another build" {
   with_club(() => {
-    write_file("consoles.json", club.list_of(["a1"]))
+    list_consoles(["a1"])
     _ = start_worker()
     write_file("one", "one")
     write_file("two", "two")
@@ -239,7 +241,7 @@ test "submitting a build again can raise its passes, but not lower them or add c
 test "a build that's submitted twice has the most passes, and the age of its latest submission" {
   (first, second) = each((1, 2), (2, 1), (2, 2))
   with_club(() => {
-    write_file("consoles.json", club.list_of(["a1"]))
+    list_consoles(["a1"])
     submissions: List<(Name, Int)> = [("comet", first), ("maze", 1), ("comet", second)]
     for (title, passes) in submissions {
       _ = submit(title, title, "--passes {passes}")

@@ -2,7 +2,9 @@ import io
 import system
 import server/scenarios { kill, main_host, read_file, remove_file, wait, write_file }
 import ./bench/controller { Boards }
-import ./club { TestBoards, report_of, report_path, start_worker, submit, verdicts_of, with_club }
+import ./club {
+  TestBoards, list_consoles, report_of, report_path, start_worker, submit, verdicts_of, with_club,
+}
 import ./names { BuildName }
 
 with scenarios, Boards = TestBoards {}
@@ -57,13 +59,13 @@ test "a report is no more than two seconds behind" {
 
 test "a console of a new revision is given the old builds, whose reports gain its verdict" {
   with_club(() => {
-    write_file("consoles.json", club.list_of(["b1"]))
+    list_consoles(["b1"])
     build = submit("comet", "fail on B")
     _ = start_worker()
     wait(5s)
     expect verdicts_of(build) == "B: inconclusive"
     kill()
-    write_file("consoles.json", club.list_of(["b1", "a1"]))
+    list_consoles(["b1", "a1"])
     _ = start_worker()
     wait(5s)
     expect verdicts_of(build) == "A: passed, B: inconclusive"

@@ -4,7 +4,8 @@ import server/scenarios {
 }
 import ./bench/controller { Boards }
 import ./club {
-  TestBoards, retest, shelve, start_worker, status_of, submit, verdicts_of, with_club,
+  TestBoards, list_consoles, retest, shelve, start_worker, status_of, submit, verdicts_of,
+  with_club,
 }
 
 with scenarios, Boards = TestBoards {}
@@ -14,7 +15,7 @@ const quick = "--silence 1s --answer-limit 2s --rest 2s"
 test "whatever fails, no build is lost, and each gets the verdict that it deserves" {
   set_time_limit(120s)
   with_club(() => {
-    write_file("consoles.json", club.list_of(["a1", "a2", "a3"]))
+    list_consoles(["a1", "a2", "a3"])
     good = submit("good", "fine")
     bad = submit("bad", "hang on A")
     simulate(() => {
@@ -49,7 +50,7 @@ test "whatever fails, a build costs no more than its allowance" {
 
 test "a worker that's killed in every run still keeps to the allowance" {
   with_club(() => {
-    write_file("consoles.json", club.list_of(["a1"]))
+    list_consoles(["a1"])
     bad = submit("bad", "hang on A")
     for _ in 0..5 {
       _ = start_worker("--allowance 3")
@@ -103,7 +104,7 @@ test "a worker that's stopped by its journal says so in its last line" {
 test "whichever sync fails as a build arrives, the build isn't lost" {
   syncs_that_work = each(0..8)
   with_club(() => {
-    write_file("consoles.json", club.list_of(["a1"]))
+    list_consoles(["a1"])
     worker = start_worker()
     wait(2.5s)
     good = submit("good", "fine")
@@ -122,12 +123,12 @@ test "whichever sync fails as a build arrives, the build isn't lost" {
 }
 
 // Faults can make a1 lose a build's run twice, and it's then not given that build again.
-fn add_second_console() { write_file("consoles.json", club.list_of(["a1", "a2"])) }
+fn add_second_console() { list_consoles(["a1", "a2"]) }
 
 test "whatever fails, no request is lost, and no build passes with fewer passes than it came with" {
   set_time_limit(120s)
   with_club(() => {
-    write_file("consoles.json", club.list_of(["a1"]))
+    list_consoles(["a1"])
     build = submit("good", "fine", "--passes 2")
     retest(build, "--passes 3 --allowance 20")
     simulate(() => {
@@ -188,7 +189,7 @@ test "whatever fails, a build's requests keep their order, and its shelving isn'
   set_time_limit(120s)
   ends_shelved = each(true, false)
   with_club(() => {
-    write_file("consoles.json", club.list_of(["a1"]))
+    list_consoles(["a1"])
     build = submit("good", "fine")
     if not ends_shelved { shelve(build) }
     retest(build, "--allowance 12")
@@ -209,7 +210,7 @@ test "whatever fails, a build's requests keep their order, and its shelving isn'
 test "whatever fails, a shelving that was accepted holds, and erases nothing" {
   set_time_limit(120s)
   with_club(() => {
-    write_file("consoles.json", club.list_of(["a1"]))
+    list_consoles(["a1"])
     build = submit("bad", "hang on A")
     _ = start_worker(quick)
     wait(4s)
@@ -221,7 +222,7 @@ test "whatever fails, a shelving that was accepted holds, and erases nothing" {
 
     power_loss()
     if not is_accepted { shelve(build) }
-    write_file("consoles.json", club.list_of(["a1", "b1"]))
+    list_consoles(["a1", "b1"])
     _ = start_worker(quick)
     wait(4s)
     expect status_of(build) == "1 of 10, shelved inconclusive inconclusive"

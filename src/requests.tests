@@ -6,7 +6,9 @@ import tasks
 import server/scenarios { kill, main_host, read_file, remove_file, wait, write_file }
 import ./bench/controller { Boards }
 import ./names { BuildName }
-import ./club { TestBoards, report_of, retest, shelve, start_worker, status_of, submit, with_club }
+import ./club {
+  TestBoards, list_consoles, report_of, retest, shelve, start_worker, status_of, submit, with_club,
+}
 
 with scenarios, Boards = TestBoards {}
 
@@ -34,7 +36,7 @@ test "a retest gives a build that has run out of cycles more, up to the worker's
     (5, "2 of 4 blamed"),
   )
   with_club(() => {
-    write_file("consoles.json", club.list_of(["a1", "a2"]))
+    list_consoles(["a1", "a2"])
     build = submit("comet", "hang on A")
     _ = start_worker("--silence 1s --allowance 1")
     wait(5s)
@@ -137,7 +139,7 @@ test "a retest that was waiting before builds could be shelved is still taken" {
 
 test "a shelved build's run ends and counts, and no other starts until it's retested" {
   with_club(() => {
-    write_file("consoles.json", club.list_of(["a1"]))
+    list_consoles(["a1"])
     build = submit("comet", "hang on A")
     _ = start_worker("--silence 5s")
     wait(2s)
@@ -149,7 +151,7 @@ test "a shelved build's run ends and counts, and no other starts until it's rete
 
     // Nothing but a retest starts it again.
     kill()
-    write_file("consoles.json", club.list_of(["a1", "a2", "b1"]))
+    list_consoles(["a1", "a2", "b1"])
     _ = start_worker("--silence 1s")
     _ = submit("comet", "hang on A")
     wait(5s)
@@ -196,7 +198,7 @@ type Move = shelve | retest | let_worker_run | redate_files
 test "a build's shelvings and retests take effect in order, whatever their files' dates" {
   moves: List<Move> = [each(Move.all), each(Move.all), each(Move.all), :let_worker_run]
   with_club(() => {
-    write_file("consoles.json", club.list_of(["a1"]))
+    list_consoles(["a1"])
     build = submit("comet", "fine")
     var is_shelved = false
     for move in moves {
@@ -286,7 +288,7 @@ test "a request that comes after several that were made at once has the last wor
 
 test "builds that are shelved while the worker is stopped get no run when it starts" {
   with_club(() => {
-    write_file("consoles.json", club.list_of(["a1", "a2"]))
+    list_consoles(["a1", "a2"])
     known = submit("known", "known", "--passes 100")
     _ = start_worker()
     wait(3s)

@@ -7,7 +7,10 @@ import server/scenarios {
 }
 import ./names { Name }
 import ./bench/controller { Boards }
-import ./club { TestBoards, known_good, start_worker, status_of, submit, verdicts_of, with_club }
+import ./club {
+  TestBoards, known_good, list_consoles, start_worker, status_of, submit, verdicts_of, with_club,
+  write_list,
+}
 
 with scenarios, Boards = TestBoards {}
 
@@ -19,7 +22,7 @@ fn count_runs(program: Str) -> Int { Boards.runs.count(run => run.1 == program) 
 
 fn restart_with(list: Str) {
   kill()
-  write_file("consoles.json", list)
+  write_list(list)
   _ = start_worker()
   wait(5s)
 }
@@ -94,7 +97,7 @@ test "however many consoles are idle, a build's file is read just once for each 
 
 test "a console that dies is withdrawn, and the blame that rested on it is reopened" {
   with_club(() => {
-    write_file("consoles.json", club.list_of(["a1", "a2"]))
+    list_consoles(["a1", "a2"])
     bad = submit("bad", "fail on A")
     _ = start_worker("--silence 2s --rest 20s")
     wait(5s)
@@ -139,7 +142,7 @@ test "a hang on one console doesn't hold up the others" {
 
 test "a good build isn't blamed for consoles that other games have left stuck" {
   with_club(() => {
-    write_file("consoles.json", club.list_of(["a1", "a2"]))
+    list_consoles(["a1", "a2"])
     games = [
       submit("one", "one\nleave the console unfit"),
       submit("two", "two\nleave the console unfit"),
@@ -157,7 +160,7 @@ test "a good build isn't blamed for consoles that other games have left stuck" {
 
 test "a good build isn't blamed for consoles that have locked up while idle" {
   with_club(() => {
-    write_file("consoles.json", club.list_of(["a1", "a2"]))
+    list_consoles(["a1", "a2"])
     Boards.lock_up_after = 2s
     _ = start_worker("--silence 1s --rest 3s")
     wait(5s)
@@ -180,7 +183,7 @@ test "a build that hangs everywhere costs its allowance and no more" {
 
 test "a build that fails and leaves its console stuck costs its allowance, and lets others by" {
   with_club(() => {
-    write_file("consoles.json", club.list_of(["a1"]))
+    list_consoles(["a1"])
     program = "fail on A\nwreck the console"
     wrecker = submit("wrecker", program)
     wait(1s)
@@ -196,7 +199,7 @@ test "a build that fails and leaves its console stuck costs its allowance, and l
 
 test "a build that leaves its consoles saying FAIL costs its allowance, and they come back" {
   with_club(() => {
-    write_file("consoles.json", club.list_of(["a1", "a2"]))
+    list_consoles(["a1", "a2"])
     program = "fail on A\ngarble the console"
     wreck = submit("wreck", program)
     _ = start_worker("--rest 5s --allowance 3")
@@ -245,14 +248,14 @@ test "each signal to stop waits for a long job, and a second Ctrl-C doesn't" {
 
 test "a stored build that can't be read is held back, and a newer one gets its verdict" {
   with_club(() => {
-    write_file("consoles.json", club.list_of(["a1"]))
+    list_consoles(["a1"])
     build = submit("comet", "fine")
     _ = start_worker()
     wait(5s)
     kill()
     remove_file("data/builds/{build.text()}")
     write_file("data/builds/{build.text()}/in-the-way", "")
-    write_file("consoles.json", club.list_of(["a1", "b1"]))
+    list_consoles(["a1", "b1"])
     newer = submit("newer", "newer")
     worker = start_worker()
     wait(5s)
@@ -264,7 +267,7 @@ test "a stored build that can't be read is held back, and a newer one gets its v
 
 test "a build whose file is lost or damaged isn't run, and submitting it again mends it" {
   with_club(() => {
-    write_file("consoles.json", club.list_of(["a1"]))
+    list_consoles(["a1"])
     _ = submit("slow", "hang on A")
     _ = start_worker("--silence 5s")
     wait(1s)
@@ -313,7 +316,7 @@ test "each console is checked once, and a broken one after each rest until it pa
 
 test "a console whose check says FAIL is cycled once, and still rests" {
   with_club(() => {
-    write_file("consoles.json", club.list_of(["a1"]))
+    list_consoles(["a1"])
     _ = submit("wreck", "fail on A\ngarble the console")
     worker = start_worker("--rest 20s --allowance 1")
     wait(19s)
@@ -326,7 +329,7 @@ test "a console whose check says FAIL is cycled once, and still rests" {
 
 test "a withdrawn console that locks up when idle comes back at its first new chance" {
   with_club(() => {
-    write_file("consoles.json", club.list_of(["a1"]))
+    list_consoles(["a1"])
     Boards.lock_up_after = 2s
     Boards.broken.add("a1")
     worker = start_worker("--silence 1s --rest 3s")
@@ -348,7 +351,7 @@ test "whatever a power cycle would cure is gone at a console's first new chance"
   stopped_for: Seconds?,
 ) {
   with_club(() => {
-    write_file("consoles.json", club.list_of(["a1"]))
+    list_consoles(["a1"])
     if lock_up_after is some(time) { Boards.lock_up_after = Duration.from_seconds(time) }
     harm = if ailment is :hangs { "wreck" } else { "garble" }
     build = submit("comet", "fail on A\n{harm} the console")
@@ -371,7 +374,7 @@ test "whatever a power cycle would cure is gone at a console's first new chance"
 
 test "a withdrawn console is checked at a restart, even if it needs a power cycle first" {
   with_club(() => {
-    write_file("consoles.json", club.list_of(["a2"]))
+    list_consoles(["a2"])
     bad = submit("bad", "fail on A")
     _ = start_worker()
     wait(5s)
@@ -391,7 +394,7 @@ test "a withdrawn console is checked at a restart, even if it needs a power cycl
 
 test "a slot with the wrong console in it is reported once, and left alone" {
   with_club(() => {
-    write_file("consoles.json", club.list_of(["a1", "a2"]).replace("7002", "7003"))
+    write_list(club.list_of(["a1", "a2"]).replace("7002", "7003"))
     worker = start_worker()
     wait(30s)
     expect worker.stderr().count("a2: can't be reached") == 1
@@ -401,7 +404,7 @@ test "a slot with the wrong console in it is reported once, and left alone" {
 
 test "of two consoles that can't be reached, only the suspect is withdrawn" {
   with_club(() => {
-    write_file("consoles.json", club.list_of(["a1", "a2"]))
+    list_consoles(["a1", "a2"])
     blamed = submit("blamed", "fail on A")
     _ = start_worker()
     wait(5s)
@@ -410,7 +413,7 @@ test "of two consoles that can't be reached, only the suspect is withdrawn" {
     _ = submit("stuck", "hang on A")
     wait(5s)
     kill()
-    write_file("consoles.json", club.list_of(["a1", "a2"]).replace(":700", ":800"))
+    write_list(club.list_of(["a1", "a2"]).replace(":700", ":800"))
     _ = start_worker("--rest 30s")
     wait(25s)
     expect verdicts_of(blamed) == "A: blamed"
@@ -423,7 +426,7 @@ test "of two consoles that can't be reached, only the suspect is withdrawn" {
 
 test "a console that's out of reach is withdrawn once, and checked as soon as it's back" {
   with_club(switched_on_after: 5m, () => {
-    write_file("consoles.json", club.list_of(["a1"]))
+    list_consoles(["a1"])
     build = submit("comet", "fine")
     worker = start_worker("--rest 1m")
     wait(299s)
@@ -437,7 +440,7 @@ test "a worker that's told of a changed revision says so, and doesn't start" {
   with_club(() => {
     restart_with(club.list_of(["a1"]))
     kill()
-    write_file("consoles.json", club.list_of(["a1"]).replace(`"A"`, `"B"`))
+    write_list(club.list_of(["a1"]).replace(`"A"`, `"B"`))
     result = run_command(club.work)
     expect result.exit_code == 1 and result.stderr.contains("console a1 was revision A")
   })
@@ -504,7 +507,7 @@ table BadList | text: Str | complaint: Str {
 test "a bad list of consoles is refused" {
   list = each(BadList.all)
   with_club(() => {
-    write_file("consoles.json", list.text)
+    write_list(list.text)
     result = run_command(club.work)
     expect result.exit_code == 1 and result.stderr.contains(list.complaint)
   })
@@ -513,7 +516,7 @@ test "a bad list of consoles is refused" {
 test "two names for one slot are refused before either can cut off the other's jobs" {
   with_club(() => {
     list = club.list_of(["a1", "a2"]).replace("127.0.0.1:7002", "localhost:7001")
-    write_file("consoles.json", list)
+    write_list(list)
     worker = start_worker()
     expect worker.wait_for_exit(30s) == 1 and Boards.runs.is_empty()
     expect worker.stderr() == "rack: consoles a1 and a2 have the same address\n"
@@ -522,7 +525,7 @@ test "two names for one slot are refused before either can cut off the other's j
 
 test "consoles on different hosts may use the same port" {
   with_club(() => {
-    write_file("consoles.json", club.list_of(["a1", "a2"]).replace("1:7002", "2:7001"))
+    write_list(club.list_of(["a1", "a2"]).replace("1:7002", "2:7001"))
     worker = start_worker()
     wait(5s)
     expect worker.exit_code() is none and runs_on("a1") == [known_good]
