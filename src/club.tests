@@ -4,11 +4,14 @@ import json
 import net
 import tasks
 import server/scenarios {
-  CommandResult, HostProcess, read_file, run_command, start_command, write_file,
+  CommandResult, HostProcess, main_host, read_file, run_command, start_command, write_file,
 }
 import ./bench/controller { Boards, Play }
 import ./main
 import ./names { BuildName, Name }
+
+// This lets the helpers here read the boards that each test provides.
+with Boards = TestBoards {}
 
 const consoles: List<(Text, Text)> = [("a1", "A"), ("a2", "A"), ("a3", "A"), ("b1", "B")]
 const first_port = 7001
@@ -123,12 +126,28 @@ pub fn shelve(name: BuildName) {
     == CommandResult { stdout: "The report will be in {report_path(name)}\n" }
 }
 
+// Returns the files of the retests and shelvings that the worker has yet to take.
+pub fn waiting_requests() -> List<Text> {
+  main_host().edit_disk(disk => disk.files.keys()).filter(file => file.contains("retests"))
+}
+
+// Returns the programs that have started, on any console, in order.
+pub fn all_runs() -> List<Text> { Boards.runs.map(run => run.1) }
+
+pub fn runs_on(console: Str) -> List<Text> {
+  Boards.runs.filter(run => run.0 == console).map(run => run.1)
+}
+
+pub fn count_runs(program: Str) -> Int { Boards.runs.count(run => run.1 == program) }
+
 // Counts the times that the file has been read, whether whole or in pieces.
 pub fn count_reads(file: Str) -> Int {
   opens = Disk.open.calls.filter(call => call.args.mode is :read)
   places = Fs.read.calls.map(call => call.args.at) + opens.map(call => call.args.at)
   places.count(at => at is :path(path) and path.display() == file)
 }
+
+pub fn stored_path(name: BuildName) -> Text { "data/builds/{name.text()}" }
 
 pub fn report_path(name: BuildName) -> Text { "data/reports/ann/{name.title}.{name.digest}.txt" }
 

@@ -4,7 +4,8 @@ import system
 import server/scenarios { kill, main_host, wait, write_file }
 import ./bench/controller { Boards }
 import ./club {
-  TestBoards, known_good, list_consoles, report_of, start_worker, submit, verdicts_of, with_club,
+  TestBoards, known_good, list_consoles, report_of, runs_on, start_worker, stored_path, submit,
+  verdicts_of, with_club,
 }
 import ./names { BuildName }
 
@@ -20,10 +21,8 @@ table Trouble | complaint: Str {
   link_away   | "access is denied"
 }
 
-fn stored(build: BuildName) -> Text { "data/builds/{build.text()}" }
-
 fn spoil(build: BuildName, trouble: Trouble) {
-  path = system.any_path(stored(build))
+  path = system.any_path(stored_path(build))
   main_host().run_function(() => {
     if trouble is not :denied { io.remove(path) }
     match trouble {
@@ -39,8 +38,8 @@ fn spoil(build: BuildName, trouble: Trouble) {
 }
 
 fn mend(build: BuildName, program: Str) {
-  main_host().run_function(() => io.remove(system.any_path(stored(build))))
-  write_file(stored(build), program)
+  main_host().run_function(() => io.remove(system.any_path(stored_path(build))))
+  write_file(stored_path(build), program)
 }
 
 // Leaves a stopped rack, with a build that's blamed on A and has yet to run on B.
@@ -53,8 +52,6 @@ fn blame_on_a() -> BuildName {
   list_consoles(["a1", "a2", "b1"])
   build
 }
-
-fn runs_on_b1() -> List<Text> { Boards.runs.filter(run => run.0 == "b1").map(run => run.1) }
 
 test "whatever is wrong with a build's file, it only holds that build back, until it's mended" {
   trouble = each(Trouble.all)
@@ -75,7 +72,7 @@ test "whatever is wrong with a build's file, it only holds that build back, unti
     wait(1m)
     expect verdicts_of(held) == "A: blamed, B: passed"
     expect report_of(held).contains("Power cycles used: 2 of 3\n")
-    expect runs_on_b1() == [known_good, "newer", "hang on A"]
+    expect runs_on("b1") == [known_good, "newer", "hang on A"]
   })
 }
 
@@ -91,7 +88,7 @@ test "a build that's mended while the rack is stopped goes before newer ones at 
     _ = submit("newer", "newer")
     _ = start_worker()
     wait(3s)
-    expect runs_on_b1() == [known_good, "hang on A", "newer"]
+    expect runs_on("b1") == [known_good, "hang on A", "newer"]
   })
 }
 

@@ -4,7 +4,8 @@ import system { FileTime }
 import server/scenarios { kill, power_loss, read_file, run_command, wait, write_file }
 import ./bench/controller { Boards }
 import ./club {
-  TestBoards, known_good, list_consoles, start_worker, status_of, submit, verdicts_of, with_club,
+  TestBoards, all_runs, count_runs, known_good, list_consoles, start_worker, status_of, submit,
+  verdicts_of, with_club,
 }
 import ./names { BuildName, Name }
 
@@ -23,7 +24,7 @@ test "builds that wait in the inbox run in the order that they were submitted" {
 
     _ = start_worker()
     wait(5s)
-    expect Boards.runs.map(run => run.1) == [known_good, "maze", "zebra", "apple", "quest"]
+    expect all_runs() == [known_good, "maze", "zebra", "apple", "quest"]
   })
 }
 
@@ -55,7 +56,7 @@ test "another author, title or file makes another build" {
       wait(2s)
     }
 
-    expect Boards.runs.map(run => run.1) == [known_good, "one", "one", "one", "two"]
+    expect all_runs() == [known_good, "one", "one", "one", "two"]
   })
 }
 
@@ -234,7 +235,7 @@ test "submitting a build again can raise its passes, but not lower them or add c
       expect status_of(build) == "1 of 2 passed (4/4) inconclusive (0/4)"
     }
 
-    expect Boards.runs.count(run => run.1 == "hang on B") == 5
+    expect count_runs("hang on B") == 5
   })
 }
 
@@ -250,7 +251,7 @@ test "a build that's submitted twice has the most passes, and the age of its lat
 
     _ = start_worker()
     wait(5s)
-    expect Boards.runs.map(run => run.1) == [known_good, "maze", "comet", "comet"]
+    expect all_runs() == [known_good, "maze", "comet", "comet"]
     expect scenarios.main_host()
       .edit_disk(disk => not disk.files.any((path, _) => path.contains("inbox")))
   })

@@ -4,8 +4,8 @@ import server/scenarios {
 }
 import ./bench/controller { Boards }
 import ./club {
-  TestBoards, list_consoles, retest, shelve, start_worker, status_of, submit, verdicts_of,
-  with_club,
+  TestBoards, count_runs, list_consoles, retest, shelve, start_worker, status_of, submit,
+  verdicts_of, waiting_requests, with_club,
 }
 
 with scenarios, Boards = TestBoards {}
@@ -66,7 +66,7 @@ test "a worker that's frozen during a run doesn't take that for a hang" {
   with_club(() => {
     good = submit("good", "fine")
     _ = start_worker(quick)
-    expect scenarios.becomes_true(5s, () => Boards.runs.any(run => run.1 == "fine"))
+    expect scenarios.becomes_true(5s, () => count_runs("fine") > 0)
     main_host().pause(1m)
     wait(70s)
     expect read_file(club.report_path(good)) is some(report) and not report.contains("hung")
@@ -168,10 +168,7 @@ test "a retest whose file outlives the worker that took it isn't taken again" {
   with_club(() => {
     build = submit("comet", "fine")
     retest(build, "--allowance 25")
-    [path] = main_host()
-        .edit_disk(disk => disk.files.keys())
-        .filter(file => file.contains("retests"))
-      else panic("there should be one retest")
+    [path] = waiting_requests() else panic("there should be one retest")
     request = scenarios.read_file_bytes(path) else panic("it was just listed")
     _ = start_worker("--max-allowance 12")
     wait(3s)
@@ -227,7 +224,7 @@ test "whatever fails, a shelving that was accepted holds, and erases nothing" {
     wait(4s)
     expect status_of(build) == "1 of 10, shelved inconclusive inconclusive"
     expect club.report_of(build).contains("On a1 it hung")
-    expect Boards.runs.count(run => run.1 == "hang on A") == 1
+    expect count_runs("hang on A") == 1
   })
 }
 
@@ -241,10 +238,10 @@ test "a power cut at any stage after a shelving doesn't lose it, and no run foll
     wait(time_before_cut)
     power_loss()
     wait(1s)
-    runs = Boards.runs.count(run => run.1 == "fine")
+    runs = count_runs("fine")
     _ = start_worker()
     wait(5s)
     expect status_of(build).contains("of 10, shelved inconclusive")
-    expect Boards.runs.count(run => run.1 == "fine") == runs
+    expect count_runs("fine") == runs
   })
 }

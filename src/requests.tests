@@ -7,7 +7,8 @@ import server/scenarios { kill, main_host, read_file, remove_file, wait, write_f
 import ./bench/controller { Boards }
 import ./names { BuildName }
 import ./club {
-  TestBoards, list_consoles, report_of, retest, shelve, start_worker, status_of, submit, with_club,
+  TestBoards, count_runs, list_consoles, report_of, retest, shelve, start_worker, status_of,
+  stored_path, submit, waiting_requests, with_club,
 }
 
 with scenarios, Boards = TestBoards {}
@@ -24,7 +25,7 @@ test "a passed build is inconclusive after a retest, until it has the further pa
     wait(10s)
     expect status_of(build) == "0 of 10 blamed (0/50) passed (50/50)"
     expect report_of(build).ends_with("passed\n  Passes: 50 of 50\n  - On b1 it passed 50 times\n")
-    expect Boards.runs.count(run => run.1 == "fail on A") == 52
+    expect count_runs("fail on A") == 52
   })
 }
 
@@ -80,7 +81,7 @@ test "a build that's held back can be retested, and goes on once it's submitted 
     build = submit("comet", "fine")
     _ = start_worker()
     wait(5s)
-    remove_file("data/builds/{build.text()}")
+    remove_file(stored_path(build))
     for passes in [2, 3] {
       retest(build, "--passes {passes}")
       wait(3s)
@@ -159,7 +160,7 @@ test "a shelved build's run ends and counts, and no other starts until it's rete
     expect report.count("inconclusive. It was shelved.") == 2
     shelve(build)
     wait(5s)
-    expect report_of(build) == report and Boards.runs.count(run => run.1 == "hang on A") == 1
+    expect report_of(build) == report and count_runs("hang on A") == 1
 
     retest(build, "--passes 1")
     wait(5s)
@@ -179,11 +180,6 @@ test "a shelved build that's submitted again for more passes needs them, but isn
     wait(3s)
     expect status_of(build) == "0 of 10, shelved inconclusive (1/2) inconclusive (1/2)"
   })
-}
-
-// Returns the files of the requests that are waiting.
-fn waiting() -> List<Text> {
-  main_host().edit_disk(disk => disk.files.keys()).filter(file => file.contains("retests"))
 }
 
 // Makes this the newest file, as restoring it from a backup would.
@@ -206,12 +202,13 @@ test "a build's shelvings and retests take effect in order, whatever their files
       match move {
         :shelve => shelve(build)
         :retest => retest(build, "--passes 1")
-        :redate_files => for file in waiting().reversed() { touch(file) }
+        :redate_files => for file in waiting_requests().reversed() { touch(file) }
         :let_worker_run => {
           _ = start_worker()
           wait(500ms)
           kill()
-          expect status_of(build).contains("shelved") == is_shelved and waiting().is_empty()
+          expect status_of(build).contains("shelved") == is_shelved
+            and waiting_requests().is_empty()
         }
       }
     }
@@ -231,12 +228,12 @@ test "the last of a dozen requests has the last word, though its file is the old
   with_club(() => {
     build = submit("comet", "fine")
     for _ in 0..11 { ask_to_shelve(build, not ends_shelved) }
-    earlier = waiting()
+    earlier = waiting_requests()
     ask_to_shelve(build, ends_shelved)
     for file in earlier { touch(file) }
     _ = start_worker()
     wait(3s)
-    expect status_of(build).contains("shelved") == ends_shelved and waiting().is_empty()
+    expect status_of(build).contains("shelved") == ends_shelved and waiting_requests().is_empty()
   })
 }
 
@@ -246,7 +243,7 @@ test "a request that can't be read holds up its build's later ones, and no other
     build = submit("comet", "fine")
     other = submit("maze", "fine")
     ask_to_shelve(build, not ends_shelved)
-    [first] = waiting() else panic("there should be one request")
+    [first] = waiting_requests() else panic("there should be one request")
     set_mode(first, 0)
     ask_to_shelve(build, ends_shelved)
     shelve(other)
@@ -255,7 +252,7 @@ test "a request that can't be read holds up its build's later ones, and no other
     expect status_of(other).contains("shelved") and worker.stderr().count("access is denied") == 1
     set_mode(first, 0o644)
     wait(3s)
-    expect status_of(build).contains("shelved") == ends_shelved and waiting().is_empty()
+    expect status_of(build).contains("shelved") == ends_shelved and waiting_requests().is_empty()
   })
 }
 
@@ -264,12 +261,12 @@ test "a request that's damaged, or can't be removed, holds up no later one" {
   with_club(() => {
     build = submit("comet", "fine")
     retest(build, "--passes 1")
-    [first] = waiting() else panic("there should be one request")
+    [first] = waiting_requests() else panic("there should be one request")
     shelve(build)
     if is_damaged { write_file(first, "junk") } else { set_mode("data/retests", 0o555) }
     _ = start_worker()
     wait(5s)
-    expect status_of(build).contains("shelved") and waiting().has(first)
+    expect status_of(build).contains("shelved") and waiting_requests().has(first)
   })
 }
 
@@ -282,7 +279,7 @@ test "a request that comes after several that were made at once has the last wor
     tasks.each_index(4, at => ask_to_shelve(build, at % 2 == 0))
     ask_to_shelve(build, ends_shelved)
     wait(3s)
-    expect status_of(build).contains("shelved") == ends_shelved and waiting().is_empty()
+    expect status_of(build).contains("shelved") == ends_shelved and waiting_requests().is_empty()
   })
 }
 

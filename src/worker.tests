@@ -8,17 +8,11 @@ import server/scenarios {
 import ./names { Name }
 import ./bench/controller { Boards }
 import ./club {
-  TestBoards, known_good, list_consoles, start_worker, status_of, submit, verdicts_of, with_club,
-  write_list,
+  TestBoards, count_runs, known_good, list_consoles, runs_on, start_worker, status_of, stored_path,
+  submit, verdicts_of, with_club, write_list,
 }
 
 with scenarios, Boards = TestBoards {}
-
-fn runs_on(console: Str) -> List<Text> {
-  Boards.runs.filter(run => run.0 == console).map(run => run.1)
-}
-
-fn count_runs(program: Str) -> Int { Boards.runs.count(run => run.1 == program) }
 
 fn restart_with(list: Str) {
   kill()
@@ -90,7 +84,7 @@ test "however many consoles are idle, a build's file is read just once for each 
       program = if is_bad { "game {at}\nfail on A" } else { "game {at}" }
       build = submit("game", program, "--passes {passes}")
       wait(3s)
-      expect club.count_reads("data/builds/{build.text()}") == count_runs(program)
+      expect club.count_reads(stored_path(build)) == count_runs(program)
     }
   })
 }
@@ -253,8 +247,8 @@ test "a stored build that can't be read is held back, and a newer one gets its v
     _ = start_worker()
     wait(5s)
     kill()
-    remove_file("data/builds/{build.text()}")
-    write_file("data/builds/{build.text()}/in-the-way", "")
+    remove_file(stored_path(build))
+    write_file("{stored_path(build)}/in-the-way", "")
     list_consoles(["a1", "b1"])
     newer = submit("newer", "newer")
     worker = start_worker()
@@ -273,7 +267,7 @@ test "a build whose file is lost or damaged isn't run, and submitting it again m
     wait(1s)
     build = submit("comet", "fine")
     wait(2s)
-    stored = "data/builds/{build.text()}"
+    stored = stored_path(build)
     if each(true, false) { remove_file(stored) } else { write_file(stored, "fail on A") }
     wait(10s)
     expect read_file(club.report_path(build)) is some(report) and report.contains("submit it again")
