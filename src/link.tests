@@ -5,28 +5,38 @@ with fake_net
 
 const limits = TimeLimits { answer: 5s, silence: 10s, run: 1m }
 
-// What a scripted controller does next.
-type Cue = say(Text) | hear(Text) | pause(Duration) | hang_up
-
-// Opens a link to a controller that follows the cues, and returns how the job ended.
-fn play(cues: [Cue], job: fn(edit Link) -> Outcome) -> Outcome {
+// Does the job on a link to this controller, and returns how it ended.
+fn over_link(
+  time_limits: TimeLimits,
+  job: fn(edit Link) -> Outcome,
+  controller: fn(net.Conn) fails error.Error,
+) -> Outcome {
   listener = net.listen("127.0.0.1", 7001)
   address = settings.parse_peer("127.0.0.1:7001") else panic("that's an address")
   (outcome, _) = tasks.all(
     () => {
-      var link = open(Slot { name: "a1", revision: "A", address }, limits) catch e {
+      var link = open(Slot { name: "a1", revision: "A", address }, time_limits) catch e {
         return Outcome.lost("not opened: {e.reason}")
       }
 
       job(edit link)
     },
-    () => follow(listener, cues),
+    () => {
+      :ok(worker) = listener.next_client() else panic("the worker connects")
+      controller(worker)
+    },
   )
   outcome
 }
 
-fn follow(listener: net.Conn, cues: [Cue]) {
-  :ok(worker) = listener.next_client() else panic("the worker connects")
+// What a scripted controller does next.
+type Cue = say(Text) | hear(Text) | pause(Duration) | hang_up
+
+fn play(cues: [Cue], job: fn(edit Link) -> Outcome) -> Outcome {
+  over_link(limits, job, worker => follow(worker, cues))
+}
+
+fn follow(worker: net.Conn, cues: [Cue]) {
   var lines = streams.LineReader.new(100)
   for cue in cues {
     match cue {
@@ -150,23 +160,18 @@ data Gulp { pause: Duration, bytes: Int }
 
 // Loads a program that passes, on a controller that reads in these gulps, and then reads the rest.
 fn load_in_gulps(answer_limit: Duration, size: Size, gulps: [Gulp]) -> Outcome {
-  listener = net.listen("127.0.0.1", 7001)
-  address = settings.parse_peer("127.0.0.1:7001") else panic("that's an address")
   image = List.filled(size, u8(0))
-  (outcome, _) = tasks.all(
-    () => {
-      slot = Slot { name: "a1", revision: "A", address }
-      var link = open(slot, TimeLimits { ..limits, answer: answer_limit })
-      link.run(image)
-    },
+  outcome = over_link(
+    TimeLimits { ..limits, answer: answer_limit },
+    (edit link) => link.run(image),
     // The worker hangs up on a load that's late.
-    () => take_load(listener, image, gulps) catch error.Error(_) {},
+    worker => take_load(worker, image, gulps) catch error.Error(_) {},
   )
+  expect not outcome.text().contains("not opened")
   outcome
 }
 
-fn take_load(listener: net.Conn, image: [u8], gulps: [Gulp]) {
-  :ok(worker) = listener.next_client() else panic("the worker connects")
+fn take_load(worker: net.Conn, image: [u8], gulps: [Gulp]) {
   worker.add("CONSOLE a1 A\n")
   expected = concat(["LOAD {image.size}\n", image])
   var received = List<u8>(), wanted = 0
