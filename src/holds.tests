@@ -1,7 +1,7 @@
 import file_details
 import io
 import system
-import server/scenarios { kill, main_host, wait, write_file }
+import server/scenarios { kill, main_host, read_file, remove_file, wait, write_file }
 import ./bench/controller { Boards }
 import ./club {
   TestBoards, known_good, list_consoles, report_of, runs_on, start_worker, stored_path, submit,
@@ -119,5 +119,44 @@ test "a build that's submitted again, with a folder in its place, holds up no ot
     spoil(held, :missing)
     wait(5s)
     expect verdicts_of(held) == "A: blamed, B: passed"
+  })
+}
+
+test "a stored build that can't be read is held back, and a newer one gets its verdict" {
+  with_club(() => {
+    list_consoles(["a1"])
+    build = submit("comet", "fine")
+    _ = start_worker()
+    wait(5s)
+    kill()
+    remove_file(stored_path(build))
+    write_file("{stored_path(build)}/in-the-way", "")
+    list_consoles(["a1", "b1"])
+    newer = submit("newer", "newer")
+    worker = start_worker()
+    wait(5s)
+    expect worker.exit_code() is none and verdicts_of(newer) == "A: passed, B: passed"
+    expect worker.stderr().contains("it's a folder")
+    expect verdicts_of(build) == "A: passed, B: inconclusive"
+  })
+}
+
+test "a build whose file is lost or damaged isn't run, and submitting it again mends it" {
+  with_club(() => {
+    list_consoles(["a1"])
+    _ = submit("slow", "hang on A")
+    _ = start_worker("--silence 5s")
+    wait(1s)
+    build = submit("comet", "fine")
+    wait(2s)
+    stored = stored_path(build)
+    if each(true, false) { remove_file(stored) } else { write_file(stored, "fail on A") }
+    wait(10s)
+    expect read_file(club.report_path(build)) is some(report) and report.contains("submit it again")
+    expect runs_on("a1") == [known_good, "hang on A", known_good]
+
+    _ = submit("comet", "fine")
+    wait(5s)
+    expect verdicts_of(build) == "A: passed"
   })
 }

@@ -4,8 +4,8 @@ import system { FileTime }
 import server/scenarios { kill, power_loss, read_file, run_command, wait, write_file }
 import ./bench/controller { Boards }
 import ./club {
-  TestBoards, all_runs, count_runs, known_good, list_consoles, start_worker, status_of, submit,
-  verdicts_of, with_club,
+  TestBoards, all_runs, count_runs, known_good, list_consoles, runs_on, start_worker, status_of,
+  submit, verdicts_of, with_club,
 }
 import ./names { BuildName, Name }
 
@@ -82,6 +82,20 @@ test "a file that's still being saved in the inbox, or a folder there, is passed
     wait(3s)
     expect not worker.stderr().contains("inbox")
     expect read_file("data/inbox/.ann.comet.ba7816bf8f01.tmp") == "ab"
+  })
+}
+
+test "a stray or incomplete file in the inbox is reported once, and never run" {
+  with_club(() => {
+    write_file("data/inbox/notes.txt", "hello")
+    write_file("data/inbox/ann.comet.ba7816bf8f01", "ab")
+    worker = start_worker()
+    wait(5s)
+    expect worker.stderr().count("is ignored") == 2 and runs_on("b1") == [known_good]
+
+    write_file("data/inbox/ann.comet.ba7816bf8f01", "abc")
+    wait(5s)
+    expect runs_on("b1") == [known_good, "abc"]
   })
 }
 

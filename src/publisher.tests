@@ -1,6 +1,8 @@
 import io
 import system
-import server/scenarios { kill, main_host, read_file, remove_file, wait, write_file }
+import server/scenarios {
+  CommandResult, kill, main_host, read_file, remove_file, run_command, wait, write_file,
+}
 import ./bench/controller { Boards }
 import ./club {
   TestBoards, list_consoles, report_of, report_path, start_worker, submit, verdicts_of, with_club,
@@ -69,5 +71,44 @@ test "a console of a new revision is given the old builds, whose reports gain it
     _ = start_worker()
     wait(5s)
     expect verdicts_of(build) == "A: passed, B: inconclusive"
+  })
+}
+
+test "a report that can't be written holds up no other, and is written once it can be" {
+  with_club(() => {
+    blocked = submit("blocked", "one")
+    other = submit("other", "two")
+    write_file("{report_path(blocked)}/in-the-way", "")
+    _ = start_worker()
+    wait(5s)
+    expect verdicts_of(other) == "A: passed, B: passed"
+    main_host().run_function(() => io.remove_tree(system.any_path(report_path(blocked))))
+    wait(1m)
+    expect verdicts_of(blocked) == "A: passed, B: passed"
+  })
+}
+
+test "status shows the rack while the worker runs" {
+  with_club(() => {
+    expect run_command("status")
+      == CommandResult { exit_code: 1, stderr: "rack: no worker has used this data folder yet\n" }
+    Boards.broken.add("a3")
+    failing = submit("failing", "fail on A")
+    _ = start_worker("--silence 5s")
+    wait(10s)
+    stuck = submit("stuck", "hang on B")
+    wait(3s)
+    expect run_command("status").stdout == """
+      CONSOLE  REVISION  STANDING    JOB
+      a1       A         in service  -
+      a2       A         in service  -
+      a3       A         withdrawn   -
+      b1       B         in service  {stuck.text()}
+
+      BUILD                     POWER CYCLES  A       B
+      {failing.text()}  0 of 10       blamed  passed
+      {stuck.text()}    0 of 10       passed  inconclusive
+
+      """
   })
 }

@@ -1,10 +1,6 @@
-import io
-import system
 import tasks
 import unix
-import server/scenarios {
-  CommandResult, kill, main_host, read_file, remove_file, run_command, wait, write_file,
-}
+import server/scenarios { CommandResult, kill, read_file, run_command, wait }
 import ./names { Name }
 import ./bench/controller { Boards }
 import ./club {
@@ -107,20 +103,6 @@ test "a console that dies is withdrawn, and the blame that rested on it is reope
     Boards.broken.clear()
     wait(20s)
     expect verdicts_of(bad) == "A: blamed" and count_runs("fail on A") == 3
-  })
-}
-
-test "a report that can't be written holds up no other, and is written once it can be" {
-  with_club(() => {
-    blocked = submit("blocked", "one")
-    other = submit("other", "two")
-    write_file("{club.report_path(blocked)}/in-the-way", "")
-    _ = start_worker()
-    wait(5s)
-    expect verdicts_of(other) == "A: passed, B: passed"
-    main_host().run_function(() => io.remove_tree(system.any_path(club.report_path(blocked))))
-    wait(1m)
-    expect verdicts_of(blocked) == "A: passed, B: passed"
   })
 }
 
@@ -237,59 +219,6 @@ test "each signal to stop waits for a long job, and a second Ctrl-C doesn't" {
     } else {
       expect worker.wait_for_exit(1m) == 0 and club.report_of(stuck).contains("On b1 it hung")
     }
-  })
-}
-
-test "a stored build that can't be read is held back, and a newer one gets its verdict" {
-  with_club(() => {
-    list_consoles(["a1"])
-    build = submit("comet", "fine")
-    _ = start_worker()
-    wait(5s)
-    kill()
-    remove_file(stored_path(build))
-    write_file("{stored_path(build)}/in-the-way", "")
-    list_consoles(["a1", "b1"])
-    newer = submit("newer", "newer")
-    worker = start_worker()
-    wait(5s)
-    expect worker.exit_code() is none and verdicts_of(newer) == "A: passed, B: passed"
-    expect worker.stderr().contains("it's a folder")
-    expect verdicts_of(build) == "A: passed, B: inconclusive"
-  })
-}
-
-test "a build whose file is lost or damaged isn't run, and submitting it again mends it" {
-  with_club(() => {
-    list_consoles(["a1"])
-    _ = submit("slow", "hang on A")
-    _ = start_worker("--silence 5s")
-    wait(1s)
-    build = submit("comet", "fine")
-    wait(2s)
-    stored = stored_path(build)
-    if each(true, false) { remove_file(stored) } else { write_file(stored, "fail on A") }
-    wait(10s)
-    expect read_file(club.report_path(build)) is some(report) and report.contains("submit it again")
-    expect runs_on("a1") == [known_good, "hang on A", known_good]
-
-    _ = submit("comet", "fine")
-    wait(5s)
-    expect verdicts_of(build) == "A: passed"
-  })
-}
-
-test "a stray or incomplete file in the inbox is reported once, and never run" {
-  with_club(() => {
-    write_file("data/inbox/notes.txt", "hello")
-    write_file("data/inbox/ann.comet.ba7816bf8f01", "ab")
-    worker = start_worker()
-    wait(5s)
-    expect worker.stderr().count("is ignored") == 2 and runs_on("b1") == [known_good]
-
-    write_file("data/inbox/ann.comet.ba7816bf8f01", "abc")
-    wait(5s)
-    expect runs_on("b1") == [known_good, "abc"]
   })
 }
 
@@ -451,31 +380,6 @@ test "a mistyped revision leaves the reports once it's corrected, or its console
     restart_with(list)
     expect verdicts_of(build) == "A: passed, B: passed"
     expect run_command("status").stdout.contains("POWER CYCLES  A       B\n")
-  })
-}
-
-test "status shows the rack while the worker runs" {
-  with_club(() => {
-    expect run_command("status")
-      == CommandResult { exit_code: 1, stderr: "rack: no worker has used this data folder yet\n" }
-    Boards.broken.add("a3")
-    failing = submit("failing", "fail on A")
-    _ = start_worker("--silence 5s")
-    wait(10s)
-    stuck = submit("stuck", "hang on B")
-    wait(3s)
-    expect run_command("status").stdout == """
-      CONSOLE  REVISION  STANDING    JOB
-      a1       A         in service  -
-      a2       A         in service  -
-      a3       A         withdrawn   -
-      b1       B         in service  {stuck.text()}
-
-      BUILD                     POWER CYCLES  A       B
-      {failing.text()}  0 of 10       blamed  passed
-      {stuck.text()}    0 of 10       passed  inconclusive
-
-      """
   })
 }
 
