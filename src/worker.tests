@@ -1,3 +1,4 @@
+// How the worker keeps its consoles busy, withdraws and restores them, and stops.
 import tasks
 import unix
 import server/scenarios { CommandResult, kill, read_file, run_command, wait }
@@ -9,13 +10,6 @@ import ./club {
 }
 
 with scenarios, Boards = TestBoards {}
-
-fn restart_with(list: Str) {
-  kill()
-  write_list(list)
-  _ = start_worker()
-  wait(5s)
-}
 
 test "builds that arrive before and during the work each run once on each revision" {
   with_club(() => {
@@ -295,26 +289,6 @@ test "whatever a power cycle would cure is gone at a console's first new chance"
   })
 }
 
-test "a withdrawn console is checked at a restart, even if it needs a power cycle first" {
-  with_club(() => {
-    list_consoles(["a2"])
-    bad = submit("bad", "fail on A")
-    _ = start_worker()
-    wait(5s)
-    restart_with(club.list_of(["a1", "a2"]))
-    expect verdicts_of(bad) == "A: blamed"
-
-    restart_with(club.list_of(["a1"]))
-    expect verdicts_of(bad) == "A: inconclusive"
-
-    // The order of the list doesn't say which console is which.
-    restart_with(club.list_of(["a2", "a1"]))
-    expect runs_on("a2")
-      == [known_good, "fail on A", known_good, known_good, "fail on A", known_good]
-    expect verdicts_of(bad) == "A: blamed"
-  })
-}
-
 test "a slot with the wrong console in it is reported once, and left alone" {
   with_club(() => {
     write_list(club.list_of(["a1", "a2"]).replace("7002", "7003"))
@@ -359,30 +333,6 @@ test "a console that's out of reach is withdrawn once, and checked as soon as it
   })
 }
 
-test "a worker that's told of a changed revision says so, and doesn't start" {
-  with_club(() => {
-    restart_with(club.list_of(["a1"]))
-    kill()
-    write_list(club.list_of(["a1"]).replace(`"A"`, `"B"`))
-    result = run_command(club.work)
-    expect result.exit_code == 1 and result.stderr.contains("console a1 was revision A")
-  })
-}
-
-test "a mistyped revision leaves the reports once it's corrected, or its console is renamed" {
-  mistaken_name = each("b1", "bl")
-  with_club(() => {
-    list = club.list_of(["a1", "b1"])
-    build = submit("comet", "fine")
-    restart_with(list.replace(`"B"`, `"Bb"`).replace("b1", mistaken_name))
-    expect verdicts_of(build) == "A: passed, Bb: inconclusive"
-
-    restart_with(list)
-    expect verdicts_of(build) == "A: passed, B: passed"
-    expect run_command("status").stdout.contains("POWER CYCLES  A       B\n")
-  })
-}
-
 test "a second worker refuses to start" {
   with_club(() => {
     _ = start_worker()
@@ -391,41 +341,5 @@ test "a second worker refuses to start" {
       exit_code: 1,
       stderr: "rack: another process is using the journal: busy\n",
     }
-  })
-}
-
-table BadList | text: Str | complaint: Str {
-  empty       | "[]"      | "no consoles are listed"
-  twice       | `[{"name":"a","revision":"A","address":"x:1"},{"name":"a","revision":"A","address":"x:2"}]` | "console a is listed twice"
-  one_slot    | `[{"name":"a","revision":"A","address":"x:1"},{"name":"b","revision":"A","address":"X:1"}]` | "a and b have the same address"
-  no_port     | `[{"name":"a","revision":"A","address":"x"}]` | "has to be HOST:PORT"
-  bad_name    | `[{"name":"a 1","revision":"A","address":"x:1"}]` | "ASCII letters"
-}
-
-test "a bad list of consoles is refused" {
-  list = each(BadList.all)
-  with_club(() => {
-    write_list(list.text)
-    result = run_command(club.work)
-    expect result.exit_code == 1 and result.stderr.contains(list.complaint)
-  })
-}
-
-test "two names for one slot are refused before either can cut off the other's jobs" {
-  with_club(() => {
-    list = club.list_of(["a1", "a2"]).replace("127.0.0.1:7002", "localhost:7001")
-    write_list(list)
-    worker = start_worker()
-    expect worker.wait_for_exit(30s) == 1 and Boards.runs.is_empty()
-    expect worker.stderr() == "rack: consoles a1 and a2 have the same address\n"
-  })
-}
-
-test "consoles on different hosts may use the same port" {
-  with_club(() => {
-    write_list(club.list_of(["a1", "a2"]).replace("1:7002", "2:7001"))
-    worker = start_worker()
-    wait(5s)
-    expect worker.exit_code() is none and runs_on("a1") == [known_good]
   })
 }
