@@ -1,33 +1,11 @@
 #!/bin/sh
-# Measures the peak memory of the built worker, $PROGRAM, beside 24 pretend consoles of one
-# revision. It runs in an empty folder.
-set -eu
+# Measures the peak memory of the worker, beside 24 consoles of one revision.
+. "$(dirname "$0")/helpers.sh"
 
 if [ ! -r /proc/self/status ]; then
   echo "there's no /proc to read a peak from" > "$SKIP_FILE"
   exit 0
 fi
-
-started=""
-trap 'kill -KILL $started 2> /dev/null || true' EXIT
-
-start_worker() {
-  "$PROGRAM" work --consoles consoles.json --known-good good.rom 2>> log &
-  worker=$!
-  started="$started $worker"
-}
-
-# wait_for COUNT PATTERN: waits up to a minute for that many lines of the status to match.
-wait_for() {
-  for _ in $(seq 300); do
-    if [ "$("$PROGRAM" status 2> /dev/null | grep -Ec "$2")" = "$1" ]; then return; fi
-    sleep 0.2
-  done
-  echo "the status never matched: $2"
-  "$PROGRAM" status
-  cat log
-  exit 1
-}
 
 # expect_peak_under MIB
 expect_peak_under() {
@@ -38,28 +16,20 @@ expect_peak_under() {
   fi
 }
 
-list=""
-for number in $(seq 24); do
-  address="127.0.0.$number:$PORT"
-  "$BIN/bench" "a$number" A --listen "$address" 2>> bench.log &
-  started="$started $!"
-  list="$list${list:+,}{\"name\": \"a$number\", \"revision\": \"A\", \"address\": \"$address\"}"
-done
-echo "[$list]" > consoles.json
+for number in $(seq 24); do add_console "a$number" A "127.0.0.$number:$PORT"; done
 echo "known good" > good.rom
 head -c 67108864 /dev/urandom > large.rom
 
 start_worker
-wait_for 24 'in service'
+wait_for 'in service' 24
 
 # One console at a time loads the largest build.
 "$PROGRAM" submit --passes 3 ann large large.rom
-wait_for 1 '^ann\.large\..* 0 of 10 +passed \(3/3\)'
+wait_for '^ann\.large\..* 0 of 10 +passed \(3/3\)'
 expect_peak_under 100
 
 # A failure gets every other console checked at once, and they share the known good program.
-kill -TERM $worker
-wait $worker
+stop_worker
 head -c 8388608 /dev/urandom > good.rom
 echo "fail on A" > wrong.rom
 
@@ -67,7 +37,7 @@ echo "fail on A" > wrong.rom
 truncate -s 700M data/inbox/comet.final.iso
 start_worker
 "$PROGRAM" submit ann wrong wrong.rom
-wait_for 1 '^ann\.wrong\..* 0 of 10 +blamed'
+wait_for '^ann\.wrong\..* 0 of 10 +blamed'
 grep -q 'comet.final.iso is ignored' log
 expect_peak_under 40
 rm data/inbox/comet.final.iso

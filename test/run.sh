@@ -1,45 +1,9 @@
 #!/bin/sh
 # Runs the built worker, $PROGRAM, against pretend consoles, with real sockets and signals. It runs
 # in an empty folder.
-set -eu
+. "$(dirname "$0")/helpers.sh"
 
-started=""
-trap 'kill -KILL $started 2> /dev/null || true' EXIT
-
-# start_console NAME REVISION PORT [OPTION...]
-start_console() {
-  name=$1 revision=$2 port=$3
-  shift 3
-  "$BIN/bench" "$name" "$revision" --listen "127.0.0.1:$port" "$@" 2>> bench.log &
-  console=$!
-  started="$started $console"
-}
-
-start_worker() {
-  "$PROGRAM" work --consoles consoles.json --known-good good.rom --silence 2s --rest 1s 2>> log &
-  worker=$!
-  started="$started $worker"
-}
-
-# wait_for PATTERN: waits up to a minute for a line of the status to match.
-wait_for() {
-  for _ in $(seq 300); do
-    if "$PROGRAM" status 2> /dev/null | grep -Eq "$1"; then return; fi
-    sleep 0.2
-  done
-  echo "the status never matched: $1"
-  "$PROGRAM" status
-  cat log
-  exit 1
-}
-
-cat > consoles.json <<END
-[
-  {"name": "a1", "revision": "A", "address": "127.0.0.1:$PORT"},
-  {"name": "a2", "revision": "A", "address": "127.0.0.1:$((PORT + 1))"},
-  {"name": "b1", "revision": "B", "address": "127.0.0.1:$((PORT + 2))"}
-]
-END
+quick="--silence 2s --rest 1s"
 echo "known good" > good.rom
 echo "hang on A" > stuck.rom
 head -c 67108864 /dev/urandom > large.rom
@@ -55,10 +19,10 @@ for file in huge.rom /dev/zero; do
 done
 rm huge.rom
 
-start_console a1 A "$PORT"
-start_console b1 B $((PORT + 2))
-start_console a2 A $((PORT + 1))
-start_worker
+add_console a1 A "127.0.0.1:$PORT"
+add_console b1 B "127.0.0.1:$((PORT + 2))"
+add_console a2 A "127.0.0.1:$((PORT + 1))"
+start_worker $quick
 "$PROGRAM" submit ann stuck stuck.rom
 "$PROGRAM" submit bo large large.rom
 wait_for '^ann\.stuck\..* 2 of 10 +blamed +passed'
@@ -79,7 +43,7 @@ wait $worker || true
 head -c 67108864 /dev/urandom > large.rom
 "$PROGRAM" submit --passes 2 cy large large.rom
 "$PROGRAM" retest "$(basename data/inbox/cy.large.* .2)" --allowance 12
-start_worker
+start_worker $quick
 wait_for '^bo\.large\..* 0 of 30 +passed \(2/2\) +passed \(2/2\)'
 wait_for '^cy\.large\..* 0 of 12 +passed \(2/2\) +passed \(2/2\)'
 wait_for '^cy\.long\..* 0 of 10 +passed \(100/100\) +passed \(100/100\)'
@@ -88,7 +52,7 @@ grep -q 'counts as the maximum of 30' log
 # a2 dies, and the next build to reach it gives it away.
 kill $console
 wait $console || true
-start_console a2 A $((PORT + 1)) --flaky 100
+start_console a2 A "127.0.0.1:$((PORT + 1))" --flaky 100
 echo "fail on A" > wrong.rom
 "$PROGRAM" submit ann wrong wrong.rom
 wait_for '^a2 +A +withdrawn'
@@ -97,29 +61,26 @@ wait_for '^ann\.stuck\..* inconclusive +passed'
 # It's mended, and settles both builds.
 kill $console
 wait $console || true
-start_console a2 A $((PORT + 1))
+start_console a2 A "127.0.0.1:$((PORT + 1))"
 wait_for '^ann\.stuck\..* 3 of 10 +blamed +passed'
 wait_for '^ann\.wrong\..* blamed +passed'
 
-kill -TERM $worker
-wait $worker
+stop_worker
 grep -q '^Revision A: blamed' data/reports/ann/stuck.*.txt
 grep -q 'a2 was later withdrawn' data/reports/ann/stuck.*.txt
 
 # A stored build, its report and a file in the inbox are each too large for the worker's memory,
 # though they take no room on the disk. A console of a new revision still gets to the other builds.
 truncate -s 1T data/builds/ann.stuck.* data/reports/ann/stuck.* data/inbox/bo.huge.0123456789ab
-cat > consoles.json <<END
-[{"name": "c1", "revision": "C", "address": "127.0.0.1:$((PORT + 3))"}]
-END
-start_console c1 C $((PORT + 3))
+listed=""
+add_console c1 C "127.0.0.1:$((PORT + 3))"
 
 # It isn't given two of the largest builds, which are shelved, one of them from the inbox.
 large=$(basename data/builds/bo.large.*)
 "$PROGRAM" shelve "$large"
 "$PROGRAM" submit di large large.rom
 "$PROGRAM" shelve "$(basename data/inbox/di.large.*)"
-start_worker
+start_worker $quick
 wait_for '^ann\.wrong\..* passed +passed'
 wait_for '^bo\.large\..* 0 of 30, shelved .* inconclusive \(0/2\)$'
 wait_for '^di\.large\..* 0 of 10, shelved .* inconclusive$'
@@ -130,8 +91,7 @@ for _ in $(seq 10); do
   "$PROGRAM" retest "$large" --passes 1
 done
 wait_for '^bo\.large\..* 0 of 30 .* passed \(2/2\)$'
-kill -TERM $worker
-wait $worker
+stop_worker
 grep -q '^Revision C: passed' data/reports/ann/wrong.*.txt
 grep -q '^Revision C: inconclusive. It was shelved.$' data/reports/di/large.*.txt
 rm data/builds/ann.stuck.* data/inbox/bo.huge.*
