@@ -2,6 +2,9 @@
 # real sockets and signals. Each script starts in an empty folder of its own.
 set -eu
 
+echo "known good" > good.rom
+quick="--silence 2s --rest 1s"
+
 started=""
 trap 'kill -KILL $started 2> /dev/null || true' EXIT
 
@@ -21,6 +24,16 @@ add_console() {
   listed="$listed${listed:+,}{\"name\": \"$1\", \"revision\": \"$2\", \"address\": \"$3\"}"
 }
 
+# Adds a1 and a2 of revision A, and b1 of B. a2 is last, so $console is its process id.
+add_three_consoles() {
+  add_console a1 A "127.0.0.1:$PORT"
+  add_console b1 B "127.0.0.1:$((PORT + 2))"
+  add_console a2 A "127.0.0.1:$((PORT + 1))"
+}
+
+# write_largest_build FILE
+write_largest_build() { head -c 67108864 /dev/urandom > "$1"; }
+
 # start_worker [OPTION...]: works the listed consoles, and leaves its process id in $worker.
 start_worker() {
   echo "[$listed]" > consoles.json
@@ -35,7 +48,12 @@ stop_worker() {
   wait $worker
 }
 
-# wait_for PATTERN [COUNT]: waits up to a minute for just COUNT lines of the status to match, or one.
+kill_worker() {
+  kill -KILL $worker
+  wait $worker || true
+}
+
+# wait_for PATTERN [COUNT]: waits up to a minute for one line of the status to match, or COUNT.
 wait_for() {
   for _ in $(seq 300); do
     if [ "$("$PROGRAM" status 2> /dev/null | grep -Ec "$1")" = "${2:-1}" ]; then return; fi

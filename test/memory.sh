@@ -17,8 +17,7 @@ expect_peak_under() {
 }
 
 for number in $(seq 24); do add_console "a$number" A "127.0.0.$number:$PORT"; done
-echo "known good" > good.rom
-head -c 67108864 /dev/urandom > large.rom
+write_largest_build large.rom
 
 start_worker
 wait_for 'in service' 24
