@@ -3,26 +3,26 @@
 import tasks
 import ./rack { BuildId }
 
-const turn_ended = tasks.Notify.new()
+const unlocked = tasks.Notify.new()
 
-pub shared port Readers = Turns { begin, end }
+pub shared port Readers = Locks { begin, end }
 
-pub type Turns { being_read: Set<BuildId> = Set() }
+pub type Locks { being_read: Set<BuildId> = Set() }
 
-pub fn Turns.new() -> Turns { Turns {} }
+pub fn Locks.new() -> Locks { Locks {} }
 
-fn Turns.begin(edit self, build: BuildId) -> Bool { @being_read.add(build) }
+fn Locks.begin(edit self, build: BuildId) -> Bool { @being_read.add(build) }
 
-fn Turns.end(edit self, build: BuildId) {
+fn Locks.end(edit self, build: BuildId) {
   @being_read.swap_remove(build)
-  turn_ended.wake_all()
+  unlocked.wake_all()
 }
 
-// A turn lasts until it's dropped.
-pub unique type Turn { build: BuildId } cleanup Readers.end(build)
+// A lock lasts until it's dropped.
+pub unique type Lock { build: BuildId } cleanup Readers.end(build)
 
-// Each build has its own line, so a file that's slow to read holds up no other. Returns none only
+// Each build has its own lock, so a file that's slow to read holds up no other. Returns none only
 // if the task is canceled.
-pub fn wait_for_turn(build: BuildId) -> Turn? {
-  if turn_ended.wait_until(forever, () => Readers.begin(build)) { Turn { build } } else { none }
+pub fn lock(build: BuildId) -> Lock? {
+  if unlocked.wait_until(forever, () => Readers.begin(build)) { Lock { build } } else { none }
 }

@@ -1,5 +1,5 @@
 // The worker has a task for each console, and one each for the intake, the reports and the builds
-// that are held back. They share only the ledger, and the consoles' turns at reading a build.
+// that are held back. They share only the ledger, and the locks for reading a build's file.
 import tasks
 import ./build_intake
 import ./folder { Folder }
@@ -10,7 +10,7 @@ import ./ledger { Ledger }
 import ./link { Link, Slot, TimeLimits }
 import ./logging { log }
 import ./publisher { Publisher }
-import ./rack { Allowance, ConsoleId, Job, Outcome, Rack }
+import ./rack { Allowance, BuildId, ConsoleId, Job, Outcome, Rack }
 import ./readers { Readers }
 import ./request_intake
 import ./requests { RequestQueue }
@@ -40,7 +40,7 @@ pub fn run(setup: Setup) {
 
   var keeper = ledger.open(setup.folder)
   ids = keeper.line_up(setup.slots.map(slot => (slot.name, slot.revision)))
-  with Ledger = take keeper, Readers = readers.Turns.new() {
+  with Ledger = take keeper, Readers = readers.Locks.new() {
     // This comes first, so that no newer build takes the place of one that has been mended.
     holds.look_at_start(setup.folder)
 
@@ -154,26 +154,28 @@ fn do_job(setup: Setup, slot: Slot, edit connection: Link, id: ConsoleId, job: J
     Ledger.start failed _ or Ledger.finish failed _ or Ledger.lose_file failed _
   }
 
-  var build_image = List<u8>()
-  if job is :run(build) {
-    // Nothing waits between the end of this turn and the start, so the next reader sees that.
-    _turn = readers.wait_for_turn(build) else return
-    if Ledger.next_job(id) != job { return }
-    build_image = setup.folder.read_stored(Ledger.build_name(build)) catch e {
-      if Ledger.lose_file(build) { log_about(slot, e.reason) }
-      return
-    }
-  }
-
-  if not Ledger.start(id, job) { return }
   outcome = match job {
-    :power_cycle => connection.cycle_power()
-    :check => connection.run(setup.known_good)
-    :run(_) => connection.run(build_image)
+    :power_cycle => if Ledger.start(id, job) { connection.cycle_power() } else { return }
+    :check => if Ledger.start(id, job) { connection.run(setup.known_good) } else { return }
+    :run(build) => connection.run(start_run(setup.folder, slot, id, build) else return)
   }
 
   Ledger.finish(id, job, outcome)
   log_about(slot, "{Ledger.describe_job(job)} {outcome.text()}")
+}
+
+// Reads the build's file, records the start of its run, and returns its bytes. Returns none if the
+// run doesn't start, as when another console has taken it.
+fn start_run(folder: Folder, slot: Slot, id: ConsoleId, build: BuildId) -> List<u8>? {
+  // The lock covers the start too, so the next console to get it knows whether it need read at all.
+  _lock = readers.lock(build) else return none
+  if Ledger.next_job(id) != :run(build) { return none }
+  image = folder.read_stored(Ledger.build_name(build)) catch e {
+    if Ledger.lose_file(build) { log_about(slot, e.reason) }
+    return none
+  }
+
+  if Ledger.start(id, :run(build)) { image } else { none }
 }
 
 fn log_about(slot: Slot, news: Str) { log("{slot.name}: {news}") }
