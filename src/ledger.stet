@@ -135,25 +135,39 @@ pub fn Keeper.line_up(edit self, consoles: [(Name, Name)]) -> List<ConsoleId> {
     }
   }
 
+  check_revisions(@rack, consoles)
+  for at, console in copy @rack.consoles {
+    id = ConsoleId(at)
+    @end_interrupted_job(id)
+    is_listed = consoles.any(((name, _)) => name == console.name)
+    if is_listed { @renew_chance(id) } else { @remove(id) }
+  }
+
+  consoles.map(((name, revision)) => @enlist(name, revision))
+}
+
+fn check_revisions(rack: Rack, consoles: [(Name, Name)]) {
   for (name, revision) in consoles {
-    known = @rack.consoles[@rack.find_console(name) else continue]
+    known = rack.consoles[rack.find_console(name) else continue]
     if known.revision != revision and known.has_passed_check() {
       fail RevisionChanged { console: name, was: known.revision }
     }
   }
+}
 
-  for at, console in copy @rack.consoles {
-    id = ConsoleId(at)
-    if console.job is some(job) { @record(:finished(id, job, :interrupted)) }
-    is_listed = consoles.any(((name, _)) => name == console.name)
-    was_removed = console.standing is :removed
+fn Keeper.end_interrupted_job(edit self, id: ConsoleId) {
+  if @rack.consoles[id].job is some(job) { @record(:finished(id, job, :interrupted)) }
+}
 
-    // A console may have locked up since the last worker cycled it.
-    if is_listed and (was_removed or console.is_midway_back()) { @record(:returned(id)) }
-    if not is_listed and not was_removed { @record(:removed(id)) }
-  }
+// A console that's back on the list starts a whole new chance. So does one that was midway back,
+// which may have locked up since the last worker cycled it.
+fn Keeper.renew_chance(edit self, id: ConsoleId) {
+  console = @rack.consoles[id]
+  if console.standing is :removed or console.is_midway_back() { @record(:returned(id)) }
+}
 
-  consoles.map(((name, revision)) => @enlist(name, revision))
+fn Keeper.remove(edit self, id: ConsoleId) {
+  if @rack.consoles[id].standing is not :removed { @record(:removed(id)) }
 }
 
 fn Keeper.enlist(edit self, name: Name, revision: Name) -> ConsoleId {
