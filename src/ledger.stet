@@ -46,24 +46,29 @@ pub fn open(folder: Folder) -> Keeper {
   Keeper { rack, journal }
 }
 
-// Returns the rack as the journal has it now, whether or not a worker is running.
+// Returns the rack as the journal has it now, whether or not a worker is running. A busy journal
+// isn't tried again, since this is for `status`, which only looks, and loses nothing by failing.
 pub fn read(folder: Folder) -> Rack {
-  read_if_used(folder) else fail error.other("no worker has used this data folder yet")
+  read_once(folder) else fail error.other("no worker has used this data folder yet")
 }
 
+// This does try a busy journal again, so that no request is refused because a worker is starting.
 pub fn has_build(folder: Folder, name: BuildName) -> Bool {
+  read_until_not_busy(folder) is some(rack) and rack.find_build(name) is not none
+}
+
+fn read_until_not_busy(folder: Folder) -> Rack? {
   loop {
-    journal = read_if_used(folder) catch e {
-      // A worker that's starting moves the journal to its other file, which can spoil one read.
+    return read_once(folder) catch e {
       if e.cause is :busy { continue }
       fail e
     }
-
-    return journal is some(rack) and rack.find_build(name) is not none
   }
 }
 
-fn read_if_used(folder: Folder) -> Rack? {
+// Returns none if there's no journal. A worker that's starting moves the journal to its other file,
+// which can make one read fail as busy.
+fn read_once(folder: Folder) -> Rack? {
   var rack = Rack.new()
   wal.read(folder.journal(), journal_name, record => replay(edit rack, record)) catch e {
     if e.cause is :missing { return none }
