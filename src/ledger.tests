@@ -122,28 +122,28 @@ test "a check that says FAIL is followed by a power cycle, wherever the restarts
 }
 
 type Ending = passes | says_fail | hangs | worker_dies
-data Turn { ending: Ending, then_restart: Bool }
+data Attempt { ending: Ending, then_restart: Bool }
 
 // A stop can last for any time, so a power cycle from before it counts for nothing.
 test "a withdrawn console's check comes straight after one power cycle by the same worker" (
-  turns: List<Turn>,
+  attempts: List<Attempt>,
 ) {
   var keeper = restart(), has_just_booted = false
   _ = keeper.line_up([("a1", "A")])
-  opening = [Ending.passes, :hangs].map(ending => Turn { ending, then_restart: false })
-  for turn in opening + turns.first_items(12) {
+  opening = [Ending.passes, :hangs].map(ending => Attempt { ending, then_restart: false })
+  for attempt in opening + attempts.first_items(12) {
     job = keeper.next_job(a1) else return
     if keeper.console(a1).standing is :withdrawn { expect (job is :check) == has_just_booted }
     expect keeper.start(a1, job)
-    match turn.ending {
+    match attempt.ending {
       :passes => keeper.finish(a1, job, :passed)
       :says_fail => keeper.finish(a1, job, :failed("bad RAM"))
       :hangs => keeper.finish(a1, job, :hung("stuck"))
       :worker_dies => {}
     }
 
-    has_just_booted = job is :power_cycle and turn.ending is :passes
-    if turn.then_restart or turn.ending is :worker_dies {
+    has_just_booted = job is :power_cycle and attempt.ending is :passes
+    if attempt.then_restart or attempt.ending is :worker_dies {
       _ = take keeper
       keeper = restart()
       _ = keeper.line_up([("a1", "A")])

@@ -13,7 +13,7 @@ import ./inbox { Inbox, Submission }
 import ./ledger
 import ./link { TimeLimits }
 import ./names { BuildName, Name }
-import ./rack { Allowance, Passes }
+import ./rack { Allowance, Passes, Retest }
 import ./reports
 import ./requests { Request, RequestQueue, Wish }
 import ./worker
@@ -28,13 +28,13 @@ data Options {
 }
 
 type Command =
-  | work(Work)  // run the rack, until Ctrl-C or SIGTERM
-  | submit(author: Name, title: Name, file: cli.File, Submit)  // hand in a build
-  | retest(build: Text, Retest)  // ask for more passes or power cycles
+  | work(WorkOptions)  // run the rack, until Ctrl-C or SIGTERM
+  | submit(author: Name, title: Name, file: cli.File, SubmitOptions)  // hand in a build
+  | retest(build: Text, RetestOptions)  // ask for more passes or power cycles
   | shelve(build: Text)  // end a build's testing, until it's retested
   | status  // list the consoles and the verdicts
 
-data Work {
+data WorkOptions {
   consoles: cli.File,             // a JSON list of each console's name, revision and address
   known_good: cli.File,           // the program that every healthy console passes
   allowance: Allowance = 10,      // how many power cycles each new build may cost
@@ -45,11 +45,11 @@ data Work {
   rest: Wait = 10m,               // how long a withdrawn console waits for each new check
 }
 
-data Submit {
+data SubmitOptions {
   passes: Passes = 1,  // how many passes it needs on each revision
 }
 
-data Retest {
+data RetestOptions {
   passes: Passes?,        // how many passes it needs on each revision, in all
   allowance: Allowance?,  // how many power cycles it may cost, in all
 } where passes is not none or allowance is not none, "give --passes, --allowance or both"
@@ -57,9 +57,9 @@ data Retest {
 type Wait = Duration where it > 0s, "has to be more than zero"
 
 Options is cli.Cli { data as "--data FOLDER", command as "COMMAND" }
-Work is cli.Cli
-Submit is cli.Cli
-Retest is cli.Cli
+WorkOptions is cli.Cli
+SubmitOptions is cli.Cli
+RetestOptions is cli.Cli
 
 // No program gets into the rack if it's empty, or over 64 MiB.
 claim before Inbox.submit(_, _, image) { 1 <= image.size <= 67_108_864 }
@@ -84,7 +84,7 @@ fn read_consoles() -> List<config.Entry> {
   })
 }
 
-fn work(folder: Folder, options: Work) {
+fn work(folder: Folder, options: WorkOptions) {
   setup = worker.Setup {
     folder,
     slots: config.to_slots(read_consoles()),
@@ -110,13 +110,13 @@ fn submit(folder: Folder, author: Name, title: Name, file: Path, passes: Passes)
   announce_report(folder, name)
 }
 
-fn retest(folder: Folder, build: Str, options: Retest) {
+fn retest(folder: Folder, build: Str, options: RetestOptions) {
   claim if succeeds { RequestQueue.add returned _ }
 
   // Every build has at least 1 of each, so asking for that changes nothing.
   passes = options.passes else 1
   allowance = options.allowance else 1
-  ask(folder, build, :retest(rack.Retest { id: requests.new_id(), passes, allowance }))
+  ask(folder, build, :retest(Retest { id: requests.new_id(), passes, allowance }))
 }
 
 // Even a shelved build is asked for again, since a retest of it may be waiting.
