@@ -79,27 +79,6 @@ test "however many consoles are idle, a build's file is read just once for each 
   })
 }
 
-test "a console that dies is withdrawn, and the blame that rested on it is reopened" {
-  with_club(() => {
-    list_consoles(["a1", "a2"])
-    bad = submit("bad", "fail on A")
-    _ = start_worker("--silence 2s --rest 20s")
-    wait(5s)
-    expect verdicts_of(bad) == "A: blamed"
-
-    // There are two builds, so that each console gets one.
-    Boards.broken.add("a1")
-    good = [submit("one", "one"), submit("two", "two")]
-    wait(15s)
-    expect verdicts_of(bad) == "A: inconclusive"
-    expect good.all(build => verdicts_of(build) == "A: passed")
-
-    Boards.broken.clear()
-    wait(20s)
-    expect verdicts_of(bad) == "A: blamed" and count_runs("fail on A") == 3
-  })
-}
-
 test "a hang on one console doesn't hold up the others" {
   with_club(() => {
     _ = submit("stuck", "hang on A")
@@ -184,35 +163,24 @@ test "a build that leaves its consoles saying FAIL costs its allowance, and they
   })
 }
 
-test "SIGTERM lets the running jobs end, and starts no more" {
+test "a console that dies is withdrawn, and the blame that rested on it is reopened" {
   with_club(() => {
-    stuck = submit("stuck", "hang on B")
-    worker = start_worker("--silence 5s")
-    wait(3s)
-    worker.signal(:term)
-    _ = submit("fine", "fine")
-    expect worker.wait_for_exit(10s) == 0
-    expect read_file(club.report_path(stuck)) is some(report) and report.contains("On b1 it hung")
-    expect count_runs("fine") == 0 and worker.stderr().contains("stopping")
-  })
-}
+    list_consoles(["a1", "a2"])
+    bad = submit("bad", "fail on A")
+    _ = start_worker("--silence 2s --rest 20s")
+    wait(5s)
+    expect verdicts_of(bad) == "A: blamed"
 
-test "each signal to stop waits for a long job, and a second Ctrl-C doesn't" {
-  signal = each(unix.SignalKind.int, :term, :hup)
-  is_impatient = each(false, true)
-  with_club(() => {
-    stuck = submit("stuck", "hang on B")
-    worker = start_worker("--silence 3m")
-    wait(3s)
-    worker.signal(signal)
-    wait(2m)
-    expect worker.exit_code() is none
-    if is_impatient {
-      worker.signal(:int)
-      expect worker.wait_for_exit(1s) == 130
-    } else {
-      expect worker.wait_for_exit(1m) == 0 and club.report_of(stuck).contains("On b1 it hung")
-    }
+    // There are two builds, so that each console gets one.
+    Boards.broken.add("a1")
+    good = [submit("one", "one"), submit("two", "two")]
+    wait(15s)
+    expect verdicts_of(bad) == "A: inconclusive"
+    expect good.all(build => verdicts_of(build) == "A: passed")
+
+    Boards.broken.clear()
+    wait(20s)
+    expect verdicts_of(bad) == "A: blamed" and count_runs("fail on A") == 3
   })
 }
 
@@ -340,6 +308,38 @@ test "a second worker refuses to start" {
     expect run_command(club.work) == CommandResult {
       exit_code: 1,
       stderr: "rack: another process is using the journal: busy\n",
+    }
+  })
+}
+
+test "SIGTERM lets the running jobs end, and starts no more" {
+  with_club(() => {
+    stuck = submit("stuck", "hang on B")
+    worker = start_worker("--silence 5s")
+    wait(3s)
+    worker.signal(:term)
+    _ = submit("fine", "fine")
+    expect worker.wait_for_exit(10s) == 0
+    expect read_file(club.report_path(stuck)) is some(report) and report.contains("On b1 it hung")
+    expect count_runs("fine") == 0 and worker.stderr().contains("stopping")
+  })
+}
+
+test "each signal to stop waits for a long job, and a second Ctrl-C doesn't" {
+  signal = each(unix.SignalKind.int, :term, :hup)
+  is_impatient = each(false, true)
+  with_club(() => {
+    stuck = submit("stuck", "hang on B")
+    worker = start_worker("--silence 3m")
+    wait(3s)
+    worker.signal(signal)
+    wait(2m)
+    expect worker.exit_code() is none
+    if is_impatient {
+      worker.signal(:int)
+      expect worker.wait_for_exit(1s) == 130
+    } else {
+      expect worker.wait_for_exit(1m) == 0 and club.report_of(stuck).contains("On b1 it hung")
     }
   })
 }
