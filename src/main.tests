@@ -79,6 +79,20 @@ fn expect_misuse(command: Str, options: [Str]) {
   expect options.all(option => result.stderr.contains(option))
 }
 
+test "a title may have 64 characters, and its build belongs to its author alone" {
+  with_game(() => {
+    title = "Star_maze-{"x".repeat(54)}"
+    write_file("maze.rom", "level 3\n")
+    expect run_command("submit cy {title} maze.rom") == CommandResult {
+      stdout: "The report will be in data/reports/cy/{title}.52b97144c63e.txt\n",
+    }
+
+    expect_misuse("submit cy {title}x maze.rom", ["64"])
+    expect_refusal("shelve di.{title}.52b97144c63e", "\"di.{title}.52b97144c63e\": no such build")
+    expect_refusal("submit cy maze gone.rom", `"gone.rom": no such file or folder`)
+  })
+}
+
 test "a submission may ask for 1 to 100 passes" {
   with_game(() => {
     write_file("comet.rom", "hang on A\n")
@@ -172,5 +186,24 @@ test "a shelving keeps to the folder that --data names" {
     expect run_command("--data club submit bo maze maze.rom") == line
     expect_refusal("shelve bo.maze.04d0ef58d049", `"bo.maze.04d0ef58d049": no such build`)
     expect run_command("--data club shelve bo.maze.04d0ef58d049") == line
+  })
+}
+
+fn entry(name: Str, address: Str) -> Text {
+  "\{\"name\": \"{name}\", \"revision\": \"A\", \"address\": \"{address}\"}"
+}
+
+test "a worker that refuses its list of consoles says why, and writes nothing" {
+  first = entry("a1", "127.0.0.1:1")
+  (entries, complaint): (Text, Str) = each(
+    ("", "no consoles are listed"),
+    ("{first}, {entry("a1", "127.0.0.1:2")}", "console a1 is listed twice"),
+    ("{first}, {entry("a2", "127.0.0.1:1")}", "consoles a1 and a2 have the same address"),
+    (entry("a1", "127.0.0.1"), "the address of console a1 has to be HOST:PORT"),
+  )
+  with_game(() => {
+    write_file("consoles.json", "[{entries}]\n")
+    write_file("good.rom", "known good\n")
+    expect_refusal("work --consoles consoles.json --known-good good.rom", complaint)
   })
 }
